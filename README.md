@@ -1,0 +1,3 @@
+# rollplot
+
+Turns and places one-bit drawings across a paper roll. So far it lists the drawings in PBM files.

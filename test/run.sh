@@ -1,0 +1,31 @@
+#!/bin/sh
+# Tests the output and exit codes of the built program, $PROGRAM. It runs in an empty folder.
+set -eu
+
+# Runs a command, saves what it prints in the files out and err, and checks its exit code.
+expect_exit() {
+  expected_code=$1
+  shift
+  code=0
+  "$@" > out 2> err || code=$?
+  if [ "$code" != "$expected_code" ]; then
+    echo "$*: expected exit code $expected_code, but got $code: $(cat err)"
+    exit 1
+  fi
+}
+
+expect_text() {
+  grep -qF -- "$2" "$1" || { echo "expected '$2' in $1, but got: $(cat "$1")"; exit 1; }
+}
+
+printf 'P4\n8 2\n\377\200' > a.pbm
+expect_exit 0 "$PROGRAM" a.pbm
+expect_text out '8 x 2 dots'
+
+# A scan is read more than once, so it can't be a pipe.
+mkfifo pipe.pbm
+expect_exit 1 "$PROGRAM" pipe.pbm
+expect_text err 'pipe.pbm'
+
+expect_exit 0 "$PROGRAM" --help
+expect_text out usage
