@@ -4,3 +4,13 @@
 pub const max_side = 2_147_483_647
 
 pub type Side = Int where 1 <= it <= max_side
+
+// A distance that's within one picture, or across the roll.
+pub type Dots = Int where 0 <= it <= max_side
+
+// A rectangle of a scan. Its right and bottom edges are just past its last dots.
+pub data Area { left: Dots, top: Dots, width: Side, height: Side }
+  where left + width <= max_side, top + height <= max_side
+
+pub fn Area.right(self) -> Int { @left + @width }
+pub fn Area.bottom(self) -> Int { @top + @height }

@@ -15,7 +15,10 @@ Options is cli.Cli { scans as "SCAN" }
 
 fn run(options: Options) {
   for drawing in options.scans.flat_map(source => scans.find_drawings(source)) {
-    Console.print("{drawing.name}: {drawing.header.width} x {drawing.header.height} dots")
+    Console.print(match drawing.inked_area {
+      some(area) => "{drawing.name}: {area.width} x {area.height} dots at {area.left}, {area.top}"
+      none => "{drawing.name}: blank"
+    })
   }
 }
 

@@ -9,8 +9,8 @@ fn failure(message: Str) -> CommandResult {
 
 test "every picture in a file is a drawing" with scenarios {
   with_tool(() => {
-    write_file("a.pbm", "P4 8 1 xP4 9 2 xxxx\n")
-    expect run_command("a.pbm").stdout == "a.pbm: 8 x 1 dots\na.pbm#2: 9 x 2 dots\n"
+    write_file("a.pbm", "P4 8 1 xP4 1 2 xx\n")
+    expect run_command("a.pbm").stdout == "a.pbm: 4 x 1 dots at 1, 0\na.pbm#2: blank\n"
   })
 }
 

@@ -1,0 +1,51 @@
+// Plain pictures for the tests, with a Bool for each dot. They share no code with the program.
+import random
+import ./geometry { Area }
+
+pub data Picture { width: Size, height: Size, dots: List<Bool> }
+
+pub fn Picture.blank(width: Size, height: Size) -> Picture {
+  Picture { width, height, dots: List.filled(width * height, false) }
+}
+
+// About half of the dots are black.
+pub fn Picture.noise(width: Size, height: Size, seed: u8) -> Picture {
+  var rng = random.new(seed)
+  Picture { width, height, dots: List.filled_by(width * height, _ => rng.below(2) == 1) }
+}
+
+pub fn Picture.is_black(self, x: Int, y: Int) -> Bool {
+  require 0 <= x < @width
+
+  @dots[y * @width + x]
+}
+
+pub fn Picture.blacken(edit self, x: Int, y: Int) {
+  require 0 <= x < @width
+
+  @dots[y * @width + x] = true
+}
+
+pub fn Picture.inked_area(self) -> Area? {
+  columns = List.filled_by(@width, x => x).filter(x => any y in 0..@height { @is_black(x, y) })
+  lines = List.filled_by(@height, y => y).filter(y => any x in 0..@width { @is_black(x, y) })
+  (left, top) = (try columns.first(), try lines.first())
+  Area { left, top, width: (try columns.last()) + 1 - left, height: (try lines.last()) + 1 - top }
+}
+
+// Packs the lines as PBM does. `padding` is what goes in the spare bits.
+pub fn Picture.packed(self, padding: Bool = false) -> List<u8> {
+  var bytes = List<u8>()
+  for y in 0..@height {
+    for first in 0..@width by 8 {
+      var byte = u8(0)
+      for x in first..first + 8 {
+        byte = byte * 2 + u8(Int(if x < @width { @is_black(x, y) } else { padding }))
+      }
+
+      bytes.push(byte)
+    }
+  }
+
+  bytes
+}
