@@ -2,19 +2,33 @@
 import cli
 import io
 import system
+import ./roll { Roll }
 import ./scans
+import ./units { Dpi, Length }
 
 // Turns and places one-bit drawings across a paper roll.
 data Options {
   scans: Scans,  // raw PBM (P4) files
+  roll_width: Length,  // the roll's printable width, such as 914mm, 36in or 14400dots
+  dpi: Dpi,  // the dots per inch of the scans and the plotter
+  gap: Length = Length { amount: 5, unit: :millimeters },  // the space left for each cut
+  overlap: Length = Length { amount: 10, unit: :millimeters },  // how far strips overlap
 }
 
 type Scans = List<cli.File> where it.size > 0
 
-Options is cli.Cli { scans as "SCAN" }
+Options is cli.Cli {
+  scans as "SCAN",
+  roll_width as "--roll LENGTH",
+  gap as "--gap LENGTH",
+  overlap as "--overlap LENGTH"
+}
 
 fn run(options: Options) {
-  for drawing in options.scans.flat_map(source => scans.find_drawings(source)) {
+  paper = Roll(options.roll_width, options.dpi, options.gap, options.overlap)
+  drawings = options.scans.flat_map(source => scans.find_drawings(source))
+  Console.print("Roll width: {units.describe(paper.width, paper.dpi)} at {paper.dpi} dpi")
+  for drawing in drawings {
     Console.print(match drawing.inked_area {
       some(area) => "{drawing.name}: {area.width} x {area.height} dots at {area.left}, {area.top}"
       none => "{drawing.name}: blank"
@@ -28,6 +42,7 @@ fn main() -> u8 {
   options = cli.read<Options>("rollplot") catch e { return cli.report(e) }
   run(options) catch e {
     return match e {
+      roll.Problem(problem) => cli.report(cli.invalid("rollplot", problem.message))
       scans.BadScan(scan) => report_failure("{scan.name} {scan.problem.message}")
       io.Error(reason) => report_failure("{reason.unquoted()}")
     }

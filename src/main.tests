@@ -3,6 +3,11 @@ import server/scenarios { CommandResult, run_command, write_file }
 
 fn with_tool(scene: fn()) { scenarios.run(main, autostart: false, scene) }
 
+// At this resolution a dot is a tenth of a millimeter.
+fn plot(arguments: Str) -> CommandResult {
+  run_command("--roll 40dots --dpi 254 --gap 4dots --overlap 5dots {arguments}")
+}
+
 fn failure(message: Str) -> CommandResult {
   CommandResult { exit_code: 1, stderr: "rollplot: {message}\n" }
 }
@@ -10,7 +15,8 @@ fn failure(message: Str) -> CommandResult {
 test "every picture in a file is a drawing" with scenarios {
   with_tool(() => {
     write_file("a.pbm", "P4 8 1 xP4 1 2 xx\n")
-    expect run_command("a.pbm").stdout == "a.pbm: 4 x 1 dots at 1, 0\na.pbm#2: blank\n"
+    expect plot("a.pbm").stdout
+      == "Roll width: 4.0 mm (40 dots) at 254 dpi\na.pbm: 4 x 1 dots at 1, 0\na.pbm#2: blank\n"
   })
 }
 
@@ -26,12 +32,30 @@ test "a damaged scan is refused" with scenarios {
   damage = each(Damage.all)
   with_tool(() => {
     write_file("a.pbm", damage.contents)
-    expect run_command("a.pbm") == failure(damage.message)
+    expect plot("a.pbm") == failure(damage.message)
   })
 }
 
 test "a missing scan is refused" with scenarios {
   with_tool(() => {
-    expect run_command("a.pbm") == failure("a.pbm: no such file or folder")
+    expect plot("a.pbm") == failure("a.pbm: no such file or folder")
+  })
+}
+
+table Mistake   | arguments: Str     | message: Str {
+  no_unit       | "--roll 914"       | "a length such as 914mm"
+  no_width      | "--roll 0.01mm"    | "--roll has to come to between 1 and"
+  no_resolution | "--dpi 0"          | "--dpi"
+  large_gap     | "--gap 99999999in" | "--gap can't come to more than"
+  small_overlap | "--overlap 2dots"  | "--overlap has to come to at least 3 dots"
+  large_overlap | "--overlap 21dots" | "--overlap can't be more than half"
+}
+
+test "impossible options are refused" with scenarios {
+  mistake = each(Mistake.all)
+  with_tool(() => {
+    outcome = plot("{mistake.arguments} a.pbm")
+    expect outcome.exit_code == 2 and outcome.stdout == ""
+    expect outcome.stderr.contains(mistake.message)
   })
 }

@@ -18,13 +18,15 @@ expect_text() {
   grep -qF -- "$2" "$1" || { echo "expected '$2' in $1, but got: $(cat "$1")"; exit 1; }
 }
 
+plot() { "$PROGRAM" --roll 16dots --dpi 254 --gap 2dots --overlap 3dots "$@"; }
+
 printf 'P4\n8 2\n\377\200' > a.pbm
-expect_exit 0 "$PROGRAM" a.pbm
+expect_exit 0 plot a.pbm
 expect_text out '8 x 2 dots'
 
 # A scan is read more than once, so it can't be a pipe.
 mkfifo pipe.pbm
-expect_exit 1 "$PROGRAM" pipe.pbm
+expect_exit 1 plot pipe.pbm
 expect_text err 'pipe.pbm'
 
 expect_exit 0 "$PROGRAM" --help

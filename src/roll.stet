@@ -1,0 +1,32 @@
+// The paper roll, and the distances that are kept on it.
+import ./geometry { Dots, Side }
+import ./units { Dpi, Length }
+
+// A joining mark is a cross inside the overlap, and no cross is smaller than this.
+const min_mark_size = 3
+
+pub data Roll {
+  width: Side,
+  dpi: Dpi,
+  // The white space between two pieces, which a cut runs down the middle of.
+  gap: Dots,
+  // How much of a split drawing is printed on both of two neighboring strips.
+  overlap: Side,
+} where min_mark_size <= overlap, 2 * overlap <= width
+
+pub table Problem | message: LogLine {
+  bad_width       | "--roll has to come to between 1 and 2147483647 dots"
+  large_gap       | "--gap can't come to more than 2147483647 dots"
+  small_overlap   | "--overlap has to come to at least 3 dots, to hold a joining mark"
+  large_overlap   | "--overlap can't be more than half of --roll"
+}
+
+pub fn Roll.new(width: Length, dpi: Dpi, gap: Length, overlap: Length) -> Roll {
+  width_dots = width.to_dots(dpi) else fail Problem.bad_width
+  gap_dots = gap.to_dots(dpi) else fail Problem.large_gap
+  overlap_dots = overlap.to_dots(dpi) else fail Problem.large_overlap
+  if width_dots == 0 { fail Problem.bad_width }
+  if overlap_dots < min_mark_size { fail Problem.small_overlap }
+  if 2 * overlap_dots > width_dots { fail Problem.large_overlap }
+  Roll { width: width_dots, dpi, gap: gap_dots, overlap: overlap_dots }
+}
