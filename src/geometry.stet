@@ -14,3 +14,7 @@ pub data Area { left: Dots, top: Dots, width: Side, height: Side }
 
 pub fn Area.right(self) -> Int { @left + @width }
 pub fn Area.bottom(self) -> Int { @top + @height }
+
+pub spec fn Area.has(self, x: Int, y: Int) -> Bool {
+  @left <= x < @left + @width and @top <= y < @top + @height
+}

@@ -2,6 +2,7 @@
 import cli
 import io
 import system
+import ./pieces
 import ./roll { Roll }
 import ./scans
 import ./units { Dpi, Length }
@@ -28,11 +29,16 @@ fn run(options: Options) {
   paper = Roll(options.roll_width, options.dpi, options.gap, options.overlap)
   drawings = options.scans.flat_map(source => scans.find_drawings(source))
   Console.print("Roll width: {units.describe(paper.width, paper.dpi)} at {paper.dpi} dpi")
-  for drawing in drawings {
-    Console.print(match drawing.inked_area {
-      some(area) => "{drawing.name}: {area.width} x {area.height} dots at {area.left}, {area.top}"
-      none => "{drawing.name}: blank"
-    })
+  for index, drawing in drawings {
+    inked_area = drawing.inked_area else {
+      Console.print("{drawing.name}: blank")
+      continue
+    }
+
+    for piece in pieces.from_drawing(index, inked_area, paper) {
+      area = piece.area
+      Console.print("{drawing.name}: {area.width} x {area.height} dots at {area.left}, {area.top}")
+    }
   }
 }
 

@@ -30,3 +30,9 @@ pub fn Roll.new(width: Length, dpi: Dpi, gap: Length, overlap: Length) -> Roll {
   if 2 * overlap_dots > width_dots { fail Problem.large_overlap }
   Roll { width: width_dots, dpi, gap: gap_dots, overlap: overlap_dots }
 }
+
+// The width and height of a joining mark, which is 5 mm if the overlap has room for that.
+pub fn Roll.mark_size(self) -> Side { min(@overlap, max(@dpi * 50 / 254, min_mark_size)) }
+
+// The space before and after a strip that holds its joining marks, clear of the drawing.
+pub fn Roll.mark_margin(self) -> Dots { @mark_size() + @mark_size().ceil_div(5) }

@@ -1,0 +1,49 @@
+const paper = Roll { width: 100, dpi: 254, gap: 4, overlap: 10 }
+
+fn pieces_of(width: Side, height: Side) -> List<Piece> {
+  from_drawing(0, Area { left: 7, top: 3, width, height }, paper)
+}
+
+// How many pieces there are, and whether they're turned.
+fn outcome(width: Side, height: Side) -> (Int, Bool) {
+  pieces = pieces_of(width, height)
+  (pieces.size, pieces[0].is_turned)
+}
+
+test outcome {
+  100, 100 => (1, false)
+  100, 999 => (1, false)
+  999, 100 => (1, true)
+  101, 101 => (2, false)
+  190, 191 => (2, false)
+  191, 190 => (2, true)
+  280, 200 => (3, false)
+  200, 280 => (3, true)
+  101, 990 => (11, true)
+}
+
+test "upright strips go from the left of the scan" {
+  expect pieces_of(250, 200).map(piece => (piece.area.left, piece.area.width))
+    == [(7, 100), (97, 100), (187, 70)]
+}
+
+test "turned strips go from the bottom of the scan" {
+  expect pieces_of(200, 250).map(piece => (piece.area.top, piece.area.height))
+    == [(153, 100), (63, 100), (3, 70)]
+}
+
+type Oversize = Int where 101 <= it <= 1000
+
+test "every strip shows something new, and has room for its marks" (
+  width: Oversize,
+  height: Oversize,
+) {
+  strips = pieces_of(width, height)
+  for i, piece in strips {
+    expect piece.strip == Strip { number: i + 1, count: strips.size, mark_margin: 12 }
+    expect piece.width() > paper.overlap and piece.length() == piece.drawing_length() + 24
+  }
+
+  expect strips.sum(piece => piece.width()) - (strips.size - 1) * paper.overlap
+    == if strips[0].is_turned { height } else { width }
+}
