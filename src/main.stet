@@ -2,7 +2,9 @@
 import cli
 import io
 import system
+import ./layout { Layout }
 import ./pieces
+import ./report
 import ./roll { Roll }
 import ./scans
 import ./units { Dpi, Length }
@@ -28,18 +30,16 @@ Options is cli.Cli {
 fn run(options: Options) {
   paper = Roll(options.roll_width, options.dpi, options.gap, options.overlap)
   drawings = options.scans.flat_map(source => scans.find_drawings(source))
-  Console.print("Roll width: {units.describe(paper.width, paper.dpi)} at {paper.dpi} dpi")
-  for index, drawing in drawings {
-    inked_area = drawing.inked_area else {
-      Console.print("{drawing.name}: blank")
-      continue
-    }
+  io.write_stdout(report.text(arrange(drawings, paper), drawings))
+}
 
-    for piece in pieces.from_drawing(index, inked_area, paper) {
-      area = piece.area
-      Console.print("{drawing.name}: {area.width} x {area.height} dots at {area.left}, {area.top}")
-    }
+fn arrange(drawings: [scans.Drawing], paper: Roll) -> Layout {
+  var batch = List<pieces.Piece>()
+  for index, drawing in drawings {
+    if drawing.inked_area is some(area) { batch.append(pieces.from_drawing(index, area, paper)) }
   }
+
+  Layout(batch.map(piece => List.filled(1, piece)), paper)
 }
 
 fn report_failure(message: Str) -> u8 { io.report(1, "rollplot: {system.unquoted_line(message)}") }

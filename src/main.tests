@@ -12,11 +12,28 @@ fn failure(message: Str) -> CommandResult {
   CommandResult { exit_code: 1, stderr: "rollplot: {message}\n" }
 }
 
-test "every picture in a file is a drawing" with scenarios {
+test "every picture in a file is a drawing, and a blank one is left out" with scenarios {
   with_tool(() => {
-    write_file("a.pbm", "P4 8 1 xP4 1 2 xx\n")
-    expect plot("a.pbm").stdout
-      == "Roll width: 4.0 mm (40 dots) at 254 dpi\na.pbm: 4 x 1 dots at 1, 0\na.pbm#2: blank\n"
+    write_file("a.pbm", "P4 1 2 xxP4 8 1 x\n")
+    expect plot("a.pbm").stdout == """
+      Roll width: 4.0 mm (40 dots) at 254 dpi
+      Paper length: 0.5 mm (5 dots)
+      Blank, and left out: a.pbm
+
+      Row 1: cut across the roll at 0.5 mm (5 dots)
+        a.pbm#2, upright
+          4 x 1 dots from 1, 0 in the scan to 0, 2 on the roll
+          cut along the row at 0.6 mm (6 dots) from the left
+
+      """
+  })
+}
+
+test "a file's name can't add a line to the report" with scenarios {
+  with_tool(() => {
+    write_file("a\nRow 9", "P4 8 1 x")
+    outcome = plot("'a\nRow 9'")
+    expect outcome.exit_code == 0 and not outcome.stdout.contains("\nRow 9")
   })
 }
 

@@ -1,0 +1,114 @@
+// Gives each piece its place on the roll, and works out the cuts. Places are in dots from the
+// roll's left edge and from the start of the paper, and a cut at n runs between the dots n - 1 and
+// n.
+import ./pieces { Piece }
+import ./roll { Roll }
+
+pub data Placement {
+  piece: Piece,
+  left: Size,
+  top: Size,
+  // The cut on the piece's right, which runs the length of its row. It may be the roll's edge.
+  side_cut: Size,
+  // The cut below the piece, once it's apart from its neighbors. It may be the end of the row.
+  end_cut: Size,
+}
+
+pub fn Placement.right(self) -> Int { @left + @piece.width() }
+pub fn Placement.bottom(self) -> Int { @top + @piece.length() }
+
+// The paper between two cuts across the whole roll. Its pieces stand side by side.
+pub type Row {
+  pub readonly start: Size,
+  pub readonly end: Size,
+  pub readonly placements: List<Placement>,
+}
+  claim @start <= @end
+  claim every it in @placements {
+    @start <= it.top and it.bottom() <= it.end_cut <= @end and it.right() <= it.side_cut
+  }
+  claim every j in 0..@placements.size, i in 0..j { @placements[i].side_cut <= @placements[j].left }
+
+pub type Layout { pub readonly paper: Roll, pub readonly rows: List<Row> }
+  claim every j in 0..@rows.size, i in 0..j { @rows[i].end <= @rows[j].start }
+  // Nothing runs off the roll.
+  claim every row in @rows {
+    every placement in row.placements { placement.right() <= @paper.width }
+  }
+
+// Each list of pieces becomes a row, and has to fit the roll with a gap between neighbors.
+pub fn Layout.new(groups: [List<Piece>], paper: Roll) -> Layout {
+  claim result.rows.size == groups.size
+  claim every i in 0..groups.size { holds(result.rows[i], groups[i]) }
+
+  var rows = List<Row>(), start: Size = 0
+  for group in groups {
+    row = Row(group, start, paper)
+    start = row.end
+    rows.push(row)
+  }
+
+  Layout { paper, rows }
+}
+
+// How much paper is used.
+pub fn Layout.length(self) -> Size {
+  claim every row in @rows { row.end <= result }
+
+  @rows.last()?.end else 0
+}
+
+// Half of the gap is kept on each side of a cut, including the two ends of the paper.
+fn Row.new(group: [Piece], start: Size, paper: Roll) -> Row {
+  claim result.start == start and holds(result, group)
+  claim every placement in result.placements { placement.right() <= paper.width }
+
+  (before, after) = (paper.gap / 2, paper.gap - paper.gap / 2)
+  top = start + before
+  var placements = List<Placement>(), left: Size = 0, end = start
+  for piece in group {
+    right = left + piece.width()
+    if right > paper.width {
+      panic("the pieces that were chosen for a row don't fit the roll")
+    }
+
+    end_cut = top + piece.length() + after
+    side_cut = min(right + after, paper.width)
+    placements.push(Placement { piece, left, top, side_cut, end_cut })
+    end = max(end, end_cut)
+    left = right + paper.gap
+  }
+
+  Row { start, end, placements }
+}
+
+spec fn holds(row: Row, group: [Piece]) -> Bool {
+  row.placements.size == group.size
+    and every i in 0..group.size { row.placements[i].piece == group[i] }
+}
+
+// Whether the dot is part of the piece, or of the margins that hold its joining marks.
+spec fn Placement.has(self, x: Int, y: Int) -> Bool {
+  @left <= x < @left + @piece.width() and @top <= y < @top + @piece.length()
+}
+
+// Takes two pieces, each by its row and its position in that row, and any dot of the paper.
+pub proof fn pieces_are_safe(layout: Layout, a: (Size, Size), b: (Size, Size), x: Int, y: Int) {
+  require a.0 < layout.rows.size and a.1 < layout.rows[a.0].placements.size
+  require b.0 < layout.rows.size and b.1 < layout.rows[b.0].placements.size
+
+  spec first = layout.rows[a.0].placements[a.1]
+  spec second = layout.rows[b.0].placements[b.1]
+
+  // No dot of the paper belongs to two pieces.
+  claim if first.has(x, y) and second.has(x, y) { a == b }
+
+  // No cut has dots of one piece on both sides. A row's cut crosses the whole roll, a side cut runs
+  // the length of its own row, and an end cut crosses only its own piece's paper.
+  claim not (first.has(x, layout.rows[b.0].end - 1) and first.has(x, layout.rows[b.0].end))
+  claim if a.0 == b.0 {
+    not (first.has(second.side_cut - 1, y) and first.has(second.side_cut, y))
+  }
+
+  claim not (first.has(x, first.end_cut - 1) and first.has(x, first.end_cut))
+}
