@@ -3,6 +3,7 @@ import cli
 import io
 import system
 import ./layout { Layout }
+import ./packing
 import ./pieces
 import ./report
 import ./roll { Roll }
@@ -39,7 +40,7 @@ fn arrange(drawings: [scans.Drawing], paper: Roll) -> Layout {
     if drawing.inked_area is some(area) { batch.append(pieces.from_drawing(index, area, paper)) }
   }
 
-  Layout(batch.map(piece => List.filled(1, piece)), paper)
+  Layout(packing.pack(batch, paper), paper)
 }
 
 fn report_failure(message: Str) -> u8 { io.report(1, "rollplot: {system.unquoted_line(message)}") }

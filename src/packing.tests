@@ -1,0 +1,73 @@
+import ./geometry { Area, Side }
+import ./layout { Layout }
+
+const paper = Roll { width: 100, dpi: 254, gap: 4, overlap: 10 }
+
+fn batch_of(sizes: [(Side, Side)]) -> List<Piece> {
+  var batch = List<Piece>()
+  for index, (width, height) in sizes {
+    batch.append(pieces.from_drawing(index, Area { left: 0, top: 0, width, height }, paper))
+  }
+
+  batch
+}
+
+// Shows each row's drawings by number, with a t after one that's turned.
+fn packed(sizes: [(Side, Side)]) -> Text {
+  pack(batch_of(sizes), paper)
+    .map(
+      row => row.map(piece => "{piece.drawing}{if piece.is_turned { "t" } else { "" }}").join(" ")
+    )
+    .join(" | ")
+}
+
+test "a drawing is turned if that saves paper, or if it has to be" {
+  expect packed([(20, 100)]) == "0t"
+  expect packed([(101, 20)]) == "0t"
+  expect packed([(70, 48), (70, 48)]) == "0t 1t"
+}
+
+test "a drawing stays upright if turning it gains nothing" {
+  expect packed([(100, 20)]) == "0"
+  expect packed([(50, 50)]) == "0"
+  expect packed([(20, 200), (30, 10)]) == "0 1"
+}
+
+test "neighbors need a gap between them, but not at the roll's edges" {
+  expect packed([(48, 200), (48, 200)]) == "0 1"
+  expect packed([(48, 200), (49, 200)]) == "0 | 1"
+}
+
+test "a drawing can go beside the last strip of another" {
+  expect packed([(130, 120), (50, 130)]) == "0 | 0 1"
+}
+
+test "the check notices a piece that's lost, repeated or changed" {
+  [a, b, c] = batch_of([(10, 20), (130, 120)]) else panic("the second drawing has two strips")
+  expect has_same_pieces([[c, Piece { ..a, is_turned: true }], [b]], [a, b, c])
+  expect not has_same_pieces([[a], [b]], [a, b, c])
+  expect not has_same_pieces([[a, b], [b]], [a, b, c])
+  expect not has_same_pieces([[a, b], [Piece { ..c, is_turned: true }]], [a, b, c])
+  expect not has_same_pieces([[Piece { ..a, area: b.area }, b, c]], [a, b, c])
+}
+
+type Extent = Int where 1 <= it <= 130
+
+test "any batch fits the roll, with every piece once and a gap between neighbors" (
+  sizes: List<(Extent, Extent)>,
+) {
+  batch = batch_of(sizes.map(((width, height)) => (Side(width), Side(height))))
+  plan = Layout(pack(batch, paper), paper)
+  placed = plan.rows.flat_map(row => row.placements.map(it => it.piece))
+  expect placed.size == batch.size
+  for piece in batch {
+    expect placed.count(it => it.drawing == piece.drawing and it.area == piece.area) == 1
+  }
+
+  for row in plan.rows {
+    expect not row.placements.is_empty()
+    for i in 1..row.placements.size {
+      expect row.placements[i].left == row.placements[i - 1].right() + paper.gap
+    }
+  }
+}
