@@ -1,6 +1,13 @@
 // Chooses which pieces share a row, and which are turned, so as to use little paper.
+//
+// A quick first fit makes the rows. Then neighboring rows are taken a few at a time, and replaced
+// by the best possible rows for their pieces. So a small batch gets the shortest layout that there
+// is.
 import ./pieces { Piece }
 import ./roll { Roll }
+
+// How many pieces are regrouped at once. Each one more triples the work.
+const max_regrouped = 12
 
 // The two ways to print a piece. They're the same if it's a strip, or fits only one way.
 type Item { flat: Piece, tall: Piece }
@@ -16,7 +23,7 @@ pub fn pack(batch: [Piece], paper: Roll) -> List<List<Piece>> {
   claim has_same_pieces(result, batch)
 
   items = batch.map(piece => Item(piece, paper))
-  tries = Stance.all.map(stance => first_fit(items, stance, paper))
+  tries = Stance.all.map(stance => regroup(first_fit(items, stance, paper), paper))
   shelves = tries.min_by(attempt => paper_used(attempt, paper)) else panic("there are two tries")
   rows = shelves.map(shelf => shelf.pieces(paper))
   if not has_same_pieces(rows, batch) { panic("packing lost, repeated or changed a piece") }
@@ -82,6 +89,96 @@ fn first_fit(items: [Item], stance: Stance, paper: Roll) -> List<Shelf> {
   }
 
   shelves
+}
+
+fn regroup(shelves: [Shelf], paper: Roll) -> List<Shelf> {
+  var regrouped = List<Shelf>(), start = 0
+  while start < shelves.size {
+    var end = start + 1, count = shelves[start].items.size
+    while end < shelves.size and count + shelves[end].items.size <= max_regrouped {
+      count += shelves[end].items.size
+      end += 1
+    }
+
+    run = shelves[start..end]
+    best = if count <= max_regrouped {
+      best_shelves(run.flat_map(shelf => shelf.items), paper)
+    } else {
+      copy run
+    }
+
+    // On a tie the rows stay as they were, so that a drawing's strips stay in order.
+    regrouped.extend(if paper_used(best, paper) < paper_used(run, paper) { best[..] } else { run })
+    start = end
+  }
+
+  regrouped
+}
+
+// Tries every way to divide the items among rows. A set of items has a bit for each.
+fn best_shelves(items: [Item], paper: Roll) -> List<Shelf> {
+  require items.size <= max_regrouped
+
+  lengths = shortest_rows(items, paper)
+
+  // For each set, the least paper that it takes, and the row that then holds its first item.
+  var least_paper = List.filled(lengths.size, 0), first_row = List.filled(lengths.size, 0)
+  for set in 1..lengths.size {
+    others = set & (set - 1)
+    least_paper[set] = Int.max_value()
+    var companions = others
+    loop {
+      row = (set ^ others) | companions
+      if lengths[row] is some(length) {
+        total = length + paper.gap + least_paper[set ^ row]
+        if total < least_paper[set] { (least_paper[set], first_row[set]) = (total, row) }
+      }
+
+      if companions == 0 { break }
+      companions = (companions - 1) & others
+    }
+  }
+
+  var shelves = List<Shelf>(), left = lengths.size - 1
+  while left != 0 {
+    row = first_row[left]
+    var shelf = Shelf { length: lengths[row] else panic("one item always fits a row"), items: [] }
+    for i, item in items {
+      if (row >> i) & 1 == 1 { shelf.items.push(item) }
+    }
+
+    shelves.push(shelf)
+    left ^= row
+  }
+
+  shelves
+}
+
+// Returns, for each set of the items, the length of the shortest row that holds it, if any does.
+fn shortest_rows(items: [Item], paper: Roll) -> List<Size?> {
+  require items.size <= max_regrouped
+
+  var lengths = List<Size?>.filled(1 << items.size, none)
+  var widths = List.filled(1 << items.size, 0)
+  candidates = items.flat_map(item => Stance.all.map(stance => item.length(stance)))
+  for length in candidates.sorted() {
+    for i, item in items {
+      // An item that's too long for the row counts as too wide for the roll.
+      width = if item.flat.length() <= length {
+        item.within(length).width()
+      } else {
+        paper.width + 1
+      }
+
+      for earlier in 0..1 << i {
+        set = (1 << i) + earlier
+        widths[set] = widths[earlier] + width + paper.gap
+        if widths[set] <= paper.width + paper.gap { lengths[set] = lengths[set] else length }
+      }
+    }
+  }
+
+  lengths
 }
 
 fn paper_used(shelves: [Shelf], paper: Roll) -> Int {

@@ -1,3 +1,4 @@
+import random
 import ./geometry { Area, Side }
 import ./layout { Layout }
 
@@ -70,4 +71,55 @@ test "any batch fits the roll, with every piece once and a gap between neighbors
       expect row.placements[i].left == row.placements[i - 1].right() + paper.gap
     }
   }
+}
+
+// Tries each piece both ways, in each row so far and in a new one. A row is its width and length.
+fn least_paper(batch: [Piece], rows: List<(Int, Int)>) -> Int {
+  piece = batch.first() else return rows.sum(((_, length)) => length + paper.gap)
+  var least = Int.max_value()
+  for is_swapped in [false, true] {
+    if is_swapped and piece.strip is not none { continue }
+    (width, length) = if is_swapped {
+      (Int(piece.length()), Int(piece.width()))
+    } else {
+      (Int(piece.width()), Int(piece.length()))
+    }
+
+    for at in 0..=rows.size {
+      var after = copy rows
+      if at == rows.size {
+        after.push((width, length))
+      } else {
+        after[at] = (rows[at].0 + paper.gap + width, max(rows[at].1, length))
+      }
+
+      if after[at].0 <= paper.width { least = min(least, least_paper(batch[1..], after)) }
+    }
+  }
+
+  least
+}
+
+type SmallBatch = Int where 1 <= it <= 6
+
+test "no layout in rows is shorter than a small batch's" (count: SmallBatch, seed: u32) {
+  var rng = random.new(seed)
+  sizes = List.filled_by(count, _ => (Side(1 + rng.below(110)), Side(1 + rng.below(110))))
+  batch = batch_of(sizes)
+  expect Layout(pack(batch, paper), paper).length() == least_paper(batch, [])
+}
+
+test "twelve pieces fill three rows exactly, where a first fit needs four" {
+  widths = [40, 40, 40, 16, 16, 16, 16, 16, 16, 16, 16, 16]
+  batch = batch_of(widths.map(width => (Side(width), Side(200))))
+  expect first_fit(batch.map(piece => Item(piece, paper)), :flat, paper).size == 4
+  expect pack(batch, paper).size == 3
+}
+
+test "a large batch takes at most a tenth more paper than its pieces and their gaps cover" {
+  var rng = random.new(1)
+  sizes = List.filled_by(150, _ => (Side(10 + rng.below(80)), Side(10 + rng.below(110))))
+  area = sizes.sum(((width, height)) => (width + paper.gap) * (height + paper.gap))
+  length = Layout(pack(batch_of(sizes), paper), paper).length()
+  expect length * (paper.width + paper.gap) * 100 <= area * 110
 }
