@@ -1,0 +1,41 @@
+// The vector loops that move packed dots. A line has its leftmost dot in its first byte's top bit.
+
+// Adds `count` dots of `from`, starting with its dot `skip`, to `to` from its dot `at` on. Nothing
+// outside those dots is changed or carried over, so neighbors can share a byte.
+pub simd fn overlay(edit to: [u8], at: Size, from: [u8], skip: Size, count: Size) {
+  require at + count <= to.size * 8, skip + count <= from.size * 8
+
+  head = min((8 - at % 8) % 8, count)
+  if head > 0 { to[at / 8] |= few_dots(from, skip, head) >> (at % 8) }
+
+  (first, size) = ((at + head) / 8, (count - head) / 8)
+  if size > 0 {
+    add_shifted(edit to[first..first + size], from[(skip + head) / 8..], (skip + head) % 8)
+  }
+
+  tail = (count - head) % 8
+  if tail > 0 {
+    to[first + size] |= few_dots(from, skip + count - tail, tail)
+  }
+}
+
+// Returns a byte that starts with these dots, and is white after them.
+inline fn few_dots(from: [u8], skip: Size, count: Int) -> u8 {
+  require 0 < count < 8, skip + count <= from.size * 8
+
+  shift = skip % 8
+  var byte = from[skip / 8] <<% shift
+  if shift + count > 8 { byte |= from[skip / 8 + 1] >> (8 - shift) }
+  byte & (u8(0xff) <<% (8 - count))
+}
+
+// Shifting bytes is three times as fast as joining each two into a u16 and shifting that.
+inline fn add_shifted(edit to: [u8], from: [u8], shift: Int) {
+  require 0 <= shift < 8, to.size + Int(shift > 0) <= from.size
+
+  if shift == 0 {
+    for i in 0..to.size { to[i] |= from[i] }
+  } else {
+    for i in 0..to.size { to[i] |= (from[i] <<% shift) | (from[i + 1] >> (8 - shift)) }
+  }
+}
