@@ -30,7 +30,7 @@ Options is cli.Cli {
 
 fn run(options: Options) {
   paper = Roll(options.roll_width, options.dpi, options.gap, options.overlap)
-  drawings = options.scans.flat_map(source => scans.find_drawings(source))
+  drawings = options.scans.flat_map(source => scans.find_drawings(source.path(), source.text()))
   io.write_stdout(report.text(arrange(drawings, paper), drawings))
 }
 

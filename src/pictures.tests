@@ -49,3 +49,30 @@ pub fn Picture.packed(self, padding: Bool = false) -> List<u8> {
 
   bytes
 }
+
+pub fn Picture.file(self, padding: Bool = false) -> List<u8> {
+  concat(["P4\n{@width} {@height}\n", @packed(padding)])
+}
+
+pub fn Picture.crop(self, area: Area) -> Picture {
+  var part = Picture.blank(area.width, area.height)
+  for y in 0..area.height {
+    for x in 0..area.width {
+      if @is_black(area.left + x, area.top + y) { part.blacken(x, y) }
+    }
+  }
+
+  part
+}
+
+// The top edge becomes the right edge.
+pub fn Picture.turned_clockwise(self) -> Picture {
+  var turned = Picture.blank(@height, @width)
+  for y in 0..@height {
+    for x in 0..@width {
+      if @is_black(x, y) { turned.blacken(@height - 1 - y, x) }
+    }
+  }
+
+  turned
+}
