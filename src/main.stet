@@ -2,6 +2,7 @@
 import cli
 import io
 import system
+import ./bands
 import ./layout { Layout }
 import ./packing
 import ./pieces
@@ -12,11 +13,14 @@ import ./units { Dpi, Length }
 
 // Turns and places one-bit drawings across a paper roll.
 data Options {
-  scans: Scans,  // raw PBM (P4) files
+  scans: Scans,        // raw PBM (P4) files
   roll_width: Length,  // the roll's printable width, such as 914mm, 36in or 14400dots
-  dpi: Dpi,  // the dots per inch of the scans and the plotter
+  dpi: Dpi,            // the dots per inch of the scans and the plotter
+  // the PBM file to write, or - for standard output. Without it, only the report is made
+  out: cli.FileOrDash?,
   gap: Length = Length { amount: 5, unit: :millimeters },  // the space left for each cut
   overlap: Length = Length { amount: 10, unit: :millimeters },  // how far strips overlap
+  band_height: bands.BandHeight = 64,  // how many lines are assembled at once
 }
 
 type Scans = List<cli.File> where it.size > 0
@@ -24,14 +28,36 @@ type Scans = List<cli.File> where it.size > 0
 Options is cli.Cli {
   scans as "SCAN",
   roll_width as "--roll LENGTH",
+  out as "-o --out FILE",
+  band_height as "--band-height LINES",
   gap as "--gap LENGTH",
   overlap as "--overlap LENGTH"
 }
 
+type Failure = output_is_a_scan | all_blank | report_lost
+
 fn run(options: Options) {
   paper = Roll(options.roll_width, options.dpi, options.gap, options.overlap)
-  drawings = options.scans.flat_map(source => scans.find_drawings(source.path(), source.text()))
-  io.write_stdout(report.text(arrange(drawings, paper), drawings))
+  if options.out?.path() is some(out) {
+    if options.scans.any(scan => io.is_same_file(scan.path(), out)) {
+      fail Failure.output_is_a_scan
+    }
+  }
+
+  drawings = options.scans.flat_map(scan => scans.find_drawings(scan.path(), scan.text()))
+  plan = arrange(drawings, paper)
+  if plan.rows.is_empty() { fail Failure.all_blank }
+
+  if options.out is some(out) {
+    io.save_or_print(out.path(), add => bands.write(plan, drawings, options.band_height, add))
+  }
+
+  text = report.text(plan, drawings)
+  if options.out?.text() is some("-" | "/dev/stdout" | "/dev/fd/1") {
+    if Stderr.write(text) is :failed(_) { fail Failure.report_lost }
+  } else {
+    io.write_stdout(text)
+  }
 }
 
 fn arrange(drawings: [scans.Drawing], paper: Roll) -> Layout {
@@ -50,6 +76,9 @@ fn main() -> u8 {
   run(options) catch e {
     return match e {
       roll.Problem(problem) => cli.report(cli.invalid("rollplot", problem.message))
+      Failure(:output_is_a_scan) => cli.report(cli.invalid("rollplot", "--out is one of the scans"))
+      Failure(:all_blank) => report_failure("every drawing is blank, so there's nothing to print")
+      Failure(:report_lost) => report_failure("the report couldn't be written")
       scans.BadScan(scan) => report_failure("{scan.name} {scan.problem.message}")
       io.Error(reason) => report_failure("{reason.unquoted()}")
     }

@@ -1,5 +1,8 @@
 // These tests run the real main on a simulated machine.
-import server/scenarios { CommandResult, run_command, write_file }
+import server/scenarios {
+  CommandResult, check_all_or_nothing, read_file_bytes, run_command, write_file,
+}
+import ./pictures { Picture }
 
 fn with_tool(scene: fn()) { scenarios.run(main, autostart: false, scene) }
 
@@ -63,6 +66,7 @@ table Mistake   | arguments: Str     | message: Str {
   no_unit       | "--roll 914"       | "a length such as 914mm"
   no_width      | "--roll 0.01mm"    | "--roll has to come to between 1 and"
   no_resolution | "--dpi 0"          | "--dpi"
+  no_band       | "--band-height 0"  | "has to be at least 1"
   large_gap     | "--gap 99999999in" | "--gap can't come to more than"
   small_overlap | "--overlap 2dots"  | "--overlap has to come to at least 3 dots"
   large_overlap | "--overlap 21dots" | "--overlap can't be more than half"
@@ -74,5 +78,49 @@ test "impossible options are refused" with scenarios {
     outcome = plot("{mistake.arguments} a.pbm")
     expect outcome.exit_code == 2 and outcome.stdout == ""
     expect outcome.stderr.contains(mistake.message)
+  })
+}
+
+test "a drawing is trimmed, turned clockwise and printed" with scenarios {
+  with_tool(() => {
+    // An L, three dots high and two wide.
+    write_file("a.pbm", concat(["P4 8 5 ", [0, 0x10, 0x10, 0x18, 0]]))
+    expect plot("a.pbm --roll 16dots --out roll.pbm").exit_code == 0
+    expect read_file_bytes("roll.pbm")
+      == concat(["P4\n16 6\n", [0, 0, 0, 0, 0xe0, 0, 0x80, 0, 0, 0, 0, 0]])
+  })
+}
+
+test "the report goes to standard error when the roll goes to standard output" with scenarios {
+  with_tool(() => {
+    write_file("a.pbm", concat(["P4 8 1 ", [0x80]]))
+    expect plot("a.pbm --roll 10dots --gap 0mm --out -").stderr
+      == plot("a.pbm --roll 10dots --gap 0mm").stdout
+  })
+}
+
+test "the output can't replace a scan" with scenarios {
+  with_tool(() => {
+    write_file("a.pbm", "P4 8 1 x")
+    expect plot("a.pbm --out ./a.pbm").exit_code == 2
+    expect read_file_bytes("a.pbm") == copy "P4 8 1 x".bytes
+  })
+}
+
+test "a batch of blank drawings writes nothing" with scenarios {
+  with_tool(() => {
+    write_file("a.pbm", "P4 1 1 x")
+    expect plot("a.pbm -o roll.pbm")
+      == failure("every drawing is blank, so there's nothing to print")
+    expect read_file_bytes("roll.pbm") is none
+  })
+}
+
+test "whatever fails, the output is the old file or the whole new one" with scenarios {
+  with_tool(() => {
+    write_file("a.pbm", Picture.noise(50, 20, 1).file())
+    write_file("b.pbm", Picture.noise(15, 50, 2).file())
+    write_file("roll.pbm", "yesterday's roll")
+    check_all_or_nothing("--roll 40dots --dpi 10 --overlap 5dots a.pbm b.pbm -o roll.pbm")
   })
 }

@@ -16,6 +16,8 @@ pub fn line_size(dots: Size) -> Size { (dots + 7) / 8 }
 
 pub fn Header.raster_size(self) -> Int { line_size(@width) * @height }
 
+pub fn header_text(width: Side, height: Size) -> Text { "P4\n{width} {height}\n" }
+
 // Reads up to the first byte of a picture's dots. A file can hold several pictures, one after
 // another, so this returns none if there's only white space left.
 pub fn read_header<E>(next_byte: fn() -> u8? fails E) -> Header? {
