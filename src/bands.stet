@@ -1,6 +1,8 @@
 // Assembles the output, a band of lines at a time.
 import ./layout { Layout, Row }
+import ./marks
 import ./pbm
+import ./roll { Roll }
 import ./scans { Drawing }
 import ./window { Window }
 
@@ -22,7 +24,8 @@ pub fn write<E>(plan: Layout, drawings: [Drawing], band_height: BandHeight, add:
     var windows = open_windows(row, plan)
     for y in row.start..row.end {
       edit line = band[filled..filled + line_size]
-      paint_line(row, edit windows, drawings, y, edit line)
+      line.fill(0)
+      paint_line(row, plan.paper, edit windows, drawings, y, edit line)
       filled += line_size
       if filled == band.size {
         add(band)
@@ -43,13 +46,21 @@ fn open_windows(row: Row, plan: Layout) -> List<Window> {
 }
 
 // A line depends only on `y`, and not on the band that it's in.
-fn paint_line(row: Row, edit windows: [Window], drawings: [Drawing], y: Size, edit line: [u8]) {
-  line.fill(0)
+fn paint_line(
+  row: Row,
+  paper: Roll,
+  edit windows: [Window],
+  drawings: [Drawing],
+  y: Size,
+  edit line: [u8],
+) {
   for i, placement in row.placements {
     piece = placement.piece
     drawing_y = y - placement.top - piece.mark_margin()
     if 0 <= drawing_y < piece.drawing_length() {
       windows[i].paint(drawings[piece.drawing], drawing_y, edit line, placement.left)
+    } else {
+      marks.paint(placement, paper, y, edit line)
     }
   }
 }
