@@ -2,6 +2,7 @@
 import server/scenarios {
   CommandResult, check_all_or_nothing, read_file_bytes, run_command, write_file,
 }
+import ./cutting
 import ./pictures { Picture }
 
 fn with_tool(scene: fn()) { scenarios.run(main, autostart: false, scene) }
@@ -123,4 +124,65 @@ test "whatever fails, the output is the old file or the whole new one" with scen
     write_file("roll.pbm", "yesterday's roll")
     check_all_or_nothing("--roll 40dots --dpi 10 --overlap 5dots a.pbm b.pbm -o roll.pbm")
   })
+}
+
+type Margin = Int where 0 <= it <= 9
+type Extent = Int where 1 <= it <= 75
+type RollWidth = Int where 20 <= it <= 90
+type Overlap = Int where 3 <= it <= 10
+data Sketch { left: Margin, top: Margin, width: Extent, height: Extent, seed: u8 }
+type Sketches = List<Sketch> where 1 <= it.size <= 5
+
+// Noise, with white margins around it and at least one black dot.
+fn Sketch.scan(self) -> Picture {
+  noise = Picture.noise(@width, @height, @seed)
+  var scan = Picture.blank(@left + @width + @top, @top + @height + @left)
+  for y in 0..@height {
+    for x in 0..@width {
+      if noise.is_black(x, y) or x + y == 0 { scan.blacken(@left + x, @top + y) }
+    }
+  }
+
+  scan
+}
+
+fn check_batch(sketches: [Sketch], width: RollWidth, gap: Margin, overlap: Overlap, band: Extent) {
+  var command = "--roll {width}dots --dpi 10 --gap {gap}dots --overlap {overlap}dots"
+  for i, sketch in sketches {
+    write_file("{i}.pbm", sketch.scan().file(padding: true))
+    command.add(" {i}.pbm")
+  }
+
+  outcome = run_command("{command} -o roll.pbm --band-height {band}")
+  expect outcome.exit_code == 0
+  file = read_file_bytes("roll.pbm") else panic("there's no output")
+  for other_band in [1, Int.max_value()] {
+    expect run_command("{command} -o other.pbm --band-height {other_band}") == outcome
+    expect read_file_bytes("other.pbm") == file
+  }
+
+  sheets = cutting.cut_up(cutting.read_roll(file), outcome.stdout)
+  for i, sketch in sketches {
+    drawing = sketch.scan().trimmed()
+    its_sheets = sheets.filter(sheet => sheet.name == "{i}.pbm")
+    expect (its_sheets.size > 1) == (drawing.width > width and drawing.height > width)
+    expect cutting.reassemble(its_sheets) == drawing
+  }
+}
+
+test "cutting up the roll as the report says gives back every drawing, for any band height" (
+  sketches: Sketches,
+  width: RollWidth,
+  gap: Margin,
+  overlap: Overlap,
+  band: Extent,
+) with scenarios {
+  with_tool(() => check_batch(sketches, width, gap, overlap, band))
+}
+
+test "a batch with upright, turned and split drawings, with and without gaps" with scenarios {
+  sizes = [(75, 46), (46, 75), (60, 9), (9, 60), (5, 5), (1, 1), (31, 32), (13, 17)]
+  sketches = sizes.map(((width, height)) => Sketch { left: 3, top: 2, width, height, seed: 7 })
+  gap = each(0, 3)
+  with_tool(() => check_batch(sketches, 31, gap, 6, 7))
 }

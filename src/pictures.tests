@@ -76,3 +76,7 @@ pub fn Picture.turned_clockwise(self) -> Picture {
 
   turned
 }
+
+pub fn Picture.trimmed(self) -> Picture { @crop(@inked_area() else panic("it's blank")) }
+
+pub fn Picture.black_count(self) -> Int { @dots.count(is_black => is_black) }

@@ -1,0 +1,94 @@
+// Does what the office does: follows a report to cut up a roll, and joins the strips by their
+// marks. It uses only the report's text and the roll's dots.
+import ./geometry { Area }
+import ./pictures { Picture }
+
+// A piece of paper that's been cut out, and what the report says is on it.
+pub data Sheet { name: Text, strip_number: Int?, is_turned: Bool, paper: Picture }
+
+fn numbers(line: Str) -> List<Int> {
+  line.replace(",", " ").words().filter_map(word => word.to_int())
+}
+
+// Reads the 8 of "0.8 mm (8 dots)".
+fn dots_in(line: Str) -> Int { numbers(line.cut('(').1 else panic("no dots in {line}"))[0] }
+
+pub fn read_roll(file: [u8]) -> Picture {
+  [magic, sizes, dots] = file.split_n('\n', 3) else panic("the roll has no header")
+  [width, height] = numbers(sizes.utf8_lossy()) else panic("the roll has no size")
+  line_size = width.ceil_div(8)
+  var picture = Picture.blank(width, height)
+  for y in 0..height {
+    for x in 0..width {
+      if (dots[y * line_size + x / 8] >> (7 - x % 8)) & 1 == 1 { picture.blacken(x, y) }
+    }
+  }
+
+  expect magic == "P4".bytes and picture.file() == file
+  picture
+}
+
+pub fn cut_up(roll: Picture, report: Str) -> List<Sheet> {
+  paragraphs = report.split_text("\n\n")
+  expect dots_in(paragraphs[0].lines()[0]) == roll.width
+  expect dots_in(paragraphs[0].lines()[1]) == roll.height
+
+  var sheets = List<Sheet>(), top = 0
+  for paragraph in paragraphs[1..] {
+    end = dots_in(paragraph.lines()[0])
+    var left = 0
+    for entry in paragraph.replace("\n    ", ";").lines()[1..] {
+      lines = entry.split(';').list()
+      right = lines.first_where(line => line.starts_with("cut along")).map(line => dots_in(line))
+        else roll.width
+      height = lines.first_where(line => line.starts_with("cut off")).map(line => dots_in(line))
+        else end - top
+      sheets.push(Sheet {
+        name: lines[0].trim().cut(',').0,
+        strip_number: numbers(lines[0]).first(),
+        is_turned: lines[0].ends_with("turned clockwise"),
+        paper: roll.crop(Area { left, top, width: right - left, height }),
+      })
+
+      left = right
+    }
+
+    top = end
+  }
+
+  // The scraps that are left over are blank.
+  expect top == roll.height
+  expect sheets.sum(sheet => sheet.paper.black_count()) == roll.black_count()
+  sheets
+}
+
+// Returns the drawing that these sheets make up, trimmed and upright. The marks have to be crosses
+// of three dots, as they are at a low resolution.
+pub fn reassemble(sheets: [Sheet]) -> Picture {
+  expect sheets.all(sheet => sheet.is_turned == sheets[0].is_turned)
+  drawing = if sheets.size == 1 { sheets[0].paper.trimmed() } else { join(sheets).trimmed() }
+  if not sheets[0].is_turned { return drawing }
+  drawing.turned_clockwise().turned_clockwise().turned_clockwise()
+}
+
+// Lays each strip's first cross on the last cross of the strip before, and cuts off the marks.
+fn join(sheets: [Sheet]) -> Picture {
+  strips = sheets.sorted_by(sheet => sheet.strip_number else 0).map(sheet => sheet.paper.trimmed())
+  var joined = Picture.blank(strips.sum(strip => strip.width), strips[0].height - 8), last_cross = 0
+  for i, strip in strips {
+    crosses = List.filled_by(strip.width, x => x).filter(x => strip.is_black(x, 0))
+    expect crosses.size == if i == 0 or i == strips.size - 1 { 1 } else { 2 }
+    expect crosses.all(x => strip.is_black(x, strip.height - 1))
+    expect strip.height == strips[0].height
+
+    left = if i == 0 { 0 } else { last_cross - crosses[0] }
+    last_cross = left + crosses[crosses.size - 1]
+    for y in 0..joined.height {
+      for x in 0..strip.width {
+        if strip.is_black(x, y + 4) { joined.blacken(left + x, y) }
+      }
+    }
+  }
+
+  joined
+}
