@@ -69,6 +69,11 @@ fn Window.load_turned(edit self, drawing: Drawing, column: Size) {
       block = scans.Block { top, count, first_byte: first / 8, size: pbm.line_size(columns) }
       raster.read(block, edit tiles[(tile_height - count) * tiles_stride..], tiles_stride)
       for y in 0..columns by tile_width {
+        // Each of a tile's lines is far from the last, so the processor can't guess the next ones.
+        for next in y + tile_width..min(y + 2 * tile_width, columns) {
+          @lines.prefetch(next * @stride + x / 8)
+        }
+
         bits.turn_tile(tiles[y / 8..], tiles_stride, edit @lines[y * @stride + x / 8..], @stride)
       }
     }
