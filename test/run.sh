@@ -24,6 +24,25 @@ printf 'P4\n8 2\n\377\200' > a.pbm
 expect_exit 0 plot a.pbm
 expect_text out '8 x 2 dots'
 
+expect_exit 0 plot a.pbm --out roll.pbm
+printf 'P4\n16 4\n\0\0\377\0\200\0\0\0' | cmp - roll.pbm
+
+# Standard output gets only the roll, however it's named.
+for name in - /dev/stdout; do
+  expect_exit 0 plot a.pbm --out "$name"
+  cmp out roll.pbm
+  expect_text err 'Paper length'
+done
+
+ln -s a.pbm link.pbm
+expect_exit 2 plot a.pbm --out link.pbm
+expect_text err 'one of the scans'
+
+# A batch can have more files than may be open at once, even in one row.
+for number in $(seq 300); do cp a.pbm "many-$number.pbm"; done
+(ulimit -n 64 && expect_exit 0 plot --roll 3000dots many-*.pbm --out roll.pbm)
+expect_text out 'Paper length: 0.4 mm'
+
 # A scan is read more than once, so it can't be a pipe.
 mkfifo pipe.pbm
 expect_exit 1 plot pipe.pbm

@@ -1,0 +1,112 @@
+#!/usr/bin/env python3
+"""Plots about 300 MB of scans with the built program, $PROGRAM, and checks every dot of the roll
+against the scans and the report. The turned drawings are too large for one window."""
+import filecmp
+import os
+import random
+import re
+import subprocess
+
+ROLL_WIDTH = 21_601
+OVERLAP = 236  # 10 mm at 600 dpi
+MARK_SIZE = 118  # 5 mm
+MARK_STROKE = 4
+
+# The trimmed size of each drawing, and how many pieces it should become.
+DRAWINGS = {
+    "upright.pbm": (19_867, 28_087, 1),
+    "turned.pbm": (45_001, 19_867, 1),
+    "split.pbm": (23_003, 42_005, 2),
+    "small.pbm": (4_961, 1_507, 1),
+    "thin.pbm": (3, 25_000, 1),
+}
+LEFT, TOP, RIGHT, BOTTOM = 101, 37, 58, 11  # Each scan's blank margins.
+
+# For each bit of a byte, a table that turns bytes into the digits 0 and 1.
+DIGITS = [bytes(48 + (byte >> 7 - bit & 1) for byte in range(256)) for bit in range(8)]
+
+
+class Picture:
+    """Gives runs of dots as integers, with the first dot in the highest bit."""
+
+    def __init__(self, path):
+        with open(path, "rb") as file:
+            assert file.readline() == b"P4\n"
+            self.width, self.height = map(int, file.readline().split())
+            self.dots = file.read()
+        self.stride = (self.width + 7) // 8
+        assert len(self.dots) == self.stride * self.height
+
+    def line(self, y, left, width):
+        whole = int.from_bytes(self.dots[y * self.stride : (y + 1) * self.stride], "big")
+        return whole >> self.stride * 8 - left - width & (1 << width) - 1
+
+    def columns_upward(self, left, top, width, height):
+        for x in range(left, left + width):
+            if x == left or x % 8 == 0:
+                start = top * self.stride + x // 8
+                column = self.dots[start : start + height * self.stride : self.stride][::-1]
+            yield int(column.translate(DIGITS[x % 8]), 2)
+
+    def black_count(self):
+        return sum(self.line(y, 0, self.stride * 8).bit_count() for y in range(self.height))
+
+
+def write_scan(name, width, height):
+    rng = random.Random(name)
+    full_width = LEFT + width + RIGHT
+    stride = (full_width + 7) // 8
+    with open(name, "wb") as file:
+        file.write(b"P4\n%d %d\n" % (full_width, TOP + height + BOTTOM) + bytes(TOP * stride))
+        for y in range(height):
+            dots = (1 << width) - 1 if y in (0, height - 1) else rng.getrandbits(width)
+            file.write((dots << stride * 8 - LEFT - width).to_bytes(stride, "big"))
+        file.write(bytes(BOTTOM * stride))
+
+
+def plot(*options, stdout=subprocess.PIPE):
+    command = [os.environ["PROGRAM"], "--roll", f"{ROLL_WIDTH}dots", "--dpi", "600", *options]
+    return subprocess.run(command + list(DRAWINGS), stdout=stdout, stderr=subprocess.PIPE, check=True)
+
+
+for name, (width, height, _) in DRAWINGS.items():
+    write_scan(name, width, height)
+
+report = plot("-o", "roll.pbm").stdout
+for band_height in ("1", "1001"):
+    with open("other.pbm", "wb") as other:
+        assert plot("-o", "-", "--band-height", band_height, stdout=other).stderr == report
+    assert filecmp.cmp("roll.pbm", "other.pbm", shallow=False), f"bands of {band_height} differ"
+
+roll = Picture("roll.pbm")
+assert roll.width == ROLL_WIDTH
+assert re.search(rf"Paper length: .* \({roll.height} dots\)", report.decode())
+entries = re.findall(
+    r"  (\S+?),.* (upright|turned clockwise)\n"
+    r" +(\d+) x (\d+) dots from (\d+), (\d+) in the scan to (\d+), (\d+) on the roll",
+    report.decode(),
+)
+assert {turn for _, turn, *_ in entries} == {"upright", "turned clockwise"}
+
+black_count = 0
+for name, (full_width, full_height, piece_count) in DRAWINGS.items():
+    scan = Picture(name)
+    pieces = [(turn, *map(int, numbers)) for named, turn, *numbers in entries if named == name]
+    assert len(pieces) == piece_count, f"{name} is in {len(pieces)} pieces"
+    area = 0
+    for turn, width, height, left, top, roll_x, roll_y in pieces:
+        if turn == "upright":
+            across, along = width, height
+            lines = (scan.line(y, left, width) for y in range(top, top + height))
+        else:
+            across, along = height, width
+            lines = scan.columns_upward(left, top, width, height)
+        for y, dots in enumerate(lines):
+            assert roll.line(roll_y + y, roll_x, across) == dots, f"{name} differs in line {y}"
+            black_count += dots.bit_count()
+        area += width * height
+    assert area - (piece_count - 1) * OVERLAP * along == full_width * full_height
+
+# Nothing else is printed, but for the two crosses on each of the two strips.
+cross = 2 * MARK_SIZE * MARK_STROKE - MARK_STROKE**2
+assert roll.black_count() == black_count + 4 * cross
