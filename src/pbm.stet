@@ -8,6 +8,7 @@ pub data Header { width: Side, height: Side }
 pub table Problem | message: Str {
   not_pbm         | "isn't a raw PBM (P4) picture"
   bad_size        | "needs a width and a height from 1 to 2147483647"
+  not_a_file      | "has to be an ordinary file, since a scan is read more than once"
   cut_short       | "is cut short"
 }
 

@@ -31,8 +31,10 @@ pub data BadScan { name: Text, problem: pbm.Problem }
 
 pub fn find_drawings(path: Path, file_name: Str) -> List<Drawing> {
   file = io.open(path)
+  stat = file.stat()
+  if stat.kind is not :file { fail BadScan { name: file_name, problem: :not_a_file } }
+
   file.fail_if_changed(() => {
-    stat = file.stat()
     var drawings = List<Drawing>(), at: Size = 0
     loop {
       name = if drawings.is_empty() { "{file_name}" } else { "{file_name}#{drawings.size + 1}" }

@@ -46,7 +46,7 @@ expect_text out 'Paper length: 0.4 mm'
 # A scan is read more than once, so it can't be a pipe.
 mkfifo pipe.pbm
 expect_exit 1 plot pipe.pbm
-expect_text err 'pipe.pbm'
+expect_text err 'pipe.pbm has to be an ordinary file'
 
 expect_exit 0 "$PROGRAM" --help
 expect_text out usage
