@@ -1,6 +1,7 @@
 // The command line, the messages and the exit codes.
 import cli
 import io
+import sockets
 import system
 import ./bands
 import ./layout { Layout }
@@ -13,11 +14,10 @@ import ./units { Dpi, Length }
 
 // Turns and places one-bit drawings across a paper roll.
 data Options {
-  scans: Scans,        // raw PBM (P4) files
+  scans: Scans,  // raw PBM (P4) files
   roll_width: Length,  // the roll's printable width, such as 914mm, 36in or 14400dots
-  dpi: Dpi,            // the dots per inch of the scans and the plotter
-  // the PBM file to write, or - for standard output. Without it, only the report is made
-  out: cli.FileOrDash?,
+  dpi: Dpi,  // the dots per inch of the scans and the plotter
+  out: cli.FileOrDash?,  // where to write the roll, as PBM
   gap: Length = Length { amount: 5, unit: :millimeters },  // the space left for each cut
   overlap: Length = Length { amount: 10, unit: :millimeters },  // how far strips overlap
   band_height: bands.BandHeight = 64,  // how many lines are assembled at once
@@ -48,9 +48,7 @@ fn run(options: Options) {
   plan = arrange(drawings, paper)
   if plan.rows.is_empty() { fail Failure.all_blank }
 
-  if options.out is some(out) {
-    io.save_or_print(out.path(), add => bands.write(plan, drawings, options.band_height, add))
-  }
+  if options.out is some(out) { write_roll(out.path(), plan, drawings, options.band_height) }
 
   text = report.text(plan, drawings)
   if options.out?.text() is some("-" | "/dev/stdout" | "/dev/fd/1") {
@@ -67,6 +65,15 @@ fn arrange(drawings: [scans.Drawing], paper: Roll) -> Layout {
   }
 
   Layout(packing.pack(batch, paper), paper)
+}
+
+// Ctrl-C cancels the save, so that its huge temporary file is removed before the program ends.
+fn write_roll(out: Path?, plan: Layout, drawings: [scans.Drawing], band_height: bands.BandHeight) {
+  (_, received) = sockets.until_signal([:int, :term, :hup], 5s, () => {
+    io.save_or_print(out, add => bands.write(plan, drawings, band_height, add))
+  })
+
+  if received is some(signal) { Signals.exit_with_signal(signal) }
 }
 
 fn report_failure(message: Str) -> u8 { io.report(1, "rollplot: {system.unquoted_line(message)}") }
