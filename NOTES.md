@@ -19,3 +19,21 @@ SPEC.md is a brief, and leaves these to be decided.
 5. No cut in the report goes through a drawing or a joining mark.
 6. The output is identical for any band height.
 7. A run that fails never damages my scans, or leaves half an output file.
+
+## Other rules
+- Every picture in a PBM file is a drawing. The report calls the later ones `name#2`, `name#3` and so
+  on. Any other data after a picture, apart from white space, is refused.
+- A scan has to be an ordinary file, and from 1 to 2,147,483,647 dots each way, as in Netpbm.
+- One bad scan stops the whole batch, before anything is written.
+- A blank drawing is named in the report and takes no paper.
+- A length has at most four decimal places, and is rounded down to whole dots.
+- A turn is always a quarter turn clockwise. A whole drawing is left upright if its row has room.
+- The paper starts and ends with half a gap. There's no margin at the roll's sides.
+- A drawing is split in the direction whose strips take less paper, counting a row for each strip.
+  On a tie it's the one with fewer strips, and then upright.
+- Strips are numbered from left to right as they're printed. All but the last are as wide as the
+  roll. Each is printed even if it has no ink, and the last may be placed before the others.
+- A joining mark is a cross of 5 mm, or the overlap's width if that's less, and at least 3 dots. Marks
+  go above and below a strip, never on the drawing.
+- If a run fails while the roll is going to standard output or a pipe, part of it may have been sent.
+  Only the exit code shows that.

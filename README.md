@@ -1,3 +1,71 @@
 # rollplot
 
-Turns and places one-bit drawings across a paper roll. So far it lists the drawings in PBM files.
+Lays out a batch of black-and-white scans on a paper roll. It trims their blank margins, turns some
+sideways to save paper, and places them in rows that are easy to cut apart. A drawing that's too wide
+either way becomes overlapping strips with joining marks. It writes the roll as one picture, and
+reports the paper length and where to cut.
+
+## Running it
+Scans and output are raw PBM (P4) files. This builds the program, makes two striped scans, and plots
+them:
+
+    stet build -o tmp/rollplot
+    cd tmp
+    { echo P4 8000 2000; yes | head -c 2000000; } > plan.pbm
+    { echo P4 2400 1200; yes | head -c 360000; } > detail.pbm
+    ./rollplot --roll 24in --dpi 400 --out roll.pbm plan.pbm detail.pbm
+
+It prints:
+
+    Roll width: 609.6 mm (9600 dots) at 400 dpi
+    Paper length: 157.2 mm (2476 dots)
+
+    Row 1: cut across the roll at 157.2 mm (2476 dots)
+      plan.pbm, upright
+        7998 x 2000 dots from 1, 0 in the scan to 0, 39 on the roll
+        cut along the row at 510.3 mm (8037 dots) from the left
+        cut off its end at 132.0 mm (2078 dots) from the start of the row
+      detail.pbm, turned clockwise
+        2398 x 1200 dots from 1, 0 in the scan to 8076, 39 on the roll
+        cut along the row at 591.5 mm (9315 dots) from the left
+
+Cut the rows off first, then cut along each row, and then cut off the ends. To join two strips, lay
+the crosses of one on the crosses of the other.
+
+| Option | Meaning |
+|-|-|
+| `--roll LENGTH` | The roll's printable width. A length needs a unit, as in `914mm`, `36in` or `14400dots`. |
+| `--dpi N` | The resolution of the scans and the plotter. |
+| `-o`, `--out FILE` | Where to write the roll. With `-` it goes to standard output, and the report to standard error. Without this option, only the report is made. |
+| `--gap LENGTH` | The space between drawings, with the cut down its middle. It's 5 mm by default. |
+| `--overlap LENGTH` | How far strips overlap, from 3 dots to half of the roll. It's 10 mm by default. |
+| `--band-height LINES` | How many lines are assembled at once. It's 64 by default. |
+
+It exits with 2 for a mistake in the command line, and with 1 if a scan is damaged, every drawing is
+blank, or a file can't be read or written.
+
+Drawings stay packed and on the disk, and are read a part at a time. On one core of a recent Xeon,
+with the file in the cache and the output discarded, a scan of 40,000 by 200,000 dots (1 GB) takes
+about 0.6 s upright. Turned, it takes about 1.4 s and 65 MB of memory.
+
+## What's proved
+These are about the layout, given the size of each drawing after trimming.
+- A drawing that fits the roll either way stays in one piece.
+- A drawing's pieces cover all of it, and each fits the roll.
+- No two pieces get the same dot of paper, counting the space for their joining marks.
+- No cut goes through a piece or that space.
+
+## What's checked on every run
+Before anything is written, it checks that the layout has each piece exactly once, and that no row is
+wider than the roll. A run also fails if a scan's size or time has changed when it's read again.
+
+## What's only tested
+- Reading scans, trimming, the vector shifts and transposes, the marks and the report's text. So it's
+  tested, and not proved, that the dots land where the layout says, with none lost, scaled or
+  mirrored. One test cuts up generated rolls as their reports say, joins the strips by their marks,
+  and compares the result with the scans. test/large.py checks every dot of 300 MB of scans.
+- The output is identical for any band height.
+- Up to 12 pieces get the shortest possible layout in rows, which is compared with a full search for
+  up to 6. Larger batches get a good layout, but not always the shortest.
+- After a failure, a kill or a power cut, the output file is the old one or the whole new one, and
+  it never replaces a scan.
