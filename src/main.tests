@@ -63,14 +63,16 @@ test "a missing scan is refused" with scenarios {
   })
 }
 
-table Mistake   | arguments: Str     | message: Str {
-  no_unit       | "--roll 914"       | "a length such as 914mm"
-  no_width      | "--roll 0.01mm"    | "--roll has to come to between 1 and"
-  no_resolution | "--dpi 0"          | "--dpi"
-  no_band       | "--band-height 0"  | "has to be at least 1"
-  large_gap     | "--gap 99999999in" | "--gap can't come to more than"
-  small_overlap | "--overlap 2dots"  | "--overlap has to come to at least 3 dots"
-  large_overlap | "--overlap 21dots" | "--overlap can't be more than half"
+table Mistake   | arguments: Str         | message: Str {
+  no_unit       | "--roll 914"           | "a length such as 914mm"
+  no_width      | "--roll 0.01mm"        | "--roll has to come to between 1 and"
+  large_width   | "--roll 99999999in"    | "--roll has to come to between 1 and"
+  no_resolution | "--dpi 0"              | "--dpi"
+  no_band       | "--band-height 0"      | "has to be at least 1"
+  large_gap     | "--gap 99999999in"     | "--gap can't come to more than"
+  small_overlap | "--overlap 2dots"      | "--overlap has to come to at least 3 dots"
+  huge_overlap  | "--overlap 99999999in" | "--overlap can't be more than half"
+  large_overlap | "--overlap 21dots"     | "--overlap can't be more than half"
 }
 
 test "impossible options are refused" with scenarios {
