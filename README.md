@@ -46,7 +46,8 @@ blank, or a file can't be read or written.
 
 Drawings stay packed and on the disk, and are read a part at a time. On one core of a recent Xeon,
 with the file in the cache and the output discarded, a scan of 40,000 by 200,000 dots (1 GB) takes
-about 0.6 s upright. Turned, it takes about 1.4 s and 65 MB of memory.
+about 0.6 s upright. Turned, it takes about 1.6 s and 65 MB of memory. A band takes a bit for each of
+its dots, so a very tall one needs more.
 
 ## What's proved
 These are about the layout, given the size of each drawing after trimming.
