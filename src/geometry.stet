@@ -18,3 +18,12 @@ pub fn Area.bottom(self) -> Int { @top + @height }
 pub spec fn Area.has(self, x: Int, y: Int) -> Bool {
   @left <= x < @left + @width and @top <= y < @top + @height
 }
+
+// Returns the smallest rectangle that holds both, where none is an empty one.
+pub fn enclosing(first: Area?, second: Area?) -> Area? {
+  a = first else return second
+  b = second else return first
+  (left, top) = (min(a.left, b.left), min(a.top, b.top))
+  (right, bottom) = (max(a.right(), b.right()), max(a.bottom(), b.bottom()))
+  Area { left, top, width: right - left, height: bottom - top }
+}

@@ -70,14 +70,14 @@ fn find_picture(file: io.File, at: Size) -> (pbm.Header, Size)? {
 fn find_ink(file: io.File, header: pbm.Header, raster_at: Size) -> Area? {
   line_size = pbm.line_size(header.width)
   lines_at_once = min(chunk_size.ceil_div(line_size), header.height)
-  var trimmer = trim.Trimmer(header.width), chunk = List.filled(lines_at_once * line_size, u8(0))
+  var inked_area: Area? = none, chunk = List.filled(lines_at_once * line_size, u8(0))
   for top in 0..header.height by lines_at_once {
     edit lines = chunk[..min(lines_at_once, header.height - top) * line_size]
     read_fully(file, raster_at + top * line_size, edit lines)
-    trimmer.add(lines)
+    inked_area = geometry.enclosing(inked_area, trim.inked_area(edit lines, header.width, top))
   }
 
-  trimmer.inked_area()
+  inked_area
 }
 
 // The file is only open for this call, since a batch can have more files than may be open at once.

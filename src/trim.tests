@@ -3,6 +3,17 @@ import ./pictures { Picture }
 type Width = Int where 1 <= it <= 600
 type Height = Int where 1 <= it <= 12
 
+fn trimmed(picture: Picture, lines_at_once: Height, padding: Bool) -> Area? {
+  line_size = pbm.line_size(picture.width)
+  var lines = picture.packed(padding), area: Area? = none
+  for top in 0..picture.height by lines_at_once {
+    edit part = lines[top * line_size..min(top + lines_at_once, picture.height) * line_size]
+    area = geometry.enclosing(area, inked_area(edit part, picture.width, top))
+  }
+
+  area
+}
+
 test "trimming takes all of the white margins, and nothing else" (
   width: Width,
   height: Height,
@@ -13,25 +24,19 @@ test "trimming takes all of the white margins, and nothing else" (
   var picture = Picture.blank(width, height)
   for (x, y) in dots { picture.blacken(Int(x) % width, Int(y) % height) }
 
-  var trimmer = Trimmer(width)
-  for lines in picture.packed(padding).chunks(lines_at_once * pbm.line_size(width)) {
-    trimmer.add(lines)
-  }
-
-  expect trimmer.inked_area() == picture.inked_area()
+  expect trimmed(picture, lines_at_once, padding) == picture.inked_area()
 }
 
 test "one speck is kept, wherever it is" {
-  for x in 0..70 {
-    var picture = Picture.blank(70, 3), trimmer = Trimmer(70)
+  width = each(70, 256, 523)
+  for x in 0..width {
+    var picture = Picture.blank(width, 3)
     picture.blacken(x, x % 3)
-    trimmer.add(picture.packed(padding: true))
-    expect trimmer.inked_area() == Area { left: x, top: x % 3, width: 1, height: 1 }
+    expect trimmed(picture, 3, true) == Area { left: x, top: x % 3, width: 1, height: 1 }
   }
 }
 
 test "padding bits aren't ink" {
-  var trimmer = Trimmer(9)
-  trimmer.add([0, 0x7f, 0, 0x7f])
-  expect trimmer.inked_area() is none
+  var lines: List<u8> = [0, 0x7f, 0, 0x7f]
+  expect inked_area(edit lines, 9, 0) is none
 }
