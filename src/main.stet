@@ -1,5 +1,6 @@
 // The command line, the messages and the exit codes.
 import cli
+import cores
 import io
 import sockets
 import system
@@ -11,6 +12,9 @@ import ./report
 import ./roll { Roll }
 import ./scans
 import ./units { Dpi, Length }
+
+// More would only wait for the output, and each takes memory and open files.
+const max_cores = 8
 
 // Turns and places one-bit drawings across a paper roll.
 data Options {
@@ -44,7 +48,8 @@ fn run(options: Options) {
     }
   }
 
-  drawings = options.scans.flat_map(scan => scans.find_drawings(scan.path(), scan.text()))
+  cores.at_most(max_cores)
+  drawings = scans.trim_all(options.scans.flat_map(file => scans.find(file.path(), file.text())))
   plan = arrange(drawings, paper)
   if plan.rows.is_empty() { fail Failure.all_blank }
 

@@ -25,7 +25,7 @@ pub fn text(plan: Layout, drawings: [Drawing]) -> Text {
 }
 
 // A file's name could have a line break in it, and pass for a cut.
-fn safe_name(drawing: Drawing) -> Text { printf.replace_control_chars(drawing.name) }
+fn safe_name(drawing: Drawing) -> Text { printf.replace_control_chars(drawing.scan.name) }
 
 fn place_text(placement: Placement, drawing: Drawing) -> Text {
   piece = placement.piece

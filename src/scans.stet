@@ -1,4 +1,5 @@
 // Finds the drawings in the scan files. Their dots stay on the disk until they're needed.
+import cores
 import io
 import ./geometry { Area }
 import ./pbm
@@ -10,18 +11,23 @@ const chunk_size = 256 * 1024
 // Reading past this many unwanted bytes takes about as long as starting another read.
 const max_skipped = 2048
 
-pub type Drawing {
+// About how much of a picture one core trims before it takes another share.
+const share_size = 8 << 20
+
+// One picture in a scan file.
+pub type Scan {
   // The file's name, with "#2" and so on after it for the later pictures in one file.
   pub readonly name: Text,
-  // What's left after trimming, or none if the drawing is blank.
-  pub readonly inked_area: Area?,
   path: Path,
   stat: io.Stat,
+  header: pbm.Header,
   raster_at: Size,
-  line_size: Size,
 }
 
-// A drawing's dots, in its open file.
+// `inked_area` is what's left after trimming, or none if the drawing is blank.
+pub type Drawing { pub readonly scan: Scan, pub readonly inked_area: Area? }
+
+// A scan's dots, in its open file.
 pub type Raster { file: io.File, at: Size, line_size: Size }
 
 // `size` bytes from each of `count` lines.
@@ -29,24 +35,26 @@ pub data Block { top: Size, count: Size, first_byte: Size, size: Size }
 
 pub data BadScan { name: Text, problem: pbm.Problem }
 
-pub fn find_drawings(path: Path, file_name: Str) -> List<Drawing> {
+// Some lines of the scan at this position in the batch.
+data Share { scan: Size, top: Size, bottom: Size }
+
+// Reads only the pictures' headers.
+pub fn find(path: Path, file_name: Str) -> List<Scan> {
   file = io.open(path)
   stat = file.stat()
   if stat.kind is not :file { fail BadScan { name: file_name, problem: :not_a_file } }
 
   file.fail_if_changed(() => {
-    var drawings = List<Drawing>(), at: Size = 0
+    var scans = List<Scan>(), at: Size = 0
     loop {
-      name = if drawings.is_empty() { "{file_name}" } else { "{file_name}#{drawings.size + 1}" }
+      name = if scans.is_empty() { "{file_name}" } else { "{file_name}#{scans.size + 1}" }
       found = find_picture(file, at) catch pbm.Problem(problem) { fail BadScan { name, problem } }
       (header, raster_at) = found else break
-      inked_area = find_ink(file, header, raster_at)
-      line_size = pbm.line_size(header.width)
-      drawings.push(Drawing { name, inked_area, path, stat, raster_at, line_size })
+      scans.push(Scan { name, path, stat, header, raster_at })
       at = raster_at + header.raster_size()
     }
 
-    drawings
+    scans
   })
 }
 
@@ -67,23 +75,49 @@ fn find_picture(file: io.File, at: Size) -> (pbm.Header, Size)? {
   (header, raster_at)
 }
 
-fn find_ink(file: io.File, header: pbm.Header, raster_at: Size) -> Area? {
-  line_size = pbm.line_size(header.width)
-  lines_at_once = min(chunk_size.ceil_div(line_size), header.height)
-  var inked_area: Area? = none, chunk = List.filled(lines_at_once * line_size, u8(0))
-  for top in 0..header.height by lines_at_once {
-    edit lines = chunk[..min(lines_at_once, header.height - top) * line_size]
-    read_fully(file, raster_at + top * line_size, edit lines)
-    inked_area = geometry.enclosing(inked_area, trim.inked_area(edit lines, header.width, top))
+// Trims on all cores, which share even one scan if it's large.
+pub fn trim_all(take scans: List<Scan>) -> List<Drawing> {
+  var shares = List<Share>()
+  for index, scan in scans {
+    height = scan.header.height
+    lines_at_once = share_size.ceil_div(scan.line_size())
+    for top in 0..height by lines_at_once {
+      shares.push(Share { scan: index, top, bottom: min(top + lines_at_once, height) })
+    }
   }
+
+  areas = cores.map(shares, share => scans[share.scan].find_ink(share.top, share.bottom))
+  var drawings = List<Drawing>()
+  for scan in take scans { drawings.push(Drawing { scan, inked_area: none }) }
+  for i, share in shares {
+    edit drawing = drawings[share.scan]
+    drawing.inked_area = geometry.enclosing(drawing.inked_area, areas[i])
+  }
+
+  drawings
+}
+
+fn Scan.line_size(self) -> Size { pbm.line_size(@header.width) }
+
+fn Scan.find_ink(self, top: Size, bottom: Size) -> Area? {
+  line_size = @line_size()
+  lines_at_once = min(chunk_size.ceil_div(line_size), bottom - top)
+  var inked_area: Area? = none, chunk = List.filled(lines_at_once * line_size, u8(0))
+  @with_raster(raster => {
+    for y in top..bottom by lines_at_once {
+      edit lines = chunk[..min(lines_at_once, bottom - y) * line_size]
+      read_fully(raster.file, raster.at + y * line_size, edit lines)
+      inked_area = geometry.enclosing(inked_area, trim.inked_area(edit lines, @header.width, y))
+    }
+  })
 
   inked_area
 }
 
 // The file is only open for this call, since a batch can have more files than may be open at once.
-// It has to be as it was when it was trimmed, or new dots in its margins would be lost.
-pub fn Drawing.with_raster<E>(self, f: fn(Raster) fails E) {
-  raster = Raster { file: io.open(@path), at: @raster_at, line_size: @line_size }
+// It has to be as it was when it was found, or new dots in its margins could be lost.
+pub fn Scan.with_raster<E>(self, f: fn(Raster) fails E) {
+  raster = Raster { file: io.open(@path), at: @raster_at, line_size: @line_size() }
   f(raster)
   if raster.file.stat() != @stat { fail raster.file.error(:changed) }
 }

@@ -48,7 +48,7 @@ fn Window.load_upright(edit self, drawing: Drawing, top: Size) {
   area = @piece.area
   count = min(@lines.size / @stride, area.bottom() - top)
   block = scans.Block { top, count, first_byte: area.left / 8, size: @stride }
-  drawing.with_raster(raster => raster.read(block, edit @lines, @stride))
+  drawing.scan.with_raster(raster => raster.read(block, edit @lines, @stride))
   (@first, @end) = (top, top + count)
 }
 
@@ -62,7 +62,7 @@ fn Window.load_turned(edit self, drawing: Drawing, column: Size) {
   tiles_stride = columns.round_up(tile_width) / 8
   var tiles = List.filled(tile_height * tiles_stride, u8(0))
 
-  drawing.with_raster(raster => {
+  drawing.scan.with_raster(raster => {
     for x in 0..area.height by tile_height {
       count = min(tile_height, area.height - x)
       top = area.bottom() - x - count

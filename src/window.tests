@@ -7,7 +7,7 @@ with Fs, Disk, FileInfo, FileControl = FakeDisk.new()
 
 fn saved(scan: Picture) -> Drawing {
   io.save("a.pbm", scan.file(padding: true))
-  scans.find_drawings("a.pbm", "a.pbm")[0]
+  scans.trim_all(scans.find("a.pbm", "a.pbm"))[0]
 }
 
 fn check_piece(scan: Picture, area: Area, is_turned: Bool, budget: Size) {
@@ -57,7 +57,7 @@ test "a piece of a scan that takes several reads" {
   }
 
   io.save("a.pbm", file)
-  drawing = scans.find_drawings("a.pbm", "a.pbm")[0]
+  drawing = scans.trim_all(scans.find("a.pbm", "a.pbm"))[0]
   area = Area { left: 0, top: 0, width: 599 * 8 + 1, height: 600 }
   expect drawing.inked_area == area
 
