@@ -1,66 +1,75 @@
-// Assembles the output, a band of lines at a time.
-import ./layout { Layout, Row }
+// Assembles one band of the output's lines.
+import ./bits
+import ./layout { Layout, Placement }
 import ./marks
+import ./patches { Tile }
 import ./pbm
-import ./roll { Roll }
-import ./scans { Drawing }
-import ./window { Window }
-
-// The bytes that the windows of one row share. An upright piece is read in order, so a window that
-// stays in the cache is best. A turned one needs a read from every line of its scan for each
-// window, so its windows are large.
-const upright_budget = 1 << 20
-const turned_budget = 64 << 20
+import ./scans { Block, Drawing, Raster }
 
 pub type BandHeight = Int where it >= 1, "has to be at least 1"
 
-// Passes `add` a PBM header, and then each band.
-pub fn write<E>(plan: Layout, drawings: [Drawing], band_height: BandHeight, add: fn([u8]) fails E) {
-  add(pbm.header_text(plan.paper.width, plan.length()))
+// The roll's lines from `top` up to `bottom`, and the turned tiles that reach into them.
+pub data Band { top: Size, bottom: Size, tiles: List<Frozen<Tile>> }
 
+// Replaces `lines` with the band's. A line doesn't depend on the band that it's in.
+pub fn Band.paint(
+  self,
+  plan: Layout,
+  drawings: [Drawing],
+  edit lines: List<u8>,
+  edit scratch: List<u8>,
+) {
   line_size = pbm.line_size(plan.paper.width)
-  var band = List.filled(min(band_height, plan.length()) * line_size, u8(0)), filled = 0
-  for row in plan.rows {
-    var windows = open_windows(row, plan)
-    for y in row.start..row.end {
-      edit line = band[filled..filled + line_size]
-      line.fill(0)
-      paint_line(row, plan.paper, edit windows, drawings, y, edit line)
-      filled += line_size
-      if filled == band.size {
-        add(band)
-        filled = 0
+  lines.clear()
+  lines.grow_to((@bottom - @top) * line_size, 0)
+  for tile in @tiles { tile.paint(edit lines, @top, line_size) }
+
+  for row in plan.rows[plan.rows.partition_point(row => row.end <= @top)..] {
+    if row.start >= @bottom { break }
+    for placement in row.placements {
+      piece = placement.piece
+      start = placement.top + piece.mark_margin()
+      end = start + piece.drawing_length()
+      if not piece.is_turned and start < @bottom and @top < end {
+        (top, bottom) = (max(start, @top), min(end, @bottom))
+        edit part = lines[(top - @top) * line_size..(bottom - @top) * line_size]
+        drawings[piece.drawing].scan.with_raster(raster => {
+          paint_upright(placement, top - start, raster, edit part, line_size, edit scratch)
+        })
+      }
+
+      for (top, bottom) in [(placement.top, start), (end, placement.bottom())] {
+        for y in max(top, @top)..min(bottom, @bottom) {
+          marks.paint(placement, plan.paper, y, edit lines.chunk(y - @top, line_size))
+        }
       }
     }
   }
-
-  add(band[..filled])
 }
 
-fn open_windows(row: Row, plan: Layout) -> List<Window> {
-  row.placements.map(placement => {
-    piece = placement.piece
-    budget = if piece.is_turned { turned_budget } else { upright_budget }
-    Window(piece, budget * piece.width() / plan.paper.width)
-  })
-}
-
-// A line depends only on `y`, and not on the band that it's in.
-fn paint_line(
-  row: Row,
-  paper: Roll,
-  edit windows: [Window],
-  drawings: [Drawing],
-  y: Size,
-  edit line: [u8],
+// Adds a line of the drawing to each of `lines`, starting with its line `first`.
+fn paint_upright(
+  placement: Placement,
+  first: Size,
+  raster: Raster,
+  edit lines: [u8],
+  line_size: Size,
+  edit scratch: List<u8>,
 ) {
-  for i, placement in row.placements {
-    piece = placement.piece
-    drawing_y = y - placement.top - piece.mark_margin()
-    if 0 <= drawing_y < piece.drawing_length() {
-      windows[i].paint(drawings[piece.drawing], drawing_y, edit line, placement.left)
-    } else {
-      marks.paint(placement, paper, y, edit line)
+  area = placement.piece.area
+  skip = area.left % 8
+  size = pbm.line_size(skip + area.width)
+  stride = raster.stride(size)
+  line_count = lines.size / line_size
+  lines_at_once = scans.chunk_size.ceil_div(stride)
+  for done in 0..line_count by lines_at_once {
+    count = min(lines_at_once, line_count - done)
+    scratch.grow_to(count * stride, 0)
+    block = Block { top: area.top + first + done, count, first_byte: area.left / 8, size }
+    raster.read(block, edit scratch)
+    for i in 0..count {
+      edit line = lines.chunk(done + i, line_size)
+      bits.overlay(edit line, placement.left, scratch.chunk(i, stride), skip, area.width)
     }
   }
 }

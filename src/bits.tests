@@ -42,31 +42,3 @@ test "overlay matches a plain version on long runs" (
 ) {
   check_overlay(at, skip, count, seed)
 }
-
-test "turn_tile matches a plain version, and leaves the bytes between its lines alone" (
-  from_spare: u8,
-  to_spare: u8,
-  seed: u32,
-) {
-  (from_stride, to_stride) = (8 + Int(from_spare), 32 + Int(to_spare))
-  from = noise(255 * from_stride + 8, seed)
-  var fast = noise(63 * to_stride + 32, Int(seed) + 1)
-  var plain = copy fast
-  for y in 0..64 {
-    edit line = plain[y * to_stride..y * to_stride + 32]
-    line.fill(0)
-    for x in 0..256 {
-      if is_black(from[(255 - x) * from_stride..], y) { blacken(edit line, x) }
-    }
-  }
-
-  turn_tile(from, from_stride, edit fast, to_stride)
-  expect fast == plain
-}
-
-test "a clockwise turn takes the top left corner to the top right" {
-  var from = List.filled(256 * 8, u8(0)), to = List.filled(64 * 32, u8(0))
-  from[0] = 0x80
-  turn_tile(from, 8, edit to, 32)
-  expect to[31] == 1 and to.count(byte => byte != 0) == 1
-}

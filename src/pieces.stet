@@ -114,7 +114,7 @@ fn split(whole: Piece, paper: Roll) -> List<Piece> {
 
 // Returns the part of the scan that's printed in a piece's columns from `start` up to `end`. A
 // clockwise turn puts the bottom of the scan on the left.
-fn printed_columns(piece: Piece, start: Int, end: Int) -> Area {
+pub fn printed_columns(piece: Piece, start: Int, end: Int) -> Area {
   require 0 <= start < end <= piece.width()
 
   if piece.is_turned {

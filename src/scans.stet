@@ -6,10 +6,10 @@ import ./pbm
 import ./trim
 
 // About how much is read at once. It's small enough to stay in the processor's cache.
-const chunk_size = 256 * 1024
+pub const chunk_size = 256 * 1024
 
 // Reading past this many unwanted bytes takes about as long as starting another read.
-const max_skipped = 2048
+const max_skipped = 6000
 
 // About how much of a picture one core trims before it takes another share.
 const share_size = 8 << 20
@@ -116,36 +116,28 @@ fn Scan.find_ink(self, top: Size, bottom: Size) -> Area? {
 
 // The file is only open for this call, since a batch can have more files than may be open at once.
 // It has to be as it was when it was found, or new dots in its margins could be lost.
-pub fn Scan.with_raster<E>(self, f: fn(Raster) fails E) {
+pub fn Scan.with_raster<T: Owned, E>(self, f: fn(Raster) -> T fails E) -> T {
   raster = Raster { file: io.open(@path), at: @raster_at, line_size: @line_size() }
-  f(raster)
+  result = f(raster)
   if raster.file.stat() != @stat { fail raster.file.error(:changed) }
+  result
 }
 
-// Puts the block's lines in `into`, `stride` bytes apart.
-pub fn Raster.read(self, block: Block, edit into: [u8], stride: Size) {
-  require 0 < block.size <= stride, block.first_byte + block.size <= @line_size
+// How far apart `read` puts lines of this size. It reads past the rest of each if that's quicker.
+pub fn Raster.stride(self, size: Size) -> Size {
+  if @line_size - size <= max_skipped { @line_size } else { size }
+}
+
+// Puts the block's lines in `into`. The bytes between them may be changed too.
+pub fn Raster.read(self, block: Block, edit into: [u8]) {
+  require block.count > 0, block.size > 0, block.first_byte + block.size <= @line_size
 
   start = @at + block.top * @line_size + block.first_byte
-  if @line_size - block.size > max_skipped {
+  if @stride(block.size) == @line_size {
+    read_fully(@file, start, edit into[..(block.count - 1) * @line_size + block.size])
+  } else {
     for i in 0..block.count {
-      read_fully(@file, start + i * @line_size, edit into[i * stride..][..block.size])
-    }
-
-    return
-  }
-
-  lines_at_once = min(chunk_size.ceil_div(@line_size), block.count)
-  var chunk = List.filled(lines_at_once * @line_size, u8(0))
-  for done in 0..block.count by lines_at_once {
-    count = min(lines_at_once, block.count - done)
-    read_fully(
-      @file,
-      start + done * @line_size,
-      edit chunk[..(count - 1) * @line_size + block.size],
-    )
-    for i in 0..count {
-      into[(done + i) * stride..][..block.size].copy_from(chunk[i * @line_size..][..block.size])
+      read_fully(@file, start + i * @line_size, edit into.chunk(i, block.size))
     }
   }
 }

@@ -1,0 +1,136 @@
+import io
+import system { FakeDisk }
+import ./geometry { Area }
+import ./marks
+import ./pictures { Picture }
+import ./pieces { Piece }
+import ./roll { Roll }
+
+with Fs, Disk, FileInfo, FileControl = FakeDisk.new()
+
+fn saved(file: [u8]) -> List<Drawing> {
+  io.save("a.pbm", file)
+  scans.trim_all(scans.find("a.pbm", "a.pbm"))
+}
+
+fn written(plan: Layout, drawings: [Drawing], band_height: BandHeight, budget: Size) -> List<u8> {
+  var file = List<u8>()
+  write(plan, drawings, band_height, budget, bytes => file.extend(bytes))
+  file
+}
+
+// The plain version, which copies a dot at a time.
+fn plain_roll(plan: Layout, scan: Picture) -> List<u8> {
+  line_size = plan.paper.width.ceil_div(8)
+  var dots = List.filled(plan.length() * line_size, u8(0))
+  for placement in plan.rows.flat_map(row => row.placements) {
+    piece = placement.piece
+    part = scan.crop(piece.area)
+    printed = if piece.is_turned { part.turned_clockwise() } else { part }
+    for y in 0..printed.height {
+      edit line = dots.chunk(placement.top + piece.mark_margin() + y, line_size)
+      for x in placement.left..placement.right() {
+        if printed.is_black(x - placement.left, y) { line[x / 8] |= u8(0x80) >> (x % 8) }
+      }
+    }
+
+    for y in 0..plan.length() {
+      marks.paint(placement, plan.paper, y, edit dots.chunk(y, line_size))
+    }
+  }
+
+  concat(["P4\n{plan.paper.width} {plan.length()}\n", dots])
+}
+
+// The roll is just wide enough for these rows.
+fn laid_out(rows: [List<Piece>], gap: Size) -> Layout {
+  widest = rows.map(row => row.sum(piece => piece.width() + gap) - gap).max() else 0
+  Layout(rows, Roll { width: max(widest, 6), dpi: 10, gap, overlap: 3 })
+}
+
+fn check_roll(scan: Picture, plan: Layout, band_height: BandHeight, budget: Size) {
+  drawings = saved(scan.file(padding: true))
+  expect written(plan, drawings, band_height, budget) == plain_roll(plan, scan)
+}
+
+fn check_piece(scan: Picture, area: Area, is_turned: Bool, budget: Size) {
+  check_roll(scan, laid_out([[Piece { drawing: 0, area, is_turned }]], 0), 64, budget)
+}
+
+type Margin = Int where 0 <= it <= 17
+type Extent = Int where 1 <= it <= 140
+data Part { left: Margin, top: Margin, width: Extent, height: Extent, is_turned: Bool }
+type Parts = List<Part> where 1 <= it.size <= 3
+type Rows = List<Parts> where 1 <= it.size <= 3
+
+fn Part.piece(self) -> Piece {
+  area = Area { left: @left, top: @top, width: @width, height: @height }
+  Piece { drawing: 0, area, is_turned: @is_turned }
+}
+
+test "rows of pieces are printed dot for dot, whatever the band height and the budget" (
+  rows: Rows,
+  spare: Margin,
+  gap: Margin,
+  band_height: Extent,
+  budget: u16,
+) {
+  parts = rows.flat_map(row => row)
+  width = parts.map(part => part.left + part.width).max() else 0
+  height = parts.map(part => part.top + part.height).max() else 0
+  plan = laid_out(rows.map(row => row.map(part => part.piece())), gap)
+  check_roll(Picture.noise(width + spare, height + spare, 1), plan, band_height, budget)
+}
+
+test "pieces that end at the edges of slices and tiles" {
+  (width, height) = each((61, 255), (64, 256), (62, 257), (131, 513), (509, 64), (510, 512))
+  area = Area { left: 3, top: 1, width, height }
+  check_piece(Picture.noise(width + 3, height + 1, 2), area, true, each(0, 1 << 20))
+}
+
+test "turned pieces side by side, in several slabs, that don't start on a byte" {
+  parts = [(5, 0, 1100, 3), (0, 9, 1030, 510), (8, 1, 600, 7)].map(((left, top, width, height)) => {
+    Piece { drawing: 0, area: Area { left, top, width, height }, is_turned: true }
+  })
+
+  (band_height, budget) = each((100, 0), (700, 8 * 32768))
+  check_roll(Picture.noise(1105, 519, 6), laid_out([parts, [parts[0]]], 0), band_height, budget)
+}
+
+test "the strips of a split drawing, with their marks" {
+  (width, height) = each((40, 70), (70, 40))
+  paper = Roll { width: 30, dpi: 26, gap: 1, overlap: 7 }
+  strips = pieces.from_drawing(0, Area { left: 2, top: 1, width, height }, paper)
+  plan = Layout(strips.map(strip => [strip]), paper)
+  check_roll(Picture.noise(width + 2, height + 1, 7), plan, each(1, 4, 1000), 0)
+}
+
+test "a narrow piece of a scan that's so wide that each line is read by itself" {
+  area = Area { left: 20_003, top: 1, width: 70, height: 3 }
+  check_piece(Picture.noise(60_000, 5, 3), area, each(false, true), 1000)
+}
+
+test "a piece of a scan that takes several reads" {
+  // Each line has one dot, and lines of 1,000 bytes fill a read after 263 of them.
+  var file = concat(["P4 8000 600 "]), roll = concat(["P4\n4793 600\n"])
+  for y in 0..600 {
+    line = List.filled_by(1000, i => if i == y { u8(0x80) } else { 0 })
+    file.extend(line)
+    roll.extend(line[..600])
+  }
+
+  drawings = saved(file)
+  area = Area { left: 0, top: 0, width: 599 * 8 + 1, height: 600 }
+  expect drawings[0].inked_area == area
+
+  plan = laid_out([[Piece { drawing: 0, area, is_turned: false }]], 0)
+  expect written(plan, drawings, 600, 0) == roll
+}
+
+test "a scan that has changed since it was trimmed is refused" {
+  drawings = saved(Picture.noise(8, 8, 4).file())
+  io.save("a.pbm", Picture.noise(8, 8, 5).file())
+  area = Area { left: 0, top: 0, width: 8, height: 8 }
+  plan = laid_out([[Piece { drawing: 0, area, is_turned: each(false, true) }]], 0)
+  expect written(plan, drawings, 64, 0) fails io.Error { reason: :changed, .. }
+}
