@@ -1,35 +1,108 @@
-// Writes the roll, a band at a time.
-import ./bands { Band, BandHeight }
+// Writes the roll, with all cores turning tiles and painting bands, and one of them writing.
+import cores
+import io
+import tasks
+import ./bands { BandHeight }
 import ./layout { Layout }
-import ./patches { Tile }
+import ./patches
 import ./pbm
 import ./scans { Drawing }
+import ./schedule { Done, Job, Schedule, writer }
 
-// Passes `add` a PBM header, and then each band.
-pub fn write<E>(
-  plan: Layout,
-  drawings: [Drawing],
+// Each band is a job and a write, so short ones are taken several at a time, to make up this size.
+const min_band_size = 512 << 10
+
+// The bytes that the bands in hand may take, unless one alone is larger.
+const bands_budget = 32 << 20
+
+// A scan is read once for each of its slabs, so smaller ones are slower.
+const slab_budget = 32 << 20
+
+// Lets the next slab be finished while the end of this one is still being painted.
+const slab_slack = 3 << 20
+
+// How the work is divided. None of this changes the output.
+pub data Sizes {
   band_height: BandHeight,
+  max_bands: Size,
   slab_budget: Size,
-  add: fn([u8]) fails E,
-) {
-  add(pbm.header_text(plan.paper.width, plan.length()))
+  tile_budget: Size,
+  core_count: Size,
+}
 
-  to_turn = patches.cut(plan, slab_budget)
-  var next = 0, held = List<Frozen<Tile>>(), lines = List<u8>(), scratch = List<u8>()
-  for top in 0..plan.length() by band_height {
-    bottom = top + min(band_height, plan.length() - top)
-    while to_turn.get(next) is some(patch) and patch.top < bottom {
-      drawings[patch.drawing].scan.with_raster(raster => {
-        for tile in take patch.turn(raster, edit scratch) { held.push(Frozen.of(tile)) }
+pub fn Sizes.new(plan: Layout, band_height: BandHeight) -> Sizes {
+  line_size = pbm.line_size(plan.paper.width)
+  height = min(min_band_size.ceil_div(line_size).round_up(band_height), plan.length())
+  core_count = min(cores.count(), plan.length().ceil_div(min_band_size.ceil_div(line_size)))
+  Sizes {
+    band_height: height,
+    max_bands: (bands_budget / line_size / height).clamp(1, 2 * core_count),
+    slab_budget,
+    tile_budget: slab_budget + slab_slack,
+    core_count,
+  }
+}
+
+const helper_wanted = tasks.Notify.new()
+const band_painted = tasks.Notify.new()
+
+locked port Jobs = Dispatcher { next, finish }
+
+type Dispatcher { schedule: Schedule }
+
+// A core asks for a job after each one that it finishes. If that leaves another, it wakes one
+// helper, which may wake the next.
+fn Dispatcher.next(edit self, core: Int) -> Job? {
+  job = try @schedule.next(core)
+  if @schedule.has_helper_job() { helper_wanted.wake_one() }
+  job
+}
+
+fn Dispatcher.finish(edit self, take done: Done) {
+  @schedule.finish(done)
+  if @schedule.has_band_to_write() { band_painted.wake_one() }
+}
+
+// Saves the roll as `out`, or prints it if that's none.
+pub fn write(out: Path?, plan: Layout, drawings: [Drawing], sizes: Sizes) {
+  to_turn = patches.cut(plan, sizes.slab_budget)
+  jobs = Schedule(plan.length(), sizes.band_height, to_turn, sizes.tile_budget, sizes.max_bands)
+  with Jobs = Dispatcher { schedule: jobs } {
+    cores.each(sizes.core_count, core => {
+      if core != writer {
+        return work(plan, drawings, core, _ => {})
+      }
+
+      io.save_or_print(out, add => {
+        add(pbm.header_text(plan.paper.width, plan.length()))
+        work(plan, drawings, core, add)
       })
+    })
+  }
+}
 
-      next += 1
+// Does jobs until there are no more. It fails if it's canceled, so that no part of a roll is saved.
+fn work(plan: Layout, drawings: [Drawing], core: Int, add: fn([u8]) fails io.Error) {
+  wakeup = if core == writer { band_painted } else { helper_wanted }
+  var scratch = List<u8>()
+  loop {
+    :ok(job) = wakeup.wait_for_item(() => Jobs.next(core))
+      else fail io.Error { path: "the roll", reason: :canceled }
+    match take job {
+      :turn(patch) => {
+        tiles = drawings[patch.drawing].scan.with_raster(raster => patch.turn(raster, edit scratch))
+        Jobs.finish(:turned(patch, tiles))
+      }
+      :paint(band, spare) => {
+        var buffer = spare
+        band.paint(plan, drawings, edit buffer.lines, edit scratch)
+        Jobs.finish(:painted(band.top, buffer))
+      }
+      :write(buffer) => {
+        add(buffer.lines)
+        Jobs.finish(:written(buffer))
+      }
+      :stop => return
     }
-
-    band = Band { top, bottom, tiles: held.filter(tile => tile.top < bottom) }
-    band.paint(plan, drawings, edit lines, edit scratch)
-    held.retain(tile => tile.bottom() > bottom)
-    add(lines)
   }
 }

@@ -1,4 +1,3 @@
-import io
 import system { FakeDisk }
 import ./geometry { Area }
 import ./marks
@@ -14,9 +13,16 @@ fn saved(file: [u8]) -> List<Drawing> {
 }
 
 fn written(plan: Layout, drawings: [Drawing], band_height: BandHeight, budget: Size) -> List<u8> {
-  var file = List<u8>()
-  write(plan, drawings, band_height, budget, bytes => file.extend(bytes))
-  file
+  sizes = Sizes {
+    band_height,
+    max_bands: 4,
+    slab_budget: budget,
+    tile_budget: budget,
+    core_count: 3,
+  }
+
+  write("roll.pbm", plan, drawings, sizes)
+  io.read("roll.pbm")
 }
 
 // The plain version, which copies a dot at a time.
@@ -133,4 +139,37 @@ test "a scan that has changed since it was trimmed is refused" {
   area = Area { left: 0, top: 0, width: 8, height: 8 }
   plan = laid_out([[Piece { drawing: 0, area, is_turned: each(false, true) }]], 0)
   expect written(plan, drawings, 64, 0) fails io.Error { reason: :changed, .. }
+}
+
+test "however the cores take turns and whatever fails, the roll is saved whole or not at all" {
+  scan = Picture.noise(20, 9, 8)
+  drawings = saved(scan.file())
+  area = Area { left: 1, top: 0, width: 19, height: 9 }
+  (upright, turned) =
+    (Piece { drawing: 0, area, is_turned: false }, Piece { drawing: 0, area, is_turned: true })
+  plan = laid_out([[turned, upright], [upright], [turned, turned]], 1)
+  var is_saved = false
+  simulate(() => {
+    _ = written(plan, drawings, 7, 0) catch _ { return }
+    is_saved = true
+  })
+
+  if is_saved or Fs.files.has("roll.pbm") {
+    expect Fs.files.get("roll.pbm") == plain_roll(plan, scan)
+  }
+}
+
+test "a canceled run saves nothing" {
+  drawings = saved("P4 8 1 x")
+  area = Area { left: 0, top: 0, width: 8, height: 1 }
+  plan = laid_out([[Piece { drawing: 0, area, is_turned: true }]], 0)
+  expect tasks.limit_waits(0s, () => written(plan, drawings, 1, 0)) fails io.Error { .. }
+  expect Fs.files.keys() == ["a.pbm"]
+}
+
+test "short bands are joined, and only one is held if it's huge" {
+  area = Area { left: 0, top: 0, width: 21_590, height: 100_000 }
+  plan = laid_out([[Piece { drawing: 0, area, is_turned: false }]], 0)
+  expect [1, 64, 1001].map(asked => Sizes(plan, asked).band_height) == [195, 256, 1001]
+  expect Sizes(plan, Int.max_value()) is Sizes { band_height: 100_000, max_bands: 1, .. }
 }

@@ -76,7 +76,7 @@ fn arrange(drawings: [scans.Drawing], paper: Roll) -> Layout {
 // Ctrl-C cancels the save, so that its huge temporary file is removed before the program ends.
 fn write_roll(out: Path?, plan: Layout, drawings: [scans.Drawing], band_height: bands.BandHeight) {
   (_, received) = sockets.until_signal([:int, :term, :hup], 5s, () => {
-    io.save_or_print(out, add => assembly.write(plan, drawings, band_height, 32 << 20, add))
+    assembly.write(out, plan, drawings, assembly.Sizes(plan, band_height))
   })
 
   if received is some(signal) { Signals.exit_with_signal(signal) }

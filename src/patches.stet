@@ -60,7 +60,7 @@ fn cut_piece(placement: Placement, max_tiles: Size, edit patches: List<Patch>) {
 pub fn Patch.memory(self) -> Size { @area.width * tiles.line_size }
 
 // Returns the patch's tiles, from the top down.
-pub fn Patch.turn(self, raster: Raster, edit scratch: List<u8>) -> List<Tile> {
+pub fn Patch.turn(self, raster: Raster, edit scratch: List<u8>) -> List<Frozen<Tile>> {
   skip = @area.left % 8
   size = pbm.line_size(skip + @area.width)
   stride = raster.stride(size)
@@ -82,8 +82,11 @@ pub fn Patch.turn(self, raster: Raster, edit scratch: List<u8>) -> List<Tile> {
     }
   }
 
-  var finished = List<Tile>()
-  for i, lines in take turned { finished.push(@finish_tile(i * tiles.side - skip, lines)) }
+  var finished = List<Frozen<Tile>>()
+  for i, lines in take turned {
+    finished.push(Frozen.of(@finish_tile(i * tiles.side - skip, lines)))
+  }
+
   finished
 }
 
