@@ -84,7 +84,7 @@ pub fn write(out: Path?, plan: Layout, drawings: [Drawing], sizes: Sizes) {
 // Does jobs until there are no more. It fails if it's canceled, so that no part of a roll is saved.
 fn work(plan: Layout, drawings: [Drawing], core: Int, add: fn([u8]) fails io.Error) {
   wakeup = if core == writer { band_painted } else { helper_wanted }
-  var scratch = List<u8>()
+  var scratch = patches.Scratch {}
   loop {
     :ok(job) = wakeup.wait_for_item(() => Jobs.next(core))
       else fail io.Error { path: "the roll", reason: :canceled }
@@ -95,7 +95,7 @@ fn work(plan: Layout, drawings: [Drawing], core: Int, add: fn([u8]) fails io.Err
       }
       :paint(band, spare) => {
         var buffer = spare
-        band.paint(plan, drawings, edit buffer.lines, edit scratch)
+        band.paint(plan, drawings, edit buffer.lines, edit scratch.lines)
         Jobs.finish(:painted(band.top, buffer))
       }
       :write(buffer) => {

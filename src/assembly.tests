@@ -103,6 +103,23 @@ test "turned pieces side by side, in several slabs, that don't start on a byte" 
   check_roll(Picture.noise(1105, 519, 6), laid_out([parts, [parts[0]]], 0), band_height, budget)
 }
 
+test "a turned drawing that's mostly blank keeps every speck" (
+  left: Margin,
+  gap: Margin,
+  band_height: Extent,
+  count: u8,
+  seed: u8,
+) {
+  rule = Piece { drawing: 0, area: Area { left: 0, top: 0, width: 1, height: 9 }, is_turned: false }
+  sheet = Piece {
+    drawing: 0,
+    area: Area { left, top: 0, width: 580, height: 530 },
+    is_turned: true,
+  }
+
+  check_roll(Picture.specks(600, 530, count, seed), laid_out([[rule, sheet]], gap), band_height, 0)
+}
+
 test "the strips of a split drawing, with their marks" {
   (width, height) = each((40, 70), (70, 40))
   paper = Roll { width: 30, dpi: 26, gap: 1, overlap: 7 }

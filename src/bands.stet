@@ -2,9 +2,9 @@
 import ./bits
 import ./layout { Layout, Placement }
 import ./marks
-import ./patches { Tile }
 import ./pbm
 import ./scans { Block, Drawing, Raster }
+import ./tiles { Tile }
 
 pub type BandHeight = Int where it >= 1, "has to be at least 1"
 

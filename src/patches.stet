@@ -8,7 +8,8 @@ import ./layout { Layout, Placement }
 import ./pbm
 import ./pieces
 import ./scans { Block, Raster }
-import ./tiles { slice_height, slice_size }
+import ./squares
+import ./tiles { Tile }
 
 const tile_size = tiles.side * tiles.line_size
 
@@ -19,8 +20,8 @@ const max_patch_tiles = 64
 pub data Patch { drawing: Size, area: Area, left: Size, top: Size }
   where left % 8 + area.height <= tiles.side
 
-// Turned dots, shifted to line up with the roll's bytes. Only `size` bytes of each line are used.
-pub type Tile { pub readonly top: Size, first_byte: Size, size: Size, lines: List<u8> }
+// A core's buffers, which it keeps from job to job.
+pub data Scratch { lines: List<u8> = [], tiles: tiles.Builder = tiles.Builder() }
 
 // Returns the patches in the order that they're needed. The slabs that are side by side take about
 // `budget` bytes together, or more if one tile's length of their row does.
@@ -56,65 +57,29 @@ fn cut_piece(placement: Placement, max_tiles: Size, edit patches: List<Patch>) {
   }
 }
 
-// The bytes that its tiles take.
+// The most bytes that its tiles take.
 pub fn Patch.memory(self) -> Size { @area.width * tiles.line_size }
 
 // Returns the patch's tiles, from the top down.
-pub fn Patch.turn(self, raster: Raster, edit scratch: List<u8>) -> List<Frozen<Tile>> {
+pub fn Patch.turn(self, raster: Raster, edit scratch: Scratch) -> List<Frozen<Tile>> {
   skip = @area.left % 8
   size = pbm.line_size(skip + @area.width)
   stride = raster.stride(size)
-  var turned = List.filled_by(size.ceil_div(tiles.line_size), _ => List.filled(tile_size, u8(0)))
-  scratch.grow_to(slice_height * stride + tiles.line_size, 0)
+  scratch.lines.grow_to(squares.side * stride + squares.slice_line_size, 0)
+  scratch.tiles.start(@left / 8, @top, skip, @area.width)
 
   // White lines below the patch move its dots right, to their place in the roll's bytes.
   indent = @left % 8
-  for slice in 0..(indent + @area.height).ceil_div(slice_height) {
-    slice_top = @area.bottom() + indent - (slice + 1) * slice_height
-    (top, bottom) = (max(slice_top, @area.top), min(slice_top + slice_height, @area.bottom()))
-    (start, end) = ((top - slice_top) * stride, (bottom - slice_top) * stride)
-    scratch[..start].fill(0)
-    scratch[end..slice_height * stride].fill(0)
+  for column in 0..(indent + @area.height).ceil_div(squares.side) {
+    first = @area.bottom() + indent - (column + 1) * squares.side
+    (top, bottom) = (max(first, @area.top), min(first + squares.side, @area.bottom()))
+    (start, end) = ((top - first) * stride, (bottom - first) * stride)
+    scratch.lines[..start].fill(0)
+    scratch.lines[end..squares.side * stride].fill(0)
     block = Block { top, count: bottom - top, first_byte: @area.left / 8, size }
-    raster.read(block, edit scratch[start..end])
-    for i, edit lines in turned {
-      tiles.turn_slice(scratch[i * tiles.line_size..], stride, edit lines.chunk(slice, slice_size))
-    }
+    raster.read(block, edit scratch.lines[start..end])
+    scratch.tiles.add_column(scratch.lines, stride)
   }
 
-  var finished = List<Frozen<Tile>>()
-  for i, lines in take turned {
-    finished.push(Frozen.of(@finish_tile(i * tiles.side - skip, lines)))
-  }
-
-  finished
-}
-
-// `first` is the patch's line that the tile starts with. Lines that are outside the patch are cut.
-fn Patch.finish_tile(self, first: Int, take lines: List<u8>) -> Tile {
-  tiles.join_slices(edit lines)
-  (start, end) = (max(-first, 0), min(@area.width - first, tiles.side))
-  if end - start < tiles.side {
-    lines = copy lines[start * tiles.line_size..end * tiles.line_size]
-  }
-
-  size = pbm.line_size(@left % 8 + @area.height)
-  Tile { top: @top + first + start, first_byte: @left / 8, size, lines }
-}
-
-pub fn Tile.bottom(self) -> Size { @top + @lines.size / tiles.line_size }
-
-pub fn Tile.memory(self) -> Size { @lines.size }
-
-// Adds whatever part of the tile is in the band, which starts with the roll's line `band_top`.
-pub simd fn Tile.paint(self, edit band: [u8], band_top: Size, stride: tiles.Stride) {
-  for y in max(@top, band_top)..min(@bottom(), band_top + band.size / stride) {
-    from = @lines.chunk(y - @top, tiles.line_size)
-    edit to = band[(y - band_top) * stride + @first_byte..][..@size]
-    if to.size == tiles.line_size {
-      for i in 0..tiles.line_size { to[i] |= from[i] }
-    } else {
-      for i in 0..to.size { to[i] |= from[i] }
-    }
-  }
+  scratch.tiles.finish()
 }

@@ -14,6 +14,13 @@ pub fn Picture.noise(width: Size, height: Size, seed: u8) -> Picture {
   Picture { width, height, dots: List.filled_by(width * height, _ => rng.below(2) == 1) }
 }
 
+// Only a few dots are black, or fewer if some fall on each other.
+pub fn Picture.specks(width: Size, height: Size, count: Size, seed: u8) -> Picture {
+  var picture = Picture.blank(width, height), rng = random.new(seed)
+  for _ in 0..count { picture.blacken(rng.below(width), rng.below(height)) }
+  picture
+}
+
 pub fn Picture.is_black(self, x: Int, y: Int) -> Bool {
   require 0 <= x < @width
 

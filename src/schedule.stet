@@ -3,7 +3,8 @@
 // Patches are turned as far ahead as their budget allows. A tile is dropped with the last band that
 // it reaches into, which makes room for the next slab's, so about one slab is held at a time.
 import ./bands { Band, BandHeight }
-import ./patches { Patch, Tile }
+import ./patches { Patch }
+import ./tiles { Tile }
 
 // The core that writes every band. It helps with the other jobs while it has none to write.
 pub const writer = 0
@@ -104,7 +105,7 @@ fn Schedule.start_patch(edit self) -> Patch {
 fn Schedule.add_tiles(edit self, patch: Patch, tiles: [Frozen<Tile>]) {
   _ = @turning.swap_remove(@turning.find(patch.top) else panic("the patch was started"))
   for tile in tiles {
-    for top in tile.top - tile.top % @band_height..tile.bottom() by @band_height {
+    for top in tile.top - tile.top % @band_height..tile.bottom by @band_height {
       @tiles.get_or_insert(top, []).push(tile)
     }
   }
@@ -115,7 +116,7 @@ fn Schedule.start_band(edit self) -> Band {
   @next_to_paint = bottom
   tiles = @tiles.swap_remove(top) else []
   for tile in tiles {
-    if tile.bottom() <= bottom { @tile_room += tile.memory() }
+    if tile.bottom <= bottom { @tile_room += tile.memory() }
   }
 
   Band { top, bottom, tiles }

@@ -36,7 +36,9 @@ test "in whatever order cores finish, none is stuck, and each band is whole and 
   plan = turned_pieces(lengths)
   to_turn = patches.cut(plan, budget)
   var schedule = Schedule(plan.length(), band_height, to_turn, budget, max_bands)
-  var jobs = List<Job?>.filled(core_count, none), rng = random.new(seed), scratch = List<u8>()
+  var jobs = List<Job?>.filled(core_count, none)
+  var rng = random.new(seed)
+  var scratch = patches.Scratch {}
   var tile_lines = 0, written = 0, bands_held = 0
   while not jobs.all(job => job is some(:stop)) {
     // Every idle core asks for a job, and then one of the busy ones finishes.
@@ -60,7 +62,7 @@ test "in whatever order cores finish, none is stuck, and each band is whole and 
       }
       :paint(band, _) => {
         tile_lines += band.tiles.sum(
-          tile => min(tile.bottom(), band.bottom) - max(tile.top, band.top)
+          tile => min(tile.bottom, band.bottom) - max(tile.top, band.top)
         )
         schedule.finish(:painted(band.top, Buffer { lines: concat(["{band.top} {band.bottom}"]) }))
       }

@@ -1,104 +1,124 @@
-// The vector loops that turn a square tile of dots a quarter turn clockwise.
-//
-// A clockwise turn is a transpose of the lines taken from the bottom up. A tile's line is one
-// vector of eight 64-bit words, so the tile is 8 by 8 squares of 64 dots. `turn_slice` turns eight
-// squares at once, one in each lane, and `join_slices` then moves each square to its place.
+// Holds turned dots until their bands are painted. A tile is 8 by 8 squares, and keeps only those
+// that have ink, since most of a line drawing is blank.
+import ./squares { Stride, slice_line_size, slice_size, square_size }
 
 // A tile's width and height in dots, and the bytes in one of its lines.
-pub const side = 512
+pub const side = 8 * squares.side
 pub const line_size = side / 8
 
-// How many of a scan's lines are turned at once, and the bytes that they take in a tile.
-pub const slice_height = 64
-pub const slice_size = slice_height * line_size
-
-// The bytes from the start of one line to the start of the next.
-pub type Stride = Int where 1 <= it <= 1 << 29
-
-// Eight lines, which is few enough to stay in registers.
-type Lines = [[u64; 8]; 8]
-
-// Turns the 64 lines at the start of `from`. A tile's first slice is the one from its bottom.
-//
-// Loading little-endian words saves swapping their bytes, but puts dot n in bit n ^ 7. Numbering
-// the lines by n ^ 7 as well, both in and out, makes up for that.
-pub simd fn turn_slice(from: [u8], stride: Stride, edit slice: [u8]) {
-  require (slice_height - 1) * stride + line_size <= from.size, slice.size == slice_size
-
-  for group in 0..8 {
-    var lines = [[u64(0); 8]; 8]
-    for i in 0..8 { lines[i] = load_line(from, (56 - 8 * group + i) * stride) }
-    swap_bits(edit lines, 4, 4, 0x0f0f_0f0f_0f0f_0f0f)
-    swap_bits(edit lines, 2, 2, 0x3333_3333_3333_3333)
-    swap_bits(edit lines, 1, 1, 0x5555_5555_5555_5555)
-    for i in 0..8 { store_line(edit slice, 8 * group + 7 - i, lines[i]) }
-  }
-
-  for first in 0..8 {
-    var lines = [[u64(0); 8]; 8]
-    for i in 0..8 { lines[i] = load_line(slice, (first + 8 * i) * line_size) }
-    swap_bits(edit lines, 4, 32, 0x0000_0000_ffff_ffff)
-    swap_bits(edit lines, 2, 16, 0x0000_ffff_0000_ffff)
-    swap_bits(edit lines, 1, 8, 0x00ff_00ff_00ff_00ff)
-    for i in 0..8 { store_line(edit slice, first + 8 * i, lines[i]) }
-  }
+// Only the roll's lines from `top` up to `bottom` are painted from it.
+pub type Tile {
+  pub readonly top: Size,
+  pub readonly bottom: Size,
+  // Where its first square is on the roll. That may be above `top`, and even above the roll.
+  first_line: Int,
+  first_byte: Size,
+  // A bit for each square that's kept, row by row from the lowest bit, and those squares in order.
+  inked: u64,
+  squares: List<u8>,
 }
 
-// Makes eight turned slices into the turned tile's lines.
-pub simd fn join_slices(edit tile: [u8]) {
-  require tile.size == side * line_size
+// The most bytes that a tile of its length takes, which is what it counts as.
+pub fn Tile.memory(self) -> Size { (@bottom - @top) * line_size }
 
-  for first in 0..slice_height {
-    var lines = [[u64(0); 8]; 8]
-    for i in 0..8 {
-      lines[i] = load_line(tile, (first + slice_height * i) * line_size)
-    }
-
-    swap_words(edit lines, 4)
-    swap_words(edit lines, 2)
-    swap_words(edit lines, 1)
-    for i in 0..8 { store_line(edit tile, first + slice_height * i, lines[i]) }
-  }
-}
-
-inline fn load_line(from: [u8], at: Size) -> [u64; 8] {
-  require at + line_size <= from.size
-
-  var line = [u64(0); 8]
-  for lane in 0..8 { line[lane] = from.load_le64(at + 8 * lane) }
-  line
-}
-
-inline fn store_line(edit to: [u8], number: Size, line: [u64; 8]) {
-  require (number + 1) * line_size <= to.size
-
-  for lane in 0..8 { to.store_le64(number * line_size + 8 * lane, line[lane]) }
-}
-
-// One step of a transpose. Of two lines that are `step` apart, the first gives its high runs of
-// `size` bits for the second's low ones, which are those in `low_runs`.
-inline fn swap_bits(edit lines: Lines, step: Int, size: Int, low_runs: u64) {
-  for pair in 0..4 {
-    i = pair + (pair & ~(step - 1))
-    for lane in 0..8 {
-      (first, second) = (lines[i][lane], lines[i + step][lane])
-      lines[i][lane] = (first & low_runs) | ((second <<% size) & ~low_runs)
-      lines[i + step][lane] = ((first >> size) & low_runs) | (second & ~low_runs)
+// Adds whatever part of the tile is in the band, which starts with the roll's line `band_top`.
+pub fn Tile.paint(self, edit band: [u8], band_top: Size, stride: Stride) {
+  (start, end) = (max(@top, band_top), min(@bottom, band_top + band.size / stride))
+  for row in (start - @first_line) / squares.side..(end - @first_line).ceil_div(squares.side) {
+    first = @first_line + row * squares.side
+    (top, bottom) = (max(first, start), min(first + squares.side, end))
+    edit lines = band[(top - band_top) * stride..(bottom - band_top) * stride]
+    var index = (@inked & ((u64(1) << (8 * row)) - 1)).count_ones()
+    var columns = u8.wrap(@inked >> (8 * row))
+    while columns != 0 {
+      words = @squares.chunk(index, square_size)[8 * (top - first)..8 * (bottom - first)]
+      paint_words(edit lines, stride, @first_byte + 8 * columns.trailing_zeros(), words)
+      index += 1
+      columns &= columns - 1
     }
   }
 }
 
-// The same, with runs of `step` words.
-inline fn swap_words(edit lines: Lines, step: Int) {
-  for pair in 0..4 {
-    i = pair + (pair & ~(step - 1))
-    (first, second) = (copy lines[i], copy lines[i + step])
-    for lane in 0..8 {
-      lines[i][lane] = if lane & step == 0 { first[lane] } else { second[lane ^ step] }
+// Adds one word to each line, starting at its byte `at`. Any of it that's past the line is white.
+inline fn paint_words(edit lines: [u8], stride: Stride, at: Size, words: [u8]) {
+  if at + 8 <= stride {
+    var to = at
+    for i in 0..words.size / 8 {
+      lines.store_le64(to, lines.load_le64(to) | words.load_le64(8 * i))
+      to += stride
     }
-
-    for lane in 0..8 {
-      lines[i + step][lane] = if lane & step == 0 { first[lane ^ step] } else { second[lane] }
+  } else {
+    for i in 0..words.size / 8 {
+      for k in 0..stride - at { lines[i * stride + at + k] |= words[8 * i + k] }
     }
   }
+}
+
+// Makes a run of tiles down the roll, a column of squares at a time.
+pub type Builder {
+  first_byte: Size = 0,
+  top: Size = 0,
+  skip: Size = 0,
+  length: Size = 0,
+  // The inked squares so far, and for each column and then each tile, which are that tile's.
+  squares: List<u8> = [],
+  slices: List<Slice> = [],
+}
+
+data Slice { first_square: Size, inked: u8 }
+
+pub fn Builder.new() -> Builder { Builder {} }
+
+// Begins `length` of the roll's lines, which are a scan's columns after the first `skip`.
+pub fn Builder.start(edit self, first_byte: Size, top: Size, skip: Size, length: Size) {
+  (@first_byte, @top, @skip, @length) = (first_byte, top, skip, length)
+  @squares.clear()
+  @slices.clear()
+}
+
+fn Builder.tile_count(self) -> Size { (@skip + @length).ceil_div(side) }
+
+// Turns 64 of the scan's lines into the next column. Each has to be padded to whole slices, with
+// any bytes, which may be the next line's.
+pub fn Builder.add_column(edit self, lines: [u8], stride: Stride) {
+  square_count = (@skip + @length).ceil_div(squares.side)
+  var turned = [u8(0); slice_size]
+  for tile in 0..@tile_count() {
+    wanted = u8(0xff) >> max(8 * (tile + 1) - square_count, 0)
+    inked = squares.turn_slice(lines[tile * slice_line_size..], stride, edit turned) & wanted
+    @slices.push(Slice { first_square: @squares.size / square_size, inked })
+    var rows = inked
+    while rows != 0 {
+      @squares.extend(turned.chunk(rows.trailing_zeros(), square_size))
+      rows &= rows - 1
+    }
+  }
+}
+
+// Returns the tiles from the top down.
+pub fn Builder.finish(self) -> List<Frozen<Tile>> {
+  List.filled_by(@tile_count(), tile => Frozen.of(@tile(tile)))
+}
+
+fn Builder.tile(self, number: Size) -> Tile {
+  var inked = u64(0), next_squares = [0; 8]
+  tile_count = @tile_count()
+  for column in 0..@slices.size / tile_count {
+    slice = @slices[column * tile_count + number]
+    next_squares[column] = slice.first_square
+    for row in 0..8 { inked |= u64((slice.inked >> row) & 1) << (8 * row + column) }
+  }
+
+  var kept = List<u8>(), left = inked
+  kept.reserve(inked.count_ones() * square_size)
+  while left != 0 {
+    edit next = next_squares[left.trailing_zeros() % 8]
+    kept.extend(@squares.chunk(next, square_size))
+    next += 1
+    left &= left - 1
+  }
+
+  first_line = @top - @skip + number * side
+  (top, bottom) = (max(first_line, @top), min(first_line + side, @top + @length))
+  Tile { top, bottom, first_line, first_byte: @first_byte, inked, squares: kept }
 }
