@@ -4,6 +4,7 @@ import io
 import tasks
 import ./bands { BandHeight }
 import ./layout { Layout }
+import ./output
 import ./patches
 import ./pbm
 import ./scans { Drawing }
@@ -20,6 +21,9 @@ const slab_budget = 32 << 20
 
 // Lets the next slab be finished while the end of this one is still being painted.
 const slab_slack = 3 << 20
+
+// Each time this much has been written to a file, the disk is told to catch up.
+const sync_interval = 16 << 20
 
 // How the work is divided. None of this changes the output.
 pub data Sizes {
@@ -73,8 +77,12 @@ pub fn write(out: Path?, plan: Layout, drawings: [Drawing], sizes: Sizes) {
         return work(plan, drawings, core, _ => {})
       }
 
-      io.save_or_print(out, add => {
-        add(pbm.header_text(plan.paper.width, plan.length()))
+      header = pbm.header_text(plan.paper.width, plan.length())
+      size = header.size + plan.length() * pbm.line_size(plan.paper.width)
+
+      // allow(unused-provider): Scans aren't meant to be read through the output's Disk.
+      output.write(out, size, sync_interval, add => {
+        add(header)
         work(plan, drawings, core, add)
       })
     })
