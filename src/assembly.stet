@@ -16,11 +16,12 @@ const min_band_size = 512 << 10
 // The bytes that the bands in hand may take, unless one alone is larger.
 const bands_budget = 32 << 20
 
-// A scan is read once for each of its slabs, so smaller ones are slower.
-const slab_budget = 32 << 20
+// The most that a slab takes if it's all ink. A scan is read once for each of its slabs, so smaller
+// ones are slower, but beyond half an A0 sheet at 600 dpi they only wait longer for the output.
+const slab_budget = 34 << 20
 
 // Lets the next slab be finished while the end of this one is still being painted.
-const slab_slack = 3 << 20
+const slab_slack = 2 << 20
 
 // Each time this much has been written to a file, the disk is told to catch up.
 const sync_interval = 16 << 20
