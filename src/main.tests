@@ -188,3 +188,19 @@ test "a batch with upright, turned and split drawings, with and without gaps" wi
   gap = each(0, 3)
   with_tool(() => check_batch(sketches, 31, gap, 6, 7))
 }
+
+// Short bands are joined, so the rolls above are each a single band.
+test "a roll that's so wide that a band can be one line is the same for any height" with scenarios {
+  with_tool(() => {
+    write_file("a.pbm", Picture.noise(5, 70, 1).file())
+    write_file("b.pbm", Picture.noise(70, 3, 2).file())
+    command = "--roll 4200000dots --dpi 10 --gap 1dots --overlap 3dots a.pbm b.pbm"
+    outcome = run_command("{command} -o roll.pbm --band-height 1")
+    expect outcome.exit_code == 0
+    expect outcome.stdout.contains("turned") and outcome.stdout.contains("upright")
+    for band in [4, 64] {
+      expect run_command("{command} -o other.pbm --band-height {band}") == outcome
+      expect read_file_bytes("other.pbm") == read_file_bytes("roll.pbm")
+    }
+  })
+}

@@ -1,6 +1,6 @@
 #!/usr/bin/env python3
 """Plots about 300 MB of scans with the built program, $PROGRAM, and checks every dot of the roll
-against the scans and the report. The turned drawings are too large for one window."""
+against the scans and the report. The turned drawings are too large for one slab."""
 import filecmp
 import os
 import random
