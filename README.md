@@ -39,15 +39,29 @@ the crosses of one on the crosses of the other.
 | `-o`, `--out FILE` | Where to write the roll. With `-` it goes to standard output, and the report to standard error. Without this option, only the report is made. |
 | `--gap LENGTH` | The space between drawings, with the cut down its middle. It's 5 mm by default. |
 | `--overlap LENGTH` | How far strips overlap, from 3 dots to half of the roll. It's 10 mm by default. |
-| `--band-height LINES` | How many lines are assembled at once. It's 64 by default. |
+| `--band-height LINES` | How many lines are assembled at once. It's 64 by default. Short bands are taken several at a time, to make up half a megabyte. |
 
 It exits with 2 for a mistake in the command line, and with 1 if a scan is damaged, every drawing is
 blank, or a file can't be read or written.
 
-Drawings stay packed and on the disk, and are read a part at a time. On one core of a recent Xeon,
-with the file in the cache and the output discarded, a scan of 40,000 by 200,000 dots (1 GB) takes
-about 0.6 s upright. Turned, it takes about 1.6 s and 65 MB of memory. A band takes a bit for each of
-its dots, so a very tall one needs more.
+## Speed and memory
+Drawings stay packed and on the disk, and are read a part at a time, on up to 8 cores. `STET_CORES=1`
+keeps it to one. A day's batch of 120 line drawings at 600 dpi (3.9 GB, half of it turned) takes
+about 43 MB of memory, and these times on four cores of a recent EPYC, with the scans in the cache:
+
+| Output | Seconds |
+|-|-|
+| Only the report | 0.06 |
+| Standard output, discarded | 0.35 |
+| Standard output, into a pipe | 0.95 |
+| A file, synced to the disk | 0.75 |
+
+The pipe and the disk set the pace of the last two. bench/make_day.py makes that batch, and
+bench/time_day.py times it.
+
+Blank parts of a turned drawing take no memory, so dense pictures need 10 to 20 MB more. A band takes
+a bit for each of its dots, and up to two where they're turned, so a very tall or wide one needs more
+too.
 
 ## What's proved
 These are about the layout, given the size of each drawing after trimming.
@@ -64,8 +78,9 @@ wider than the roll. A run also fails if a scan's size or time has changed when 
 - Reading scans, trimming, the vector shifts and transposes, the marks and the report's text. So it's
   tested, and not proved, that the dots land where the layout says, with none lost, scaled or
   mirrored. One test cuts up generated rolls as their reports say, joins the strips by their marks,
-  and compares the result with the scans. test/large.py checks every dot of 300 MB of scans.
-- The output is identical for any band height.
+  and compares the result with the scans. Others compare rolls with a plain version that copies a dot
+  at a time, and test/large.py checks every dot of 300 MB of scans.
+- The output is identical for any band height, and however the cores take turns.
 - Up to 12 pieces get the shortest possible layout in rows, which is compared with a full search for
   up to 6. Larger batches get a good layout, but not always the shortest.
 - After a failure, a kill or a power cut, the output file is the old one or the whole new one, and

@@ -52,8 +52,7 @@ fn fill_draft<E>(
 
         if written != size { panic("the output isn't the size that was reserved for it") }
 
-        // The last sync is left to end. If it were canceled, the save's might be taken for that
-        // one.
+        // Any sync that's under way has to end first, or the save's own might only wait for it.
         queue.close(requests)
       },
       () => while queue.pop(requests) is :ok(_) { sync(path, draft) },
