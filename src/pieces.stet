@@ -29,11 +29,20 @@ pub fn Piece.mark_margin(self) -> Dots { @strip?.mark_margin else 0 }
 // The piece's size along the roll, with its joining marks.
 pub fn Piece.length(self) -> Size { @drawing_length() + 2 * @mark_margin() }
 
+// Whether its margins are longer than a cross, and it's wide enough for the overlap that holds one.
+pub spec fn Piece.has_room_for_marks(self, paper: Roll) -> Bool {
+  @strip is none or (@mark_margin() > paper.mark_size() and @width() > paper.overlap)
+}
+
 pub fn from_drawing(drawing: Size, area: Area, paper: Roll) -> List<Piece> {
   // A drawing is split only when neither orientation fits the roll.
   claim if area.width <= paper.width or area.height <= paper.width {
     result.size == 1 and result[0].area == area and result[0].strip is none
   }
+
+  // Otherwise it becomes strips, and each shares exactly the overlap with the one before.
+  claim if area.width > paper.width and area.height > paper.width { are_strips(result, paper) }
+  claim every piece in result { piece.has_room_for_marks(paper) }
 
   // No dot is lost, and every piece is a part of the drawing that fits the roll.
   claim covers(result, area)
@@ -60,6 +69,27 @@ spec fn covers(pieces: [Piece], area: Area) -> Bool {
   }
 }
 
+// They're numbered in order, and each goes on from the one before.
+spec fn are_strips(strips: [Piece], paper: Roll) -> Bool {
+  strips.size >= 2
+    and (every i, piece in strips {
+      piece.strip is some(strip) and strip.number == i + 1 and strip.count == strips.size
+    })
+    and every i in 1..strips.size { are_neighbors(strips[i - 1], strips[i], paper) }
+}
+
+// As they're printed, the two are level, and the last columns of `left` are the first of `right`.
+pub spec fn are_neighbors(left: Piece, right: Piece, paper: Roll) -> Bool {
+  (a, b) = (left.area, right.area)
+  left.is_turned == right.is_turned
+    and left.mark_margin() == right.mark_margin()
+    and if left.is_turned {
+      a.left == b.left and a.width == b.width and b.bottom() - a.top == paper.overlap
+    } else {
+      a.top == b.top and a.height == b.height and a.right() - b.left == paper.overlap
+    }
+}
+
 spec fn is_inside(part: Area, whole: Area) -> Bool {
   whole.has(part.left, part.top) and whole.has(part.right() - 1, part.bottom() - 1)
 }
@@ -84,7 +114,8 @@ fn strip_count(width: Side, paper: Roll) -> Side {
 // Every strip but the last is as wide as the roll, which leaves the most room beside the last.
 fn split(whole: Piece, paper: Roll) -> List<Piece> {
   require whole.width() > paper.width
-  claim covers(result, whole.area)
+  claim covers(result, whole.area) and are_strips(result, paper)
+  claim every piece in result { piece.has_room_for_marks(paper) }
   claim every piece in result {
     piece.drawing == whole.drawing
       and is_inside(piece.area, whole.area)
@@ -94,6 +125,18 @@ fn split(whole: Piece, paper: Roll) -> List<Piece> {
   count = strip_count(whole.width(), paper)
   var strips = List<Piece>()
   for index in 0..count {
+    invariant strips.size == index
+    invariant every i, piece in strips {
+      piece.strip == Strip { number: i + 1, count, mark_margin: paper.mark_margin() }
+    }
+
+    invariant every i in 1..index { are_neighbors(strips[i - 1], strips[i], paper) }
+    invariant if 0 < index < count {
+      start = (index - 1) * (paper.width - paper.overlap)
+      strips[index - 1].is_turned == whole.is_turned
+        and strips[index - 1].area == printed_columns(whole, start, start + paper.width)
+    }
+
     invariant every x: Int, y: Int {
       column = if whole.is_turned { whole.area.bottom() - 1 - y } else { x - whole.area.left }
       if index > 0
