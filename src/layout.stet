@@ -31,14 +31,20 @@ pub type Row {
 
 pub type Layout { pub readonly paper: Roll, pub readonly rows: List<Row> }
   claim every j in 0..@rows.size, i in 0..j { @rows[i].end <= @rows[j].start }
-  // Nothing runs off the roll.
+  // Nothing runs off the roll, and a strip has room for the marks that this paper gets.
   claim every row in @rows {
-    every placement in row.placements { placement.right() <= @paper.width }
+    every it in row.placements {
+      it.right() <= it.side_cut <= @paper.width and it.piece.has_room_for_marks(@paper)
+    }
   }
 
 // Each list of pieces becomes a row, and has to fit the roll with a gap between neighbors.
 pub fn Layout.new(groups: [List<Piece>], paper: Roll) -> Layout {
-  claim result.rows.size == groups.size
+  proved require every group in groups {
+    every piece in group { piece.has_room_for_marks(paper) }
+  }
+
+  claim result.paper == paper and result.rows.size == groups.size
   claim every i in 0..groups.size { holds(result.rows[i], groups[i]) }
 
   var rows = List<Row>(), start: Size = 0
@@ -54,6 +60,7 @@ pub fn Layout.new(groups: [List<Piece>], paper: Roll) -> Layout {
 // How much paper is used.
 pub fn Layout.length(self) -> Size {
   claim every row in @rows { row.end <= result }
+  claim result == 0 or any row in @rows { row.end == result }
 
   @rows.last()?.end else 0
 }
@@ -61,7 +68,7 @@ pub fn Layout.length(self) -> Size {
 // Half of the gap is kept on each side of a cut, including the two ends of the paper.
 fn Row.new(group: [Piece], start: Size, paper: Roll) -> Row {
   claim result.start == start and holds(result, group)
-  claim every placement in result.placements { placement.right() <= paper.width }
+  claim every placement in result.placements { placement.side_cut <= paper.width }
 
   (before, after) = (paper.gap / 2, paper.gap - paper.gap / 2)
   top = start + before
@@ -88,7 +95,7 @@ spec fn holds(row: Row, group: [Piece]) -> Bool {
 }
 
 // Whether the dot is part of the piece, or of the margins that hold its joining marks.
-spec fn Placement.has(self, x: Int, y: Int) -> Bool {
+pub spec fn Placement.has(self, x: Int, y: Int) -> Bool {
   @left <= x < @left + @piece.width() and @top <= y < @top + @piece.length()
 }
 
@@ -111,4 +118,15 @@ pub proof fn pieces_are_safe(layout: Layout, a: (Size, Size), b: (Size, Size), x
   }
 
   claim not (first.has(x, first.end_cut - 1) and first.has(x, first.end_cut))
+}
+
+// Every cut is on the paper, and so is every dot of a piece and its margins.
+pub proof fn all_is_on_the_paper(layout: Layout, row_index: Size, index: Size, x: Int, y: Int) {
+  require row_index < layout.rows.size and index < layout.rows[row_index].placements.size
+
+  spec row = layout.rows[row_index]
+  spec it = row.placements[index]
+  claim 0 < it.side_cut <= layout.paper.width
+  claim row.start < it.end_cut <= row.end <= layout.length()
+  claim if it.has(x, y) { 0 <= x < layout.paper.width and 0 <= y < layout.length() }
 }

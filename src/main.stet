@@ -65,12 +65,49 @@ fn run(options: Options) {
 }
 
 fn arrange(drawings: [scans.Drawing], paper: Roll) -> Layout {
+  claim result.paper == paper
+
+  // Every dot that's left after trimming is in some piece of its drawing on the roll.
+  claim every index, drawing in drawings {
+    every x: Int, y: Int {
+      if drawing.inked_area is some(area) and area.has(x, y) {
+        any row in result.rows {
+          any it in row.placements { it.piece.drawing == index and it.piece.area.has(x, y) }
+        }
+      }
+    }
+  }
+
+  // Each piece on the roll is a part of its drawing, and is all of it if that fits either way.
+  claim every row in result.rows {
+    every it in row.placements { is_fair_part(it.piece, drawings, paper) }
+  }
+
   var batch = List<pieces.Piece>()
   for index, drawing in drawings {
+    invariant every piece in batch {
+      is_fair_part(piece, drawings, paper) and piece.has_room_for_marks(paper)
+    }
+
+    invariant every i in 0..index {
+      every x: Int, y: Int {
+        if drawings[i].inked_area is some(area) and area.has(x, y) {
+          any piece in batch { piece.drawing == i and piece.area.has(x, y) }
+        }
+      }
+    }
+
     if drawing.inked_area is some(area) { batch.append(pieces.from_drawing(index, area, paper)) }
   }
 
   Layout(packing.pack(batch, paper), paper)
+}
+
+spec fn is_fair_part(piece: pieces.Piece, drawings: [scans.Drawing], paper: Roll) -> Bool {
+  drawings.get(piece.drawing) is some(drawing)
+    and drawing.inked_area is some(area)
+    and pieces.is_inside(piece.area, area)
+    and (min(area.width, area.height) > paper.width or (piece.area == area and piece.strip is none))
 }
 
 // Ctrl-C cancels the save, so that its huge temporary file is removed before the program ends.

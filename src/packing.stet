@@ -22,6 +22,19 @@ pub fn pack(batch: [Piece], paper: Roll) -> List<List<Piece>> {
   // Every piece is printed exactly once.
   claim has_same_pieces(result, batch)
 
+  // So none is lost, and none is made up.
+  claim every piece in batch {
+    any row in result {
+      any it in row { it.stands_for(piece) }
+    }
+  }
+
+  claim every row in result {
+    every it in row {
+      any piece in batch { it.stands_for(piece) }
+    }
+  }
+
   items = batch.map(piece => Item(piece, paper))
   tries = Stance.all.map(stance => regroup(first_fit(items, stance, paper), paper))
   shelves = tries.min_by(attempt => paper_used(attempt, paper)) else panic("there are two tries")
@@ -31,11 +44,35 @@ pub fn pack(batch: [Piece], paper: Roll) -> List<List<Piece>> {
 }
 
 fn has_same_pieces(rows: [List<Piece>], batch: [Piece]) -> Bool {
+  claim if result {
+    every piece in batch {
+      any row in rows {
+        any it in row { it.stands_for(piece) }
+      }
+    }
+  }
+
+  claim if result {
+    every row in rows {
+      every it in row {
+        any piece in batch { it.stands_for(piece) }
+      }
+    }
+  }
+
   in_standard_form(rows.flatten()) == in_standard_form(batch)
 }
 
 // Undoes all that packing may do, which is to reorder pieces and to turn whole drawings.
 fn in_standard_form(batch: [Piece]) -> List<Piece> {
+  claim every piece in batch {
+    any it in result { it.stands_for(piece) }
+  }
+
+  claim every it in result {
+    any piece in batch { it.stands_for(piece) }
+  }
+
   batch
     .map(piece => Piece { ..piece, is_turned: piece.is_turned and piece.strip is not none })
     .sorted_by(piece => (piece.drawing, piece.strip?.number else 0))

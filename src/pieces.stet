@@ -34,6 +34,14 @@ pub spec fn Piece.has_room_for_marks(self, paper: Roll) -> Bool {
   @strip is none or (@mark_margin() > paper.mark_size() and @width() > paper.overlap)
 }
 
+// Whether this is `piece` as packing may leave it, which turns a whole drawing but never a strip.
+pub spec fn Piece.stands_for(self, piece: Piece) -> Bool {
+  @drawing == piece.drawing
+    and @area == piece.area
+    and @strip == piece.strip
+    and (@strip is none or @is_turned == piece.is_turned)
+}
+
 pub fn from_drawing(drawing: Size, area: Area, paper: Roll) -> List<Piece> {
   // A drawing is split only when neither orientation fits the roll.
   claim if area.width <= paper.width or area.height <= paper.width {
@@ -90,7 +98,7 @@ pub spec fn are_neighbors(left: Piece, right: Piece, paper: Roll) -> Bool {
     }
 }
 
-spec fn is_inside(part: Area, whole: Area) -> Bool {
+pub spec fn is_inside(part: Area, whole: Area) -> Bool {
   whole.has(part.left, part.top) and whole.has(part.right() - 1, part.bottom() - 1)
 }
 
