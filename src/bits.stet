@@ -1,5 +1,18 @@
 // The vector loop that shifts packed dots. A line has its leftmost dot in its first byte's top bit.
 
+// Whether the line's dot `x` is black. There are none outside the line.
+pub spec fn is_black(line: [u8], x: Int) -> Bool {
+  0 <= x < 8 * line.size and has_dot(line[x / 8], x % 8)
+}
+
+pub spec fn has_dot(byte: u8, x: Int) -> Bool { 0 <= x < 8 and (byte >> (7 - x)) & 1 == 1 }
+
+pub inline fn blacken(edit line: [u8], x: Size) {
+  claim every i: Int { is_black(line, i) == (is_black(old line, i) or i == x) }
+
+  line[x / 8] |= u8(0x80) >> (x % 8)
+}
+
 // Adds `count` dots of `from`, starting with its dot `skip`, to `to` from its dot `at` on. Nothing
 // outside those dots is changed or carried over, so neighbors can share a byte.
 pub simd fn overlay(edit to: [u8], at: Size, from: [u8], skip: Size, count: Size) {

@@ -5,9 +5,9 @@ fn noise(size: Size, seed: Int) -> List<u8> {
   List.filled_by(size, _ => u8(rng.below(256)))
 }
 
-fn is_black(line: [u8], x: Int) -> Bool { (line[x / 8] >> (7 - x % 8)) & 1 == 1 }
+fn has_ink(line: [u8], x: Int) -> Bool { (line[x / 8] >> (7 - x % 8)) & 1 == 1 }
 
-fn blacken(edit line: [u8], x: Int) { line[x / 8] |= u8(0x80) >> (x % 8) }
+fn add_ink(edit line: [u8], x: Int) { line[x / 8] |= u8(0x80) >> (x % 8) }
 
 // The lines are no longer than they have to be, so that reading or writing past them would panic.
 fn check_overlay(at: Size, skip: Size, count: Size, seed: Int) {
@@ -15,7 +15,7 @@ fn check_overlay(at: Size, skip: Size, count: Size, seed: Int) {
   var fast = noise((at + count).ceil_div(8), seed + 1)
   var plain = copy fast
   for i in 0..count {
-    if is_black(from, skip + i) { blacken(edit plain, at + i) }
+    if has_ink(from, skip + i) { add_ink(edit plain, at + i) }
   }
 
   overlay(edit fast, at, from, skip, count)

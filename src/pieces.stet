@@ -87,9 +87,16 @@ spec fn are_strips(strips: [Piece], paper: Roll) -> Bool {
 }
 
 // As they're printed, the two are level, and the last columns of `left` are the first of `right`.
+// Only the last strip is narrower than the roll.
 pub spec fn are_neighbors(left: Piece, right: Piece, paper: Roll) -> Bool {
   (a, b) = (left.area, right.area)
-  left.is_turned == right.is_turned
+  left.strip is some(first)
+    and right.strip is some(second)
+    and second.number == first.number + 1
+    and second.number <= second.count == first.count
+    and left.width() == paper.width
+    and (right.width() == paper.width or second.number == second.count)
+    and left.is_turned == right.is_turned
     and left.mark_margin() == right.mark_margin()
     and if left.is_turned {
       a.left == b.left and a.width == b.width and b.bottom() - a.top == paper.overlap
@@ -157,7 +164,17 @@ fn split(whole: Piece, paper: Roll) -> List<Piece> {
     start = index * (paper.width - paper.overlap)
     area = printed_columns(whole, start, min(start + paper.width, whole.width()))
     strip = Strip { number: index + 1, count, mark_margin: paper.mark_margin() }
-    strips.push(Piece { ..whole, area, strip })
+    piece = Piece { ..whole, area, strip }
+    prove start + paper.overlap < whole.width()
+    prove index + 1 == count or start + paper.width < whole.width() by {
+      if index + 1 < count {
+        mul_monotonic(index + 1, count - 1, paper.width - paper.overlap)
+      }
+    }
+
+    prove piece.has_room_for_marks(paper)
+    prove index == 0 or are_neighbors(strips[index - 1], piece, paper)
+    strips.push(piece)
   }
 
   strips
