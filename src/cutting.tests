@@ -62,33 +62,61 @@ pub fn cut_up(roll: Picture, report: Str) -> List<Sheet> {
   sheets
 }
 
-// Returns the drawing that these sheets make up, trimmed and upright. The marks have to be crosses
-// of three dots, as they are at a low resolution.
-pub fn reassemble(sheets: [Sheet]) -> Picture {
+// Returns the drawing that these sheets make up, trimmed and upright. Any marks have to be crosses
+// of this size.
+pub fn reassemble(sheets: [Sheet], mark_size: Size) -> Picture {
   expect sheets.all(sheet => sheet.is_turned == sheets[0].is_turned)
-  drawing = if sheets.size == 1 { sheets[0].paper.trimmed() } else { join(sheets).trimmed() }
+  drawing = (if sheets.size == 1 { sheets[0].paper } else { join(sheets, mark_size) }).trimmed()
   if not sheets[0].is_turned { return drawing }
   drawing.turned_clockwise().turned_clockwise().turned_clockwise()
 }
 
 // Lays each strip's first cross on the last cross of the strip before, and cuts off the marks.
-fn join(sheets: [Sheet]) -> Picture {
+fn join(sheets: [Sheet], mark_size: Size) -> Picture {
   strips = sheets.sorted_by(sheet => sheet.strip_number else 0).map(sheet => sheet.paper.trimmed())
-  var joined = Picture.blank(strips.sum(strip => strip.width), strips[0].height - 8), last_cross = 0
+  var joined = Picture.blank(strips.sum(strip => strip.width), strips[0].height - 2 * mark_size)
+  var last_cross = 0
   for i, strip in strips {
-    crosses = List.filled_by(strip.width, x => x).filter(x => strip.is_black(x, 0))
+    crosses = find_crosses(strip, mark_size)
     expect crosses.size == if i == 0 or i == strips.size - 1 { 1 } else { 2 }
-    expect crosses.all(x => strip.is_black(x, strip.height - 1))
     expect strip.height == strips[0].height
 
     left = if i == 0 { 0 } else { last_cross - crosses[0] }
     last_cross = left + crosses[crosses.size - 1]
     for y in 0..joined.height {
       for x in 0..strip.width {
-        if strip.is_black(x, y + 4) { joined.blacken(left + x, y) }
+        if strip.is_black(x, y + mark_size) { joined.blacken(left + x, y) }
       }
     }
   }
 
   joined
+}
+
+// Returns the left edge of each cross. Both ends of the strip have to have the same whole crosses
+// and nothing else, with a clear line between them and the drawing.
+fn find_crosses(strip: Picture, size: Size) -> List<Int> {
+  tips = List.filled_by(strip.width, x => x).filter(x => strip.is_black(x, 0))
+  starts = tips.filter(x => not tips.has(x - 1))
+  stroke = tips.size / starts.size
+  arm = (size - stroke) / 2
+  expect arm > 0 and 2 * arm + stroke == size
+
+  var marks = Picture.blank(strip.width, size + 1)
+  for start in starts {
+    for along in 0..size {
+      for across in arm..arm + stroke {
+        marks.blacken(start - arm + along, across)
+        marks.blacken(start - arm + across, along)
+      }
+    }
+  }
+
+  end = Area { left: 0, top: 0, width: strip.width, height: size + 1 }
+  expect strip.crop(end) == marks
+  expect every y in 0..=size, x in 0..strip.width {
+    strip.is_black(x, strip.height - 1 - y) == marks.is_black(x, y)
+  }
+
+  starts.map(start => start - arm)
 }

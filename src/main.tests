@@ -132,7 +132,9 @@ type Margin = Int where 0 <= it <= 9
 type Extent = Int where 1 <= it <= 75
 type RollWidth = Int where 20 <= it <= 90
 type Overlap = Int where 3 <= it <= 10
+type Resolution = Int where 1 <= it <= 60
 data Sketch { left: Margin, top: Margin, width: Extent, height: Extent, seed: u8 }
+data Paper { width: RollWidth, dpi: Resolution, gap: Margin, overlap: Overlap }
 type Sketches = List<Sketch> where 1 <= it.size <= 5
 
 // Noise, with white margins around it and at least one black dot.
@@ -148,8 +150,9 @@ fn Sketch.scan(self) -> Picture {
   scan
 }
 
-fn check_batch(sketches: [Sketch], width: RollWidth, gap: Margin, overlap: Overlap, band: Extent) {
-  var command = "--roll {width}dots --dpi 10 --gap {gap}dots --overlap {overlap}dots"
+fn check_batch(sketches: [Sketch], paper: Paper, band: Extent) {
+  var command = "--roll {paper.width}dots --dpi {paper.dpi}"
+  command.add(" --gap {paper.gap}dots --overlap {paper.overlap}dots")
   for i, sketch in sketches {
     write_file("{i}.pbm", sketch.scan().file(padding: true))
     command.add(" {i}.pbm")
@@ -163,30 +166,47 @@ fn check_batch(sketches: [Sketch], width: RollWidth, gap: Margin, overlap: Overl
     expect read_file_bytes("other.pbm") == file
   }
 
+  // A cross is 5 mm, or the overlap if that's less, and at least 3 dots.
+  mark_size = (paper.dpi * 50 / 254).clamp(3, paper.overlap)
   sheets = cutting.cut_up(cutting.read_roll(file), outcome.stdout)
   for i, sketch in sketches {
     drawing = sketch.scan().trimmed()
     its_sheets = sheets.filter(sheet => sheet.name == "{i}.pbm")
-    expect (its_sheets.size > 1) == (drawing.width > width and drawing.height > width)
-    expect cutting.reassemble(its_sheets) == drawing
+    expect (its_sheets.size > 1) == (drawing.width > paper.width and drawing.height > paper.width)
+    expect cutting.reassemble(its_sheets, mark_size) == drawing
   }
 }
 
 test "cutting up the roll as the report says gives back every drawing, for any band height" (
   sketches: Sketches,
-  width: RollWidth,
-  gap: Margin,
-  overlap: Overlap,
+  paper: Paper,
   band: Extent,
 ) with scenarios {
-  with_tool(() => check_batch(sketches, width, gap, overlap, band))
+  with_tool(() => check_batch(sketches, paper, band))
 }
 
 test "a batch with upright, turned and split drawings, with and without gaps" with scenarios {
   sizes = [(75, 46), (46, 75), (60, 9), (9, 60), (5, 5), (1, 1), (31, 32), (13, 17)]
   sketches = sizes.map(((width, height)) => Sketch { left: 3, top: 2, width, height, seed: 7 })
   gap = each(0, 3)
-  with_tool(() => check_batch(sketches, 31, gap, 6, 7))
+  with_tool(() => check_batch(sketches, Paper { width: 31, dpi: 10, gap, overlap: 6 }, 7))
+}
+
+// The gap and the overlap are the defaults, and the roll is as narrow as that allows, so a middle
+// strip's two overlaps meet.
+test "strips are joined by their 5 mm crosses at a plotter's resolution" with scenarios {
+  set_time_limit(120s)
+  (dpi, roll_width, mark_size, is_turned) = each((600, 472, 118, false), (300, 236, 59, true))
+  (short, long) = (roll_width * 3 / 2 + 1, roll_width * 3 / 2 + 9)
+  scan = if is_turned { Picture.noise(short, long, 1) } else { Picture.noise(long, short, 1) }
+  with_tool(() => {
+    write_file("a.pbm", scan.file())
+    outcome = run_command("--roll 20mm --dpi {dpi} a.pbm -o roll.pbm")
+    file = read_file_bytes("roll.pbm") else panic("there's no output")
+    sheets = cutting.cut_up(cutting.read_roll(file), outcome.stdout)
+    expect sheets.size == 3 and sheets[0].is_turned == is_turned
+    expect cutting.reassemble(sheets, mark_size) == scan
+  })
 }
 
 // Short bands are joined, so the rolls above are each a single band.

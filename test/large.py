@@ -11,6 +11,7 @@ ROLL_WIDTH = 21_601
 OVERLAP = 236  # 10 mm at 600 dpi
 MARK_SIZE = 118  # 5 mm
 MARK_STROKE = 4
+MARK_CLEARANCE = 24  # 1 mm
 
 # The trimmed size of each drawing, and how many pieces it should become.
 DRAWINGS = {
@@ -64,6 +65,19 @@ def write_scan(name, width, height):
         file.write(bytes(BOTTOM * stride))
 
 
+def check_marks(roll, pieces):
+    """Checks that each of two strips has a cross above and below the middle of their overlap."""
+    arm = (MARK_SIZE - MARK_STROKE) // 2
+    upright_stroke = [(1 << MARK_STROKE) - 1 << arm] * arm
+    cross = upright_stroke + [(1 << MARK_SIZE) - 1] * MARK_STROKE + upright_stroke
+    for turn, width, height, _, _, roll_x, roll_y in pieces:
+        across, along = (width, height) if turn == "upright" else (height, width)
+        is_first = across == ROLL_WIDTH
+        left = roll_x + (across - OVERLAP if is_first else 0) + (OVERLAP - MARK_SIZE) // 2
+        for top in (roll_y - MARK_CLEARANCE - MARK_SIZE, roll_y + along + MARK_CLEARANCE):
+            assert [roll.line(top + y, left, MARK_SIZE) for y in range(MARK_SIZE)] == cross
+
+
 def plot(*options, stdout=subprocess.PIPE):
     command = [os.environ["PROGRAM"], "--roll", f"{ROLL_WIDTH}dots", "--dpi", "600", *options]
     return subprocess.run(command + list(DRAWINGS), stdout=stdout, stderr=subprocess.PIPE, check=True)
@@ -105,6 +119,8 @@ for name, (full_width, full_height, piece_count) in DRAWINGS.items():
             assert roll.line(roll_y + y, roll_x, across) == dots, f"{name} differs in line {y}"
             black_count += dots.bit_count()
         area += width * height
+    if piece_count > 1:
+        check_marks(roll, pieces)
     assert area - (piece_count - 1) * OVERLAP * along == full_width * full_height
 
 # Nothing else is printed, but for the two crosses on each of the two strips.
