@@ -17,14 +17,19 @@ pub inline fn blacken(edit line: [u8], x: Size) {
 // outside those dots is changed or carried over, so neighbors can share a byte.
 pub simd fn overlay(edit to: [u8], at: Size, from: [u8], skip: Size, count: Size) {
   require at + count <= to.size * 8, skip + count <= from.size * 8
+  claim is_overlaid(to, old to, at, from, skip, count)
 
   head = min((8 - at % 8) % 8, count)
   if head > 0 { to[at / 8] |= few_dots(from, skip, head) >> (at % 8) }
+
+  prove is_overlaid(to, old to, at, from, skip, head)
 
   (first, size) = ((at + head) / 8, (count - head) / 8)
   if size > 0 {
     add_shifted(edit to[first..first + size], from[(skip + head) / 8..], (skip + head) % 8)
   }
+
+  prove is_overlaid(to, old to, at, from, skip, head + 8 * size)
 
   tail = (count - head) % 8
   if tail > 0 {
@@ -32,9 +37,26 @@ pub simd fn overlay(edit to: [u8], at: Size, from: [u8], skip: Size, count: Size
   }
 }
 
+pub spec fn is_overlaid(
+  after: [u8],
+  before: [u8],
+  at: Int,
+  from: [u8],
+  skip: Int,
+  count: Int,
+) -> Bool {
+  every x: Int {
+    is_black(after, x)
+      == (is_black(before, x) or (at <= x < at + count and is_black(from, skip + x - at)))
+  }
+}
+
 // Returns a byte that starts with these dots, and is white after them.
 inline fn few_dots(from: [u8], skip: Size, count: Int) -> u8 {
   require 0 < count < 8, skip + count <= from.size * 8
+  claim every x in 0..8 {
+    has_dot(result, x) == (x < count and is_black(from, skip + x))
+  }
 
   shift = skip % 8
   var byte = from[skip / 8] <<% shift
@@ -45,6 +67,9 @@ inline fn few_dots(from: [u8], skip: Size, count: Int) -> u8 {
 // Shifting bytes is three times as fast as joining each two into a u16 and shifting that.
 inline fn add_shifted(edit to: [u8], from: [u8], shift: Int) {
   require 0 <= shift < 8, to.size + Int(shift > 0) <= from.size
+  claim every x in 0..8 * to.size {
+    is_black(to, x) == (is_black(old to, x) or is_black(from, x + shift))
+  }
 
   if shift == 0 {
     for i in 0..to.size { to[i] |= from[i] }
