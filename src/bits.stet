@@ -5,6 +5,12 @@ pub spec fn is_black(line: [u8], x: Int) -> Bool {
   0 <= x < 8 * line.size and has_dot(line[x / 8], x % 8)
 }
 
+// The same, for the dot `x` of line `y`, where each line starts `stride` bytes after the last.
+pub spec fn is_black_at(lines: [u8], stride: Int, x: Int, y: Int) -> Bool {
+  at = y * stride + x / 8
+  x >= 0 and 0 <= at < lines.size and has_dot(lines[at], x % 8)
+}
+
 pub spec fn has_dot(byte: u8, x: Int) -> Bool { 0 <= x < 8 and (byte >> (7 - x)) & 1 == 1 }
 
 pub inline fn blacken(edit line: [u8], x: Size) {
