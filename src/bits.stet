@@ -7,8 +7,11 @@ pub spec fn is_black(line: [u8], x: Int) -> Bool {
 
 // The same, for the dot `x` of line `y`, where each line starts `stride` bytes after the last.
 pub spec fn is_black_at(lines: [u8], stride: Int, x: Int, y: Int) -> Bool {
-  at = y * stride + x / 8
-  x >= 0 and 0 <= at < lines.size and has_dot(lines[at], x % 8)
+  x >= 0 and has_dot(byte_at(lines, stride, x / 8, y), x % 8)
+}
+
+pub spec fn byte_at(lines: [u8], stride: Int, k: Int, y: Int) -> u8 {
+  lines.get(y * stride + k) else 0
 }
 
 pub spec fn has_dot(byte: u8, x: Int) -> Bool { 0 <= x < 8 and (byte >> (7 - x)) & 1 == 1 }
