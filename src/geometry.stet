@@ -19,6 +19,16 @@ pub spec fn Area.has(self, x: Int, y: Int) -> Bool {
   @left <= x < @left + @width and @top <= y < @top + @height
 }
 
+// None is an empty rectangle.
+pub spec fn encloses(whole: Area?, part: Area?) -> Bool {
+  b = part else return true
+  whole is some(a)
+    and a.left <= b.left
+    and a.top <= b.top
+    and b.right() <= a.right()
+    and b.bottom() <= a.bottom()
+}
+
 // Returns the smallest rectangle that holds both, where none is an empty one.
 pub fn enclosing(first: Area?, second: Area?) -> Area? {
   a = first else return second

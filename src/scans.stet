@@ -1,6 +1,7 @@
 // Finds the drawings in the scan files. Their dots stay on the disk until they're needed.
 import cores
 import io
+import ./bits
 import ./geometry { Area }
 import ./pbm
 import ./trim
@@ -37,6 +38,40 @@ pub data BadScan { name: Text, problem: pbm.Problem }
 
 // Some lines of the scan at this position in the batch.
 data Share { scan: Size, top: Size, bottom: Size }
+
+// Whether all that has been read from the scan's file agrees with these bytes.
+pub spec fn Scan.is_in(self, file: [u8]) -> Bool { io.holds(@path.display(), file) }
+
+// Whether the scan has a black dot there, if its file holds these bytes.
+pub spec fn Scan.is_black(self, file: [u8], x: Int, y: Int) -> Bool {
+  0 <= x < @header.width
+    and 0 <= y < @header.height
+    and bits.has_dot(file.get(@raster_at + y * pbm.line_size(@header.width) + x / 8) else 0, x % 8)
+}
+
+// Whether the area has all of these lines' black dots, and no white margin.
+pub spec fn Scan.is_trimmed(self, file: [u8], top: Int, bottom: Int, area: Area?) -> Bool {
+  @has_ink_within(file, top, bottom, area) and @has_ink_at_edges(file, area)
+}
+
+// Whether the area has every black dot of the lines from `top` up to `bottom`.
+pub spec fn Scan.has_ink_within(self, file: [u8], top: Int, bottom: Int, area: Area?) -> Bool {
+  every x: Int, y: Int {
+    if top <= y < bottom and @is_black(file, x, y) { area is some(it) and it.has(x, y) }
+  }
+}
+
+// Whether each edge of the area is in line with a black dot, so that it can't be trimmed further.
+pub spec fn Scan.has_ink_at_edges(self, file: [u8], area: Area?) -> Bool {
+  if area is some(it) {
+    (any y: Int { @is_black(file, it.left, y) })
+      and (any y: Int { @is_black(file, it.right() - 1, y) })
+      and (any x: Int { @is_black(file, x, it.top) })
+      and any x: Int { @is_black(file, x, it.bottom() - 1) }
+  } else {
+    true
+  }
+}
 
 // Reads only the pictures' headers.
 pub fn find(path: Path, file_name: Str) -> List<Scan> {
@@ -77,41 +112,172 @@ fn find_picture(file: io.File, at: Size) -> (pbm.Header, Size)? {
 
 // Trims on all cores, which share even one scan if it's large.
 pub fn trim_all(take scans: List<Scan>) -> List<Drawing> {
-  var shares = List<Share>()
-  for index, scan in scans {
-    height = scan.header.height
-    lines_at_once = share_size.ceil_div(scan.line_size())
-    for top in 0..height by lines_at_once {
-      shares.push(Share { scan: index, top, bottom: min(top + lines_at_once, height) })
+  claim never uses files except [files.read]
+  claim if succeeds {
+    result.size == scans.size and every i, scan in scans { identical(result[i].scan, scan) }
+  }
+
+  // What's left of each scan is the smallest rectangle that has all of its black dots.
+  claim if succeeds {
+    every drawing in result {
+      every file: List<u8> {
+        scan = drawing.scan
+        if scan.is_in(file) {
+          scan.is_trimmed(file, 0, scan.header.height, drawing.inked_area)
+        }
+      }
     }
   }
 
-  areas = cores.map(shares, share => scans[share.scan].find_ink(share.top, share.bottom))
-  var drawings = List<Drawing>()
-  for scan in take scans { drawings.push(Drawing { scan, inked_area: none }) }
-  for i, share in shares {
-    edit drawing = drawings[share.scan]
-    drawing.inked_area = geometry.enclosing(drawing.inked_area, areas[i])
+  shares = share_out(scans)
+  areas = cores.map(shares, share => scans[share.scan].trim_share(share.top, share.bottom))
+  prove every i, share in shares {
+    every file: List<u8> {
+      scan = scans[share.scan]
+      if scan.is_in(file) { scan.is_trimmed(file, share.top, share.bottom, areas[i]) }
+    }
   }
 
+  gather(scans, shares, areas)
+}
+
+// Joins the areas that were found in each scan's shares.
+fn gather(take scans: List<Scan>, shares: [Share], areas: [Area?]) -> List<Drawing> {
+  proved require areas.size == shares.size and are_shares_of(shares, scans)
+  claim result.size == scans.size and every i, scan in scans { identical(result[i].scan, scan) }
+  claim every index, scan in scans {
+    every file: List<u8> {
+      if are_trimmed(scan, index, file, shares, areas) {
+        scan.is_trimmed(file, 0, scan.header.height, result[index].inked_area)
+      }
+    }
+  }
+
+  var joined = List<Area?>.filled(scans.size, none)
+  for i, share in shares {
+    invariant joined.size == scans.size
+    invariant every k in 0..i { geometry.encloses(joined[shares[k].scan], areas[k]) }
+    invariant every index, scan in scans {
+      every file: List<u8> {
+        if are_trimmed(scan, index, file, shares, areas) {
+          scan.has_ink_at_edges(file, joined[index])
+        }
+      }
+    }
+
+    joined[share.scan] = geometry.enclosing(joined[share.scan], areas[i])
+  }
+
+  var drawings = List<Drawing>()
+  for index, scan in take scans { drawings.push(Drawing { scan, inked_area: joined[index] }) }
   drawings
+}
+
+spec fn are_trimmed(scan: Scan, index: Int, file: [u8], shares: [Share], areas: [Area?]) -> Bool {
+  areas.size == shares.size and every i, share in shares {
+    if share.scan == index { scan.is_trimmed(file, share.top, share.bottom, areas[i]) }
+  }
+}
+
+// Every line of every scan is in a share, and a share has only lines of its scan.
+spec fn are_shares_of(shares: [Share], scans: [Scan]) -> Bool {
+  (every index, scan in scans {
+    every y in 0..scan.header.height { is_shared(shares, index, y) }
+  })
+    and every it in shares {
+      it.scan < scans.size and it.top < it.bottom <= scans[it.scan].header.height
+    }
+}
+
+fn share_out(scans: [Scan]) -> List<Share> {
+  claim are_shares_of(result, scans)
+
+  var shares = List<Share>()
+  for index, scan in scans {
+    invariant every i in 0..index {
+      every y in 0..scans[i].header.height { is_shared(shares, i, y) }
+    }
+
+    height = scan.header.height
+    lines_at_once = share_size.ceil_div(scan.line_size())
+    var top: Size = 0
+    while top < height {
+      invariant every i in 0..index {
+        every y in 0..scans[i].header.height { is_shared(shares, i, y) }
+      }
+
+      invariant every y in 0..top { is_shared(shares, index, y) }
+
+      bottom = min(top + lines_at_once, height)
+      shares.push(Share { scan: index, top, bottom })
+      top = bottom
+    }
+  }
+
+  shares
+}
+
+spec fn is_shared(shares: [Share], scan: Int, y: Int) -> Bool {
+  any share in shares { share.scan == scan and share.top <= y < share.bottom }
 }
 
 fn Scan.line_size(self) -> Size { pbm.line_size(@header.width) }
 
-fn Scan.find_ink(self, top: Size, bottom: Size) -> Area? {
+fn Scan.trim_share(self, top: Size, bottom: Size) -> Area? {
+  require top < bottom <= @header.height
+  claim every file: List<u8> {
+    if succeeds and @is_in(file) { @is_trimmed(file, top, bottom, result) }
+  }
+
+  @with_raster(raster => @find_ink(raster, top, bottom))
+}
+
+fn Scan.find_ink(self, raster: Raster, top: Size, bottom: Size) -> Area? {
+  proved require raster.is_of(self), top < bottom <= @header.height
+  claim every file: List<u8> {
+    if succeeds and @is_in(file) { @is_trimmed(file, top, bottom, result) }
+  }
+
   line_size = @line_size()
   lines_at_once = min(chunk_size.ceil_div(line_size), bottom - top)
-  var inked_area: Area? = none, chunk = List.filled(lines_at_once * line_size, u8(0))
-  @with_raster(raster => {
-    for y in top..bottom by lines_at_once {
-      edit lines = chunk[..min(lines_at_once, bottom - y) * line_size]
-      read_fully(raster.file, raster.at + y * line_size, edit lines)
-      inked_area = geometry.enclosing(inked_area, trim.inked_area(edit lines, @header.width, y))
+  var inked_area: Area? = none, chunk = List.filled(lines_at_once * line_size, u8(0)), y = top
+  while y < bottom {
+    invariant top <= y <= bottom
+    invariant every file: List<u8> {
+      if @is_in(file) { @is_trimmed(file, top, y, inked_area) }
     }
-  })
+
+    count = min(lines_at_once, bottom - y)
+    found = @trim_lines(raster, y, count, edit chunk[..count * line_size])
+    inked_area = geometry.enclosing(inked_area, found)
+    y += count
+  }
 
   inked_area
+}
+
+fn Scan.trim_lines(self, raster: Raster, top: Size, count: Size, edit lines: [u8]) -> Area? {
+  proved require raster.is_of(self),
+    top + count <= @header.height,
+    lines.size == count * @line_size()
+  claim every file: List<u8> {
+    if succeeds and @is_in(file) { @is_trimmed(file, top, top + count, result) }
+  }
+
+  read_fully(raster.file, raster.at + top * raster.line_size, edit lines)
+  prove every file: List<u8> {
+    if @is_in(file) {
+      every x in 0..@header.width, y in 0..count {
+        bits.is_black_at(lines, raster.line_size, x, y) == @is_black(file, x, top + y)
+      }
+    }
+  }
+
+  trim.inked_area(edit lines, @header.width, top)
+}
+
+pub spec fn Raster.is_of(self, scan: Scan) -> Bool {
+  @file.name == scan.path.display() and @at == scan.raster_at and @line_size == scan.line_size()
 }
 
 // The file is only open for this call, since a batch can have more files than may be open at once.
@@ -144,5 +310,11 @@ pub fn Raster.read(self, block: Block, edit into: [u8]) {
 
 // The file's size has been checked, so it can only end early if something has changed it.
 fn read_fully(file: io.File, at: Int, edit into: [u8]) {
+  claim every contents: List<u8> {
+    if succeeds and io.holds(file.name, contents) {
+      every i, byte in into { contents.get(at + i) == byte }
+    }
+  }
+
   if file.read_at(at, edit into) < into.size { fail file.error(:changed) }
 }
