@@ -99,6 +99,22 @@ pub spec fn Placement.has(self, x: Int, y: Int) -> Bool {
   @left <= x < @left + @piece.width() and @top <= y < @top + @piece.length()
 }
 
+// The same, without those margins.
+pub spec fn Placement.has_drawing(self, x: Int, y: Int) -> Bool {
+  @has(x, y) and @top + @piece.mark_margin() <= y < @bottom() - @piece.mark_margin()
+}
+
+// The dot of the scan that belongs at this dot of the paper.
+pub spec fn Placement.source(self, x: Int, y: Int) -> (Int, Int) {
+  (across, along) = (x - @left, y - @top - @piece.mark_margin())
+  area = @piece.area
+  if @piece.is_turned {
+    (area.left + along, area.bottom() - 1 - across)
+  } else {
+    (area.left + across, area.top + along)
+  }
+}
+
 // Takes two pieces, each by its row and its position in that row, and any dot of the paper.
 pub proof fn pieces_are_safe(layout: Layout, a: (Size, Size), b: (Size, Size), x: Int, y: Int) {
   require a.0 < layout.rows.size and a.1 < layout.rows[a.0].placements.size
@@ -129,4 +145,17 @@ pub proof fn all_is_on_the_paper(layout: Layout, row_index: Size, index: Size, x
   claim 0 < it.side_cut <= layout.paper.width
   claim row.start < it.end_cut <= row.end <= layout.length()
   claim if it.has(x, y) { 0 <= x < layout.paper.width and 0 <= y < layout.length() }
+}
+
+// A piece is never scaled or mirrored, and leaves out no dot of its area.
+pub proof fn pieces_are_true_copies(placement: Placement, x: Int, y: Int) {
+  claim placement.has_drawing(x, y)
+    == placement.piece.area.has(placement.source(x, y).0, placement.source(x, y).1)
+
+  // A step right on the paper is a step of one dot in the scan, and a step down is a quarter turn
+  // clockwise from that, as it is on the paper.
+  spec here = placement.source(x, y)
+  spec right = (placement.source(x + 1, y).0 - here.0, placement.source(x + 1, y).1 - here.1)
+  claim right.0.abs() + right.1.abs() == 1
+  claim placement.source(x, y + 1) == (here.0 - right.1, here.1 + right.0)
 }

@@ -4,7 +4,7 @@
 // roll into slabs that fit in memory, and each slab into patches that are one tile wide. A patch is
 // one core's job: it's read from the scan, and becomes a run of turned tiles.
 import ./geometry { Area }
-import ./layout { Layout, Placement }
+import ./layout { Layout, Placement, Row }
 import ./pbm
 import ./pieces
 import ./scans { Block, Raster }
@@ -20,41 +20,198 @@ const max_patch_tiles = 64
 pub data Patch { drawing: Size, area: Area, left: Size, top: Size }
   where left % 8 + area.height <= tiles.side
 
+pub spec fn Patch.has(self, x: Int, y: Int) -> Bool {
+  @left <= x < @left + @area.height and @top <= y < @top + @area.width
+}
+
+// The dot of the scan that it puts at this dot of the paper.
+pub spec fn Patch.source(self, x: Int, y: Int) -> (Int, Int) {
+  (@area.left + y - @top, @area.bottom() - 1 - (x - @left))
+}
+
+// Whether it's inside this turned piece, and puts the scan's dots where the layout says. A corner
+// settles that, since both are turned the same way.
+pub spec fn Patch.is_part_of(self, placement: Placement) -> Bool {
+  placement.piece.is_turned
+    and @drawing == placement.piece.drawing
+    and pieces.is_inside(@area, placement.piece.area)
+    and @source(@left, @top) == placement.source(@left, @top)
+}
+
+// Whether each dot of the piece's drawing is in one of its patches.
+pub spec fn cover(patches: [Patch], placement: Placement) -> Bool {
+  every x: Int, y: Int {
+    if placement.has_drawing(x, y) { is_covered(patches, placement, x, y) }
+  }
+}
+
+spec fn is_covered(patches: [Patch], placement: Placement, x: Int, y: Int) -> Bool {
+  any patch in patches { patch.has(x, y) and patch.is_part_of(placement) }
+}
+
+pub spec fn Patch.is_part_of_plan(self, plan: Layout) -> Bool {
+  any row in plan.rows {
+    any placement in row.placements { @is_part_of(placement) }
+  }
+}
+
+spec fn are_apart(patches: [Patch]) -> Bool {
+  every j in 0..patches.size, i in 0..j { is_beside(patches[i], patches[j]) }
+}
+
+spec fn is_beside(a: Patch, b: Patch) -> Bool {
+  a.left + a.area.height <= b.left
+    or b.left + b.area.height <= a.left
+    or a.top + a.area.width <= b.top
+    or b.top + b.area.width <= a.top
+}
+
+pub spec fn are_in_order(patches: [Patch]) -> Bool {
+  every j in 0..patches.size, i in 0..j { patches[i].top <= patches[j].top }
+}
+
 // A core's buffers, which it keeps from job to job.
 pub data Scratch { lines: List<u8> = [], tiles: tiles.Builder = tiles.Builder() }
 
 // Returns the patches in the order that they're needed. The slabs that are side by side take about
 // `budget` bytes together, or more if one tile's length of their row does.
 pub fn cut(plan: Layout, budget: Size) -> List<Patch> {
-  var patches = List<Patch>()
-  for row in plan.rows {
-    turned = row.placements.filter(placement => placement.piece.is_turned)
-    across = turned.sum(it => (it.left % 8 + it.piece.width()).ceil_div(tiles.side))
-    for placement in turned {
-      cut_piece(placement, (budget / tile_size / across).clamp(1, max_patch_tiles), edit patches)
+  // They cover each turned piece, and nothing else, and none overlaps another.
+  claim every row in plan.rows {
+    every it in row.placements {
+      if it.piece.is_turned { cover(result, it) }
     }
+  }
+
+  claim every patch in result { patch.is_part_of_plan(plan) }
+  claim are_apart(result) and are_in_order(result)
+
+  var patches = List<Patch>()
+  for index, row in plan.rows {
+    invariant every i in 0..index {
+      every it in plan.rows[i].placements {
+        if it.piece.is_turned { cover(patches, it) }
+      }
+    }
+
+    invariant every patch in patches { patch.is_part_of_plan(plan) }
+    invariant are_apart(patches)
+    invariant every patch in patches {
+      index > 0 and patch.top + patch.area.width <= plan.rows[index - 1].end
+    }
+
+    patches.append(cut_row(row, budget))
   }
 
   patches.sort_by(patch => patch.top)
   patches
 }
 
+fn cut_row(row: Row, budget: Size) -> List<Patch> {
+  claim every it in row.placements {
+    if it.piece.is_turned { cover(result, it) }
+  }
+
+  claim every patch in result {
+    any it in row.placements { patch.is_part_of(it) }
+  }
+
+  claim every patch in result {
+    row.start <= patch.top and patch.top + patch.area.width <= row.end
+  }
+
+  claim are_apart(result)
+
+  turned = row.placements.filter(placement => placement.piece.is_turned)
+  across = turned.sum(it => (it.left % 8 + it.piece.width()).ceil_div(tiles.side))
+  var patches = List<Patch>()
+  for index, placement in row.placements {
+    invariant every i in 0..index {
+      if row.placements[i].piece.is_turned { cover(patches, row.placements[i]) }
+    }
+
+    invariant every patch in patches {
+      any i in 0..index { patch.is_part_of(row.placements[i]) }
+    }
+
+    invariant are_apart(patches)
+
+    if not placement.piece.is_turned { continue }
+    patches.append(cut_piece(placement, (budget / tile_size / across).clamp(1, max_patch_tiles)))
+  }
+
+  patches
+}
+
 // Each slab costs a pass over the scan, so there are as few as will do, and they're equally long.
-fn cut_piece(placement: Placement, max_tiles: Size, edit patches: List<Patch>) {
-  piece = placement.piece
-  first_column = piece.area.left / 8 * 8
-  tile_count = (piece.area.right() - first_column).ceil_div(tiles.side)
+fn cut_piece(placement: Placement, max_tiles: Size) -> List<Patch> {
+  proved require placement.piece.is_turned
+  claim cover(result, placement) and are_apart(result)
+  claim every patch in result { patch.is_part_of(placement) }
+
+  area = placement.piece.area
+  first_column = area.left / 8 * 8
+  tile_count = (area.right() - first_column).ceil_div(tiles.side)
   slab_length = tile_count.ceil_div(tile_count.ceil_div(max_tiles)) * tiles.side
-  for column in first_column..piece.area.right() by slab_length {
-    (start, end) = (max(column, piece.area.left), min(column + slab_length, piece.area.right()))
-    top = placement.top + piece.mark_margin() + start - piece.area.left
-    for x in placement.left / 8 * 8..placement.right() by tiles.side {
-      (left, right) = (max(x, placement.left), min(x + tiles.side, placement.right()))
-      lines = pieces.printed_columns(piece, left - placement.left, right - placement.left)
-      area = Area { ..lines, left: start, width: end - start }
-      patches.push(Patch { drawing: piece.drawing, area, left, top })
+  var patches = List<Patch>(), start: Int = area.left
+  while start < area.right() {
+    invariant area.left <= start <= area.right() and are_apart(patches)
+    invariant every patch in patches { patch.is_part_of(placement) and patch.area.right() <= start }
+    invariant every x: Int, y: Int {
+      if placement.has_drawing(x, y) and placement.source(x, y).0 < start {
+        is_covered(patches, placement, x, y)
+      }
+    }
+
+    end = min(start / 8 * 8 + slab_length, area.right())
+    patches.append(cut_slab(placement, start, end))
+    start = end
+  }
+
+  patches
+}
+
+// Cuts the part of the piece that has the scan's columns from `start` up to `end`.
+fn cut_slab(placement: Placement, start: Int, end: Int) -> List<Patch> {
+  require placement.piece.is_turned,
+    placement.piece.area.left <= start < end <= placement.piece.area.right()
+  claim are_apart(result)
+  claim every patch in result {
+    patch.is_part_of(placement) and patch.area.left == start and patch.area.right() == end
+  }
+
+  claim every x: Int, y: Int {
+    if placement.has_drawing(x, y) and start <= placement.source(x, y).0 < end {
+      is_covered(result, placement, x, y)
     }
   }
+
+  piece = placement.piece
+  top = placement.top + piece.mark_margin() + start - piece.area.left
+  var patches = List<Patch>(), left: Int = placement.left
+  while left < placement.right() {
+    invariant placement.left <= left <= placement.right() and are_apart(patches)
+    invariant every patch in patches {
+      patch.is_part_of(placement)
+        and patch.area.left == start
+        and patch.area.right() == end
+        and patch.left + patch.area.height <= left
+    }
+
+    invariant every x: Int, y: Int {
+      if placement.has_drawing(x, y) and start <= placement.source(x, y).0 < end and x < left {
+        is_covered(patches, placement, x, y)
+      }
+    }
+
+    right = min(left / 8 * 8 + tiles.side, placement.right())
+    lines = pieces.printed_columns(piece, left - placement.left, right - placement.left)
+    area = Area { ..lines, left: start, width: end - start }
+    patches.push(Patch { drawing: piece.drawing, area, left, top })
+    left = right
+  }
+
+  patches
 }
 
 // The most bytes that its tiles take.
