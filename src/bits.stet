@@ -86,3 +86,24 @@ inline fn add_shifted(edit to: [u8], from: [u8], shift: Int) {
     for i in 0..to.size { to[i] |= (from[i] <<% shift) | (from[i + 1] >> (8 - shift)) }
   }
 }
+
+// What a change to the lines from `from` up to `to`, as a slice, does to all of the lines.
+pub proof fn lines_are_edited(before: [u8], after: [u8], stride: Int, from: Int, to: Int) {
+  require stride > 0,
+    0 <= from <= to,
+    0 <= from * stride <= to * stride <= before.size,
+    after.size == before.size
+  require every i in 0..after.size { from * stride <= i < to * stride or after[i] == before[i] }
+
+  spec (start, end) = (from * stride, to * stride)
+  claim every x in 0..8 * stride, y in from..to {
+    is_black_at(before, stride, x, y) == is_black_at(before[start..end], stride, x, y - from)
+      and is_black_at(after, stride, x, y) == is_black_at(after[start..end], stride, x, y - from)
+  }
+
+  claim every x: Int, y: Int {
+    if 0 <= x < 8 * stride and not from <= y < to {
+      is_black_at(after, stride, x, y) == is_black_at(before, stride, x, y)
+    }
+  }
+}

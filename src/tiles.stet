@@ -1,5 +1,8 @@
 // Holds turned dots until their bands are painted. A tile is 8 by 8 squares, and keeps only those
 // that have ink, since most of a line drawing is blank.
+part proofs/tiles
+
+import ./bits { byte_at, is_black_at }
 import ./squares { Stride, slice_line_size, slice_size, square_size }
 
 // A tile's width and height in dots, and the bytes in one of its lines.
@@ -17,40 +20,167 @@ pub type Tile {
   inked: u64,
   squares: List<u8>,
 }
+  claim @first_line <= @top and @bottom <= @first_line + side
+
+// Whether the tile has a black dot at this dot of the roll.
+pub spec fn Tile.is_black(self, x: Int, y: Int) -> Bool {
+  (across, down) = (x - 8 * @first_byte, y - @first_line)
+  @top <= y < @bottom
+    and 0 <= across < side
+    and is_kept_black(@inked, @squares, 8 * (down / 64) + across / 64, across % 64, down % 64)
+}
+
+spec fn is_kept_black(inked: u64, kept: [u8], square: Int, x: Int, y: Int) -> Bool {
+  has_bit(inked, square) and squares.is_black_in(kept, bits_below(inked, square), x, y)
+}
+
+// How many of the mask's lowest `count` bits are set.
+spec fn bits_below(mask: u64, count: Int) -> Int {
+  claim 0 <= result <= max(count, 0)
+
+  if count <= 0 { 0 } else { bits_below(mask, count - 1) + Int(has_bit(mask, count - 1)) }
+}
 
 // The most bytes that a tile of its length takes, which is what it counts as.
 pub fn Tile.memory(self) -> Size { (@bottom - @top) * line_size }
 
 // Adds whatever part of the tile is in the band, which starts with the roll's line `band_top`.
 pub fn Tile.paint(self, edit band: [u8], band_top: Size, stride: Stride) {
-  (start, end) = (max(@top, band_top), min(@bottom, band_top + band.size / stride))
-  for row in (start - @first_line) / squares.side..(end - @first_line).ceil_div(squares.side) {
-    first = @first_line + row * squares.side
-    (top, bottom) = (max(first, start), min(first + squares.side, end))
-    edit lines = band[(top - band_top) * stride..(bottom - band_top) * stride]
-    var index = (@inked & ((u64(1) << (8 * row)) - 1)).count_ones()
-    var columns = u8.wrap(@inked >> (8 * row))
-    while columns != 0 {
-      words = @squares.chunk(index, square_size)[8 * (top - first)..8 * (bottom - first)]
-      paint_words(edit lines, stride, @first_byte + 8 * columns.trailing_zeros(), words)
-      index += 1
-      columns &= columns - 1
-    }
+  spec count = (old band).size / stride
+  claim every x in 0..8 * stride, y in 0..count {
+    is_black_at(band, stride, x, y)
+      == (is_black_at(old band, stride, x, y) or @is_black(x, band_top + y))
   }
+
+  end = min(@bottom, band_top + band.size / stride)
+  var top: Int = max(@top, band_top)
+  while top < end {
+    invariant top >= max(@top, band_top)
+    invariant every x in 0..8 * stride, y in 0..count {
+      is_black_at(band, stride, x, y)
+        == (is_black_at(old band, stride, x, y)
+          or (band_top + y < top and @is_black(x, band_top + y)))
+    }
+
+    row = (top - @first_line) / squares.side
+    bottom = min(@first_line + (row + 1) * squares.side, end)
+    spec before = band
+    (from, to) = (top - band_top, bottom - band_top)
+    @paint_row(row, top, bottom - top, edit band[from * stride..to * stride], stride)
+    proof bits.lines_are_edited(before, band, stride, from, to)
+    top = bottom
+  }
+}
+
+// Adds `count` lines from one row of squares, starting with the roll's line `top`.
+inline fn Tile.paint_row(self, row: Int, top: Int, count: Int, edit lines: [u8], stride: Stride) {
+  proved require 0 <= row < 8,
+    @top <= top,
+    0 < count,
+    top + count <= @bottom,
+    lines.size == count * stride
+  proved require 64 * row <= top - @first_line, top + count - @first_line <= 64 * (row + 1)
+  claim every x in 0..8 * stride, y in 0..count {
+    is_black_at(lines, stride, x, y)
+      == (is_black_at(old lines, stride, x, y) or @is_black(x, top + y))
+  }
+
+  skip = top - @first_line - row * squares.side
+  var index = count_bits_below(@inked, 8 * row)
+  var columns = u8.wrap(@inked >> (8 * row))
+  spec var done = 0
+  while columns != 0 {
+    invariant 0 <= done <= 8 and index == bits_below(@inked, 8 * row + done)
+    invariant every k in 0..8 {
+      has_bit(columns, k) == (k >= done and has_bit(@inked, 8 * row + k))
+    }
+
+    invariant every x in 0..8 * stride, y in 0..count {
+      is_black_at(lines, stride, x, y)
+        == (is_black_at(old lines, stride, x, y)
+          or (x < 8 * @first_byte + 64 * done and @is_black(x, top + y)))
+    }
+
+    column = columns.trailing_zeros()
+    prove done <= column < 8 and has_bit(@inked, 8 * row + column)
+    prove every k in 8 * row + done..8 * row + column { not has_bit(@inked, k) }
+    proof no_bits_between(@inked, 8 * row + done, 8 * row + column)
+    words = @squares.chunk(index, square_size)[8 * skip..8 * (skip + count)]
+    prove every x in 0..64, y in 0..count {
+      is_black_at(words, 8, x, y) == @is_black(8 * @first_byte + 64 * column + x, top + y)
+    }
+
+    prove every x in 8 * @first_byte + 64 * done..8 * @first_byte + 64 * column, y in 0..count {
+      not @is_black(x, top + y)
+    }
+
+    paint_words(edit lines, stride, @first_byte + 8 * column, words)
+    index += 1
+    columns &= columns - 1
+    spec done = column + 1
+  }
+}
+
+inline fn count_bits_below(mask: u64, count: Int) -> Int {
+  require 0 <= count < 64
+  claim result == bits_below(mask, count)
+
+  proof ones_are_counted(mask, count)
+  (mask & ((u64(1) << count) - 1)).count_ones()
 }
 
 // Adds one word to each line, starting at its byte `at`. Any of it that's past the line is white.
 inline fn paint_words(edit lines: [u8], stride: Stride, at: Size, words: [u8]) {
+  spec count = words.size / 8
+  claim every x in 0..8 * stride, y in 0..count {
+    is_black_at(lines, stride, x, y)
+      == (is_black_at(old lines, stride, x, y)
+        or (0 <= x - 8 * at < 64 and is_black_at(words, 8, x - 8 * at, y)))
+  }
+
   if at + 8 <= stride {
     var to = at
     for i in 0..words.size / 8 {
-      lines.store_le64(to, lines.load_le64(to) | words.load_le64(8 * i))
+      invariant to == i * stride + at
+      invariant has_words(lines, old lines, stride, at, words, i)
+
+      spec before = lines
+      add_word(edit lines, to, words, 8 * i)
+      proof one_more_word(lines, before, old lines, stride, at, words, i)
       to += stride
     }
   } else {
     for i in 0..words.size / 8 {
-      for k in 0..stride - at { lines[i * stride + at + k] |= words[8 * i + k] }
+      invariant has_words(lines, old lines, stride, at, words, i)
+
+      spec before = lines
+      for k in 0..stride - at {
+        invariant is_added(lines, before, i * stride + at, words, 8 * i, k)
+
+        lines[i * stride + at + k] |= words[8 * i + k]
+      }
+
+      proof one_more_word(lines, before, old lines, stride, at, words, i)
     }
+  }
+
+  prove has_words(lines, old lines, stride, at, words, count)
+}
+
+inline fn add_word(edit lines: [u8], to: Size, words: [u8], from: Size) {
+  claim is_added(lines, old lines, to, words, from, 8)
+
+  (had, added) = (lines.load_le64(to), words.load_le64(from))
+  proof loaded_word_has_bytes(lines, to)
+  proof loaded_word_has_bytes(words, from)
+  prove every k in 0..8 {
+    byte_of(had | added, k) == byte_of(had, k) | byte_of(added, k)
+  }
+
+  lines.store_le64(to, had | added)
+  prove every k in 0..8 { lines[to + k] == byte_of(had | added, k) }
+  prove every i in to..to + 8 { lines[i] == (old lines)[i] | words[from + i - to] } by {
+    cases i - to
   }
 }
 

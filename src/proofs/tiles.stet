@@ -1,0 +1,86 @@
+// How a tile's squares are found from its mask, and how their words reach a band's lines.
+part of tiles
+
+proof fn no_bits_between(mask: u64, from: Int, to: Int) {
+  require 0 <= from <= to, every k in from..to { not has_bit(mask, k) }
+  decreases to - from
+  claim bits_below(mask, to) == bits_below(mask, from)
+
+  if from < to { no_bits_between(mask, from, to - 1) }
+}
+
+proof fn ones_are_counted(mask: u64, count: Int) {
+  require 0 <= count < 64
+  claim (mask & ((u64(1) << count) - 1)).count_ones() == bits_below(mask, count)
+
+  if count > 0 {
+    ones_are_counted(mask, count - 1)
+    prove (mask & ((u64(1) << count) - 1)).count_ones()
+        == (mask & ((u64(1) << (count - 1)) - 1)).count_ones() + Int(has_bit(mask, count - 1)) by {
+      cases count
+    }
+  }
+}
+
+// Whether `size` bytes of `words` have been added at `to`, and nothing else has changed.
+spec fn is_added(after: [u8], before: [u8], to: Int, words: [u8], from: Int, size: Int) -> Bool {
+  after.size == before.size
+    and (size <= 0 or (0 <= to and to + size <= after.size))
+    and every i in 0..after.size {
+      after[i]
+        == if to <= i < to + size {
+          before[i] | (words.get(from + i - to) else 0)
+        } else {
+          before[i]
+        }
+    }
+}
+
+// Whether each of the first `count` lines has had its word added, and nothing else has changed.
+spec fn has_words(
+  after: [u8],
+  before: [u8],
+  stride: Int,
+  at: Int,
+  words: [u8],
+  count: Int,
+) -> Bool {
+  every k: Int, y: Int {
+    if 0 <= k < stride and 0 <= y {
+      byte_at(after, stride, k, y)
+        == if y < count and at <= k < at + 8 {
+          byte_at(before, stride, k, y) | byte_at(words, 8, k - at, y)
+        } else {
+          byte_at(before, stride, k, y)
+        }
+    }
+  }
+}
+
+proof fn one_more_word(
+  after: [u8],
+  before: [u8],
+  first: [u8],
+  stride: Int,
+  at: Int,
+  words: [u8],
+  i: Int,
+) {
+  require stride > 0, at >= 0, i >= 0, has_words(before, first, stride, at, words, i)
+  require is_added(after, before, i * stride + at, words, 8 * i, min(8, stride - at))
+  claim has_words(after, first, stride, at, words, i + 1)
+
+  prove every k: Int, y: Int {
+    if 0 <= k < stride and 0 <= y {
+      byte_at(after, stride, k, y)
+        == if y == i and at <= k < at + 8 {
+          byte_at(before, stride, k, y) | byte_at(words, 8, k - at, y)
+        } else {
+          byte_at(before, stride, k, y)
+        }
+    }
+  } by {
+    if y < i { mul_monotonic(y + 1, i, stride) }
+    if y > i { mul_monotonic(i + 1, y, stride) }
+  }
+}
