@@ -186,22 +186,35 @@ inline fn add_word(edit lines: [u8], to: Size, words: [u8], from: Size) {
 
 // Makes a run of tiles down the roll, a column of squares at a time.
 pub type Builder {
-  first_byte: Size = 0,
-  top: Size = 0,
-  skip: Size = 0,
-  length: Size = 0,
+  pub readonly first_byte: Size = 0,
+  pub readonly top: Size = 0,
+  pub readonly skip: Size = 0,
+  pub readonly length: Size = 0,
+  pub readonly column_count: Size = 0,
   // The inked squares so far, and for each column and then each tile, which are that tile's.
   squares: List<u8> = [],
   slices: List<Slice> = [],
 }
+  claim @slices.size == @column_count * (@skip + @length).ceil_div(side)
+  claim @squares.size % square_size == 0
+  claim every slice in @slices { slice.end() <= @squares.size }
 
 data Slice { first_square: Size, inked: u8 }
+
+// Whether it has a black dot `x` dots from its first byte, and `y` lines from the top of its first
+// tile, which is `skip` lines above `top`.
+pub spec fn Builder.is_black(self, x: Int, y: Int) -> Bool {
+  0 <= x < 64 * @column_count
+    and 0 <= y < @skip + @length
+    and @slices.get(x / 64 * (@skip + @length).ceil_div(side) + y / side) is some(slice)
+    and slice.is_black(@squares, x % 64, y % side)
+}
 
 pub fn Builder.new() -> Builder { Builder {} }
 
 // Begins `length` of the roll's lines, which are a scan's columns after the first `skip`.
 pub fn Builder.start(edit self, first_byte: Size, top: Size, skip: Size, length: Size) {
-  (@first_byte, @top, @skip, @length) = (first_byte, top, skip, length)
+  (@first_byte, @top, @skip, @length, @column_count) = (first_byte, top, skip, length, 0)
   @squares.clear()
   @slices.clear()
 }
@@ -211,44 +224,234 @@ fn Builder.tile_count(self) -> Size { (@skip + @length).ceil_div(side) }
 // Turns 64 of the scan's lines into the next column. Each has to be padded to whole slices, with
 // any bytes, which may be the next line's.
 pub fn Builder.add_column(edit self, lines: [u8], stride: Stride) {
-  square_count = (@skip + @length).ceil_div(squares.side)
+  spec left = 64 * old @column_count
+  claim (@first_byte, @top, @skip, @length) == old (@first_byte, @top, @skip, @length)
+  claim @column_count == old @column_count + 1
+
+  // The new column is those lines turned clockwise, with no dot dropped, and the others are kept.
+  claim every x in 0..64, y in 0..@skip + @length {
+    @is_black(left + x, y) == is_black_at(lines, stride, y, 63 - x)
+  }
+
+  claim every x in 0..left, y in 0..@skip + @length { @is_black(x, y) == (old self).is_black(x, y) }
+
+  (length, tile_count) = (@skip + @length, @tile_count())
   var turned = [u8(0); slice_size]
-  for tile in 0..@tile_count() {
-    wanted = u8(0xff) >> max(8 * (tile + 1) - square_count, 0)
-    inked = squares.turn_slice(lines[tile * slice_line_size..], stride, edit turned) & wanted
-    @slices.push(Slice { first_square: @squares.size / square_size, inked })
-    var rows = inked
-    while rows != 0 {
-      @squares.extend(turned.chunk(rows.trailing_zeros(), square_size))
-      rows &= rows - 1
+  for tile in 0..tile_count {
+    invariant @slices.size == old @slices.size + tile and (old @slices).is_prefix_of(@slices)
+    invariant @squares.size % square_size == 0 and (old @squares).is_prefix_of(@squares)
+    invariant every slice in @slices { slice.end() <= @squares.size }
+    invariant every t in 0..tile {
+      @slices[old @slices.size + t].shows(@squares, lines, stride, t, length)
+    }
+
+    spec before = @squares
+    slice = turn_and_keep(lines, stride, tile, length, edit turned, edit @squares)
+    prove every t in 0..tile {
+      @slices[old @slices.size + t].shows(@squares, lines, stride, t, length)
+    } by {
+      slice_is_kept(@slices[old @slices.size + t], before, @squares)
+    }
+
+    @slices.push(slice)
+  }
+
+  @column_count += 1
+  prove every x in 0..64, y in 0..length {
+    @is_black(left + x, y) == is_black_at(lines, stride, y, 63 - x)
+  } by {
+    prove (left + x) / 64 * tile_count == old @slices.size
+    prove @slices[old @slices.size + y / side].shows(@squares, lines, stride, y / side, length)
+  }
+
+  prove every x in 0..left, y in 0..length { @is_black(x, y) == (old self).is_black(x, y) } by {
+    mul_monotonic(x / 64 + 1, old @column_count, tile_count)
+    slice_is_kept(@slices[x / 64 * tile_count + y / side], old @squares, @squares)
+  }
+}
+
+// Turns one tile's slice of lines that have `length` dots, and adds its inked squares to `kept`.
+inline fn turn_and_keep(
+  lines: [u8],
+  stride: Stride,
+  tile: Size,
+  length: Size,
+  edit turned: [u8; slice_size],
+  edit kept: List<u8>,
+) -> Slice {
+  proved require kept.size % square_size == 0, tile * side < length
+  claim (old kept).is_prefix_of(kept) and kept.size == result.end()
+  claim result.shows(kept, lines, stride, tile, length)
+
+  wanted = u8(0xff) >> max(8 * (tile + 1) - length.ceil_div(squares.side), 0)
+  prove every row in 0..8 { tile * side + 64 * row >= length or has_bit(wanted, row) }
+  from = lines[tile * slice_line_size..]
+  has_ink = squares.turn_slice(from, stride, edit turned)
+  slice = Slice { first_square: kept.size / square_size, inked: has_ink & wanted }
+  var rows = slice.inked
+  spec var done = 0
+  while rows != 0 {
+    invariant 0 <= done <= 8 and (old kept).is_prefix_of(kept)
+    invariant kept.size == (slice.first_square + bits_below(slice.inked, done)) * square_size
+    invariant every k in 0..8 { has_bit(rows, k) == (k >= done and has_bit(slice.inked, k)) }
+    invariant every k in 0..done {
+      if has_bit(slice.inked, k) {
+        is_copy(kept, slice.first_square + bits_below(slice.inked, k), turned, k)
+      }
+    }
+
+    row = rows.trailing_zeros()
+    prove done <= row < 8 and has_bit(slice.inked, row)
+    prove every k in done..row { not has_bit(slice.inked, k) }
+    proof no_bits_between(slice.inked, done, row)
+    kept.extend(turned.chunk(row, square_size))
+    rows &= rows - 1
+    spec done = row + 1
+  }
+
+  prove every k in done..8 { not has_bit(slice.inked, k) }
+  proof no_bits_between(slice.inked, done, 8)
+  prove every x in 0..64, y in 0..min(side, length - tile * side) {
+    slice.is_black(kept, x, y) == is_black_at(lines, stride, tile * side + y, 63 - x)
+  } by {
+    prove is_black_at(lines, stride, tile * side + y, 63 - x)
+      == is_black_at(from, stride, y / 64 * 64 + y % 64, 63 - x)
+    prove has_bit(slice.inked, y / 64) == has_bit(has_ink, y / 64)
+    if has_bit(slice.inked, y / 64) {
+      copy_has_same_dots(
+        kept,
+        slice.first_square + bits_below(slice.inked, y / 64),
+        turned,
+        y / 64,
+        x,
+        y % 64,
+      )
     }
   }
+
+  slice
 }
 
 // Returns the tiles from the top down.
 pub fn Builder.finish(self) -> List<Frozen<Tile>> {
-  List.filled_by(@tile_count(), tile => Frozen.of(@tile(tile)))
+  require @column_count <= 8
+  claim every tile in result { @top <= tile.top and tile.bottom <= @top + @length }
+
+  // They have exactly its dots, apart from the lines that are skipped.
+  claim every x: Int, y: Int {
+    have_dot(result, x, y) == (y >= @top and @is_black(x - 8 * @first_byte, y - @top + @skip))
+  }
+
+  var tiles = List<Frozen<Tile>>()
+  for number in 0..@tile_count() {
+    invariant every tile in tiles { @top <= tile.top and tile.bottom <= @top + @length }
+    invariant every x: Int, y: Int {
+      have_dot(tiles, x, y)
+        == (@top <= y < @top - @skip + number * side
+          and @is_black(x - 8 * @first_byte, y - @top + @skip))
+    }
+
+    tiles.push(Frozen.of(@tile(number)))
+  }
+
+  tiles
+}
+
+pub spec fn have_dot(tiles: [Frozen<Tile>], x: Int, y: Int) -> Bool {
+  any tile in tiles { tile.is_black(x, y) }
 }
 
 fn Builder.tile(self, number: Size) -> Tile {
-  var inked = u64(0), next_squares = [0; 8]
-  tile_count = @tile_count()
-  for column in 0..@slices.size / tile_count {
-    slice = @slices[column * tile_count + number]
-    next_squares[column] = slice.first_square
-    for row in 0..8 { inked |= u64((slice.inked >> row) & 1) << (8 * row + column) }
+  require @column_count <= 8, number < @tile_count()
+  claim @top <= result.top and result.bottom <= @top + @length
+  claim every x: Int, y: Int {
+    down = y - @top + @skip
+    result.is_black(x, y)
+      == (y >= @top
+        and number * side <= down < (number + 1) * side
+        and @is_black(x - 8 * @first_byte, down))
+  }
+
+  var slices = [Slice { first_square: 0, inked: 0 }; 8]
+  for column in 0..@column_count { slices[column] = @slices[column * @tile_count() + number] }
+
+  inked = join_masks(slices)
+  kept = gather_squares(slices, inked, @squares)
+  first_line = @top - @skip + number * side
+  (top, bottom) = (max(first_line, @top), min(first_line + side, @top + @length))
+  Tile { top, bottom, first_line, first_byte: @first_byte, inked, squares: kept }
+}
+
+// Takes a slice for each of a tile's columns.
+fn join_masks(slices: [Slice; 8]) -> u64 {
+  claim every square in 0..64 {
+    has_bit(result, square) == has_bit(slices[square % 8].inked, square / 8)
+  }
+
+  var inked = u64(0)
+  for square in 0..64 {
+    invariant every k in 0..64 {
+      has_bit(inked, k) == (k < square and has_bit(slices[k % 8].inked, k / 8))
+    }
+
+    inked |= u64((slices[square % 8].inked >> (square / 8)) & 1) << square
+  }
+
+  inked
+}
+
+// Copies the slices' squares, in the order of their bits in `inked`.
+fn gather_squares(slices: [Slice; 8], inked: u64, from: [u8]) -> List<u8> {
+  proved require every square in 0..64 {
+    has_bit(inked, square) == has_bit(slices[square % 8].inked, square / 8)
+  }
+
+  claim every x in 0..side, y in 0..side {
+    is_kept_black(inked, result, 8 * (y / 64) + x / 64, x % 64, y % 64)
+      == slices[x / 64].is_black(from, x % 64, y)
   }
 
   var kept = List<u8>(), left = inked
   kept.reserve(inked.count_ones() * square_size)
+  spec var done = 0
   while left != 0 {
-    edit next = next_squares[left.trailing_zeros() % 8]
-    kept.extend(@squares.chunk(next, square_size))
-    next += 1
+    invariant 0 <= done <= 64 and kept.size == bits_below(inked, done) * square_size
+    invariant every k in 0..64 { has_bit(left, k) == (k >= done and has_bit(inked, k)) }
+    invariant every k in 0..done {
+      if has_bit(inked, k) {
+        is_copy(kept, bits_below(inked, k), from, slices[k % 8].position(k / 8))
+      }
+    }
+
+    square = left.trailing_zeros()
+    prove done <= square < 64 and has_bit(inked, square)
+    prove every k in done..square { not has_bit(inked, k) }
+    proof no_bits_between(inked, done, square)
+    slice = slices[square % 8]
+    kept.extend(
+      from.chunk(slice.first_square + count_bits_below(slice.inked, square / 8), square_size)
+    )
     left &= left - 1
+    spec done = square + 1
   }
 
-  first_line = @top - @skip + number * side
-  (top, bottom) = (max(first_line, @top), min(first_line + side, @top + @length))
-  Tile { top, bottom, first_line, first_byte: @first_byte, inked, squares: kept }
+  prove every x in 0..side, y in 0..side {
+    is_kept_black(inked, kept, 8 * (y / 64) + x / 64, x % 64, y % 64)
+      == slices[x / 64].is_black(from, x % 64, y)
+  } by {
+    k = 8 * (y / 64) + x / 64
+    prove k % 8 == x / 64 and k / 8 == y / 64
+    if has_bit(inked, k) {
+      copy_has_same_dots(
+        kept,
+        bits_below(inked, k),
+        from,
+        slices[x / 64].position(y / 64),
+        x % 64,
+        y % 64,
+      )
+    }
+  }
+
+  kept
 }

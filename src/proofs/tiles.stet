@@ -84,3 +84,52 @@ proof fn one_more_word(
     if y > i { mul_monotonic(i + 1, y, stride) }
   }
 }
+
+// Where one of its squares is among the kept ones, and the byte after its last.
+spec fn Slice.position(self, row: Int) -> Int { @first_square + bits_below(@inked, row) }
+spec fn Slice.end(self) -> Int { @position(8) * square_size }
+
+spec fn Slice.is_black(self, kept: [u8], x: Int, y: Int) -> Bool {
+  has_bit(@inked, y / 64) and squares.is_black_in(kept, @position(y / 64), x, y % 64)
+}
+
+// Whether it's this tile's part of some lines of `length` dots, turned clockwise.
+spec fn Slice.shows(self, kept: [u8], lines: [u8], stride: Int, tile: Int, length: Int) -> Bool {
+  every x in 0..64, y in 0..min(side, length - tile * side) {
+    @is_black(kept, x, y) == is_black_at(lines, stride, tile * side + y, 63 - x)
+  }
+}
+
+spec fn is_copy(to: [u8], square: Int, from: [u8], original: Int) -> Bool {
+  0 <= square
+    and (square + 1) * square_size <= to.size
+    and 0 <= original
+    and (original + 1) * square_size <= from.size
+    and to[square * square_size..(square + 1) * square_size]
+      == from[original * square_size..(original + 1) * square_size]
+}
+
+proof fn copy_has_same_dots(to: [u8], square: Int, from: [u8], original: Int, x: Int, y: Int) {
+  require is_copy(to, square, from, original), 0 <= x < 64, 0 <= y < 64
+  claim squares.is_black_in(to, square, x, y) == squares.is_black_in(from, original, x, y)
+
+  prove to[square * square_size..(square + 1) * square_size][8 * y + x / 8]
+    == from[original * square_size + 8 * y + x / 8]
+}
+
+proof fn more_bits_below(mask: u64, from: Int, to: Int) {
+  require from <= to
+  decreases to - from
+  claim bits_below(mask, from) <= bits_below(mask, to)
+
+  if from < to { more_bits_below(mask, from, to - 1) }
+}
+
+proof fn slice_is_kept(slice: Slice, before: [u8], after: [u8]) {
+  require slice.end() <= before.size, before.is_prefix_of(after)
+  claim every x in 0..64, y in 0..side {
+    slice.is_black(after, x, y) == slice.is_black(before, x, y)
+  } by {
+    more_bits_below(slice.inked, y / 64 + 1, 8)
+  }
+}
