@@ -3,12 +3,13 @@
 // Each line of such a piece has a dot from every line of its scan. So the piece is cut across the
 // roll into slabs that fit in memory, and each slab into patches that are one tile wide. A patch is
 // one core's job: it's read from the scan, and becomes a run of turned tiles.
+import ./bits { is_black_at }
 import ./geometry { Area }
 import ./layout { Layout, Placement, Row }
 import ./pbm
 import ./pieces
 import ./scans { Block, Raster }
-import ./squares
+import ./squares { Stride }
 import ./tiles { Tile }
 
 const tile_size = tiles.side * tiles.line_size
@@ -219,24 +220,82 @@ pub fn Patch.memory(self) -> Size { @area.width * tiles.line_size }
 
 // Returns the patch's tiles, from the top down.
 pub fn Patch.turn(self, raster: Raster, edit scratch: Scratch) -> List<Frozen<Tile>> {
+  claim never uses files except [files.read]
+  claim if succeeds {
+    every tile in result { @top <= tile.top and tile.bottom <= @top + @area.width }
+  }
+
+  // The tiles have the scan's black dots in their places on the roll, and no others.
+  claim every file: List<u8> {
+    if succeeds and raster.is_in(file) {
+      every x: Int, y: Int {
+        tiles.have_dot(result, x, y) == @is_black(raster, file, x, y)
+      }
+    }
+  }
+
   skip = @area.left % 8
-  size = pbm.line_size(skip + @area.width)
-  stride = raster.stride(size)
+  stride = raster.stride(@line_size())
   scratch.lines.grow_to(squares.side * stride + squares.slice_line_size, 0)
   scratch.tiles.start(@left / 8, @top, skip, @area.width)
 
   // White lines below the patch move its dots right, to their place in the roll's bytes.
   indent = @left % 8
   for column in 0..(indent + @area.height).ceil_div(squares.side) {
+    invariant scratch.tiles.column_count == column
+    invariant scratch.tiles.first_byte == @left / 8
+      and scratch.tiles.top == @top
+      and scratch.tiles.skip == skip
+      and scratch.tiles.length == @area.width
+    invariant every file: List<u8> {
+      if raster.is_in(file) {
+        every x in 0..64 * column, y in skip..skip + @area.width {
+          scratch.tiles.is_black(x, y)
+            == @is_black(raster, file, @left - indent + x, @top - skip + y)
+        }
+      }
+    }
+
     first = @area.bottom() + indent - (column + 1) * squares.side
-    (top, bottom) = (max(first, @area.top), min(first + squares.side, @area.bottom()))
-    (start, end) = ((top - first) * stride, (bottom - first) * stride)
-    scratch.lines[..start].fill(0)
-    scratch.lines[end..squares.side * stride].fill(0)
-    block = Block { top, count: bottom - top, first_byte: @area.left / 8, size }
-    raster.read(block, edit scratch.lines[start..end])
+    @read_lines(raster, first, edit scratch.lines, stride)
     scratch.tiles.add_column(scratch.lines, stride)
   }
 
   scratch.tiles.finish()
+}
+
+// Whether it puts a black dot here on the roll, if its scan's file holds these bytes.
+pub spec fn Patch.is_black(self, raster: Raster, file: [u8], x: Int, y: Int) -> Bool {
+  @has(x, y) and raster.is_black(file, @source(x, y).0, @source(x, y).1)
+}
+
+// The bytes that it has in each of the scan's lines.
+fn Patch.line_size(self) -> Size { pbm.line_size(@area.left % 8 + @area.width) }
+
+// Reads 64 of the scan's lines, from `first` on. Those above or below the patch are made white.
+fn Patch.read_lines(self, raster: Raster, first: Int, edit lines: [u8], stride: Stride) {
+  proved require stride == raster.stride(@line_size()),
+    @area.top - squares.side < first < @area.bottom()
+  claim every file: List<u8> {
+    if succeeds and raster.is_in(file) {
+      every x in 0..8 * @line_size(), y in 0..squares.side {
+        is_black_at(lines, stride, x, y)
+          == (@area.top <= first + y < @area.bottom()
+            and raster.is_black(file, @area.left / 8 * 8 + x, first + y))
+      }
+    }
+  }
+
+  (top, bottom) = (max(first, @area.top), min(first + squares.side, @area.bottom()))
+  (start, end) = ((top - first) * stride, (bottom - first) * stride)
+  lines[..start].fill(0)
+  lines[end..squares.side * stride].fill(0)
+  prove every x in 0..8 * stride, y in 0..squares.side {
+    top <= first + y < bottom or not is_black_at(lines, stride, x, y)
+  }
+
+  block = Block { top, count: bottom - top, first_byte: @area.left / 8, size: @line_size() }
+  spec before = lines
+  raster.read(block, edit lines[start..end])
+  proof bits.lines_are_edited(before, lines, stride, top - first, bottom - first)
 }

@@ -289,6 +289,17 @@ pub fn Scan.with_raster<T: Owned, E>(self, f: fn(Raster) -> T fails E) -> T {
   result
 }
 
+pub spec fn Raster.is_in(self, file: [u8]) -> Bool { io.holds(@file.name, file) }
+
+// Unlike a scan's, this goes on into a line's spare bits.
+pub spec fn Raster.is_black(self, file: [u8], x: Int, y: Int) -> Bool {
+  x >= 0 and bits.has_dot(@byte(file, x / 8, y), x % 8)
+}
+
+spec fn Raster.byte(self, file: [u8], k: Int, y: Int) -> u8 {
+  file.get(@at + y * @line_size + k) else 0
+}
+
 // How far apart `read` puts lines of this size. It reads past the rest of each if that's quicker.
 pub fn Raster.stride(self, size: Size) -> Size {
   if @line_size - size <= max_skipped { @line_size } else { size }
@@ -297,14 +308,50 @@ pub fn Raster.stride(self, size: Size) -> Size {
 // Puts the block's lines in `into`. The bytes between them may be changed too.
 pub fn Raster.read(self, block: Block, edit into: [u8]) {
   require block.count > 0, block.size > 0, block.first_byte + block.size <= @line_size
+  spec stride = @stride(block.size)
+  claim every file: List<u8> {
+    if succeeds and @is_in(file) {
+      every x in 0..8 * block.size, y in 0..block.count {
+        bits.is_black_at(into, stride, x, y)
+          == @is_black(file, 8 * block.first_byte + x, block.top + y)
+      }
+    }
+  }
 
   start = @at + block.top * @line_size + block.first_byte
   if @stride(block.size) == @line_size {
     read_fully(@file, start, edit into[..(block.count - 1) * @line_size + block.size])
   } else {
     for i in 0..block.count {
+      invariant every file: List<u8> {
+        if @is_in(file) { @has_lines(file, block, into, block.size, i) }
+      }
+
+      spec before = into
       read_fully(@file, start + i * @line_size, edit into.chunk(i, block.size))
+      prove every k in 0..block.size, y in 0..i {
+        bits.byte_at(into, block.size, k, y) == bits.byte_at(before, block.size, k, y)
+      } by {
+        mul_monotonic(y + 1, i, block.size)
+      }
     }
+  }
+
+  prove every file: List<u8> {
+    if @is_in(file) { @has_lines(file, block, into, stride, block.count) }
+  }
+}
+
+spec fn Raster.has_lines(
+  self,
+  file: [u8],
+  block: Block,
+  lines: [u8],
+  stride: Int,
+  count: Int,
+) -> Bool {
+  every k in 0..block.size, y in 0..count {
+    bits.byte_at(lines, stride, k, y) == @byte(file, block.first_byte + k, block.top + y)
   }
 }
 
