@@ -1,8 +1,11 @@
 // Assembles one band of the output's lines.
-import ./bits
-import ./layout { Layout, Placement }
+import ./bits { is_black_at }
+import ./geometry { Area }
+import ./layout { Layout, Placement, Row }
 import ./marks
 import ./pbm
+import ./printed { Files }
+import ./roll { Roll }
 import ./scans { Block, Drawing, Raster }
 import ./tiles { Tile }
 
@@ -11,7 +14,16 @@ pub type BandHeight = Int where it >= 1, "has to be at least 1"
 // The roll's lines from `top` up to `bottom`, and the turned tiles that reach into them.
 pub data Band { top: Size, bottom: Size, tiles: List<Frozen<Tile>> }
 
-// Replaces `lines` with the band's. A line doesn't depend on the band that it's in.
+// Whether its tiles have all of the turned drawings' dots in its lines, and no others.
+pub spec fn Band.has_its_tiles(self, plan: Layout, drawings: [Drawing], files: Files) -> Bool {
+  every x: Int, y: Int {
+    if @top <= y < @bottom {
+      tiles.have_dot(@tiles, x, y) == printed.is_turned_ink(plan, drawings, files, x, y)
+    }
+  }
+}
+
+// Replaces `lines` with the band's.
 pub fn Band.paint(
   self,
   plan: Layout,
@@ -19,57 +31,274 @@ pub fn Band.paint(
   edit lines: List<u8>,
   edit scratch: List<u8>,
 ) {
+  require @top <= @bottom
+  spec stride = pbm.line_size(plan.paper.width)
+  claim never uses files except [files.read]
+  claim if succeeds { lines.size == (@bottom - @top) * stride }
+
+  // Each dot is as it should be, so a line doesn't depend on the band that it's in.
+  claim every files: Files {
+    if succeeds
+        and printed.were_read_from(drawings, files)
+        and @has_its_tiles(plan, drawings, files) {
+      every x in 0..8 * stride, y in 0..@bottom - @top {
+        is_black_at(lines, stride, x, y) == printed.is_black(plan, drawings, files, x, @top + y)
+      }
+    }
+  }
+
   line_size = pbm.line_size(plan.paper.width)
   lines.clear()
   lines.grow_to((@bottom - @top) * line_size, 0)
-  for tile in @tiles { tile.paint(edit lines, @top, line_size) }
+  prove lines.size / stride == @bottom - @top
+  for index, tile in @tiles {
+    invariant lines.size == (@bottom - @top) * stride
+    invariant every x in 0..8 * stride, y in 0..@bottom - @top {
+      is_black_at(lines, stride, x, y) == any i in 0..index { @tiles[i].is_black(x, @top + y) }
+    }
 
-  for row in plan.rows[plan.rows.partition_point(row => row.end <= @top)..] {
-    if row.start >= @bottom { break }
-    for placement in row.placements {
-      piece = placement.piece
-      start = placement.top + piece.mark_margin()
-      end = start + piece.drawing_length()
-      if not piece.is_turned and start < @bottom and @top < end {
-        (top, bottom) = (max(start, @top), min(end, @bottom))
-        edit part = lines[(top - @top) * line_size..(bottom - @top) * line_size]
-        drawings[piece.drawing].scan.with_raster(raster => {
-          paint_upright(placement, top - start, raster, edit part, line_size, edit scratch)
-        })
-      }
+    tile.paint(edit lines, @top, line_size)
+  }
 
-      for (top, bottom) in [(placement.top, start), (end, placement.bottom())] {
-        for y in max(top, @top)..min(bottom, @bottom) {
-          marks.paint(placement, plan.paper, y, edit lines.chunk(y - @top, line_size))
+  first = plan.rows.partition_point(row => row.end <= @top)
+  end = plan.rows.partition_point(row => row.start < @bottom)
+  prove every i in 0..plan.rows.size {
+    first <= i < end or plan.rows[i].end <= @top or plan.rows[i].start >= @bottom
+  }
+
+  for index in first..end {
+    invariant lines.size == (@bottom - @top) * stride
+    invariant every files: Files {
+      if printed.were_read_from(drawings, files) {
+        every x in 0..8 * stride, y in 0..@bottom - @top {
+          is_black_at(lines, stride, x, y)
+            == (tiles.have_dot(@tiles, x, @top + y) or any i in first..index {
+              any it in plan.rows[i].placements {
+                is_painted(it, plan.paper, drawings, files, x, @top + y)
+              }
+            })
         }
       }
+    }
+
+    @paint_row(plan.rows[index], plan.paper, drawings, edit lines, edit scratch)
+  }
+
+  prove every files: Files, x: Int, y: Int {
+    if @top <= y < @bottom {
+      printed.is_black(plan, drawings, files, x, y)
+        == (printed.is_turned_ink(plan, drawings, files, x, y) or any i in first..end {
+          any it in plan.rows[i].placements { is_painted(it, plan.paper, drawings, files, x, y) }
+        })
     }
   }
 }
 
-// Adds a line of the drawing to each of `lines`, starting with its line `first`.
-fn paint_upright(
+// Whether the piece has a black dot there that doesn't come from a tile.
+spec fn is_painted(
+  it: Placement,
+  paper: Roll,
+  drawings: [Drawing],
+  files: Files,
+  x: Int,
+  y: Int,
+) -> Bool {
+  (not it.piece.is_turned and printed.is_ink(it, drawings, files, x, y))
+    or (it.has(x, y) and marks.is_mark(it, paper, x, y))
+}
+
+fn Band.paint_row(
+  self,
+  row: Row,
+  paper: Roll,
+  drawings: [Drawing],
+  edit lines: [u8],
+  edit scratch: List<u8>,
+) {
+  spec stride = pbm.line_size(paper.width)
+  proved require @top <= @bottom, lines.size == (@bottom - @top) * stride
+  proved require every it in row.placements { it.piece.has_room_for_marks(paper) }
+  claim every files: Files {
+    if succeeds and printed.were_read_from(drawings, files) {
+      every x in 0..8 * stride, y in 0..@bottom - @top {
+        is_black_at(lines, stride, x, y)
+          == (is_black_at(old lines, stride, x, y)
+            or any it in row.placements { is_painted(it, paper, drawings, files, x, @top + y) })
+      }
+    }
+  }
+
+  line_size = pbm.line_size(paper.width)
+  for index, placement in row.placements {
+    invariant every files: Files {
+      if printed.were_read_from(drawings, files) {
+        every x in 0..8 * stride, y in 0..@bottom - @top {
+          is_black_at(lines, stride, x, y)
+            == (is_black_at(old lines, stride, x, y) or any i in 0..index {
+              is_painted(row.placements[i], paper, drawings, files, x, @top + y)
+            })
+        }
+      }
+    }
+
+    if not placement.piece.is_turned {
+      @paint_upright(placement, drawings, edit lines, line_size, edit scratch)
+    }
+
+    @paint_marks(placement, paper, edit lines, line_size)
+  }
+}
+
+fn Band.paint_marks(self, placement: Placement, paper: Roll, edit lines: [u8], line_size: Size) {
+  proved require line_size > 0,
+    lines.size == (@bottom - @top) * line_size,
+    placement.piece.has_room_for_marks(paper)
+  claim every x in 0..8 * line_size, y in 0..@bottom - @top {
+    is_black_at(lines, line_size, x, y)
+      == (is_black_at(old lines, line_size, x, y)
+        or (placement.has(x, @top + y) and marks.is_mark(placement, paper, x, @top + y)))
+  }
+
+  margin = placement.piece.mark_margin()
+  @paint_margin(placement, paper, placement.top, edit lines, line_size)
+  @paint_margin(placement, paper, placement.bottom() - margin, edit lines, line_size)
+}
+
+// Adds the marks in the margin that starts at the roll's line `start`.
+fn Band.paint_margin(
+  self,
   placement: Placement,
-  first: Size,
-  raster: Raster,
+  paper: Roll,
+  start: Size,
+  edit lines: [u8],
+  line_size: Size,
+) {
+  proved require line_size > 0, lines.size == (@bottom - @top) * line_size
+  claim every x in 0..8 * line_size, y in 0..@bottom - @top {
+    is_black_at(lines, line_size, x, y)
+      == (is_black_at(old lines, line_size, x, y)
+        or (start <= @top + y < start + placement.piece.mark_margin()
+          and marks.is_mark(placement, paper, x, @top + y)))
+  }
+
+  for line in max(start - @top, 0)..min(start + placement.piece.mark_margin(), @bottom) - @top {
+    invariant every x in 0..8 * line_size, y in 0..@bottom - @top {
+      is_black_at(lines, line_size, x, y)
+        == (is_black_at(old lines, line_size, x, y)
+          or (start <= @top + y and y < line and marks.is_mark(placement, paper, x, @top + y)))
+    }
+
+    spec before = lines
+    marks.paint(placement, paper, @top + line, edit lines.chunk(line, line_size))
+    proof bits.line_is_edited(before, lines, line_size, line)
+  }
+}
+
+fn Band.paint_upright(
+  self,
+  placement: Placement,
+  drawings: [Drawing],
   edit lines: [u8],
   line_size: Size,
   edit scratch: List<u8>,
 ) {
-  area = placement.piece.area
+  proved require not placement.piece.is_turned,
+    line_size > 0,
+    lines.size == (@bottom - @top) * line_size
+  claim every files: Files {
+    if succeeds and printed.were_read_from(drawings, files) {
+      every x in 0..8 * line_size, y in 0..@bottom - @top {
+        is_black_at(lines, line_size, x, y)
+          == (is_black_at(old lines, line_size, x, y)
+            or printed.is_ink(placement, drawings, files, x, @top + y))
+      }
+    }
+  }
+
+  piece = placement.piece
+  start = placement.top + piece.mark_margin()
+  (top, bottom) = (max(start, @top), min(start + piece.drawing_length(), @bottom))
+  if top >= bottom { return }
+
+  area = Area { ..piece.area, top: piece.area.top + top - start, height: bottom - top }
+  drawings[piece.drawing].scan.with_raster(raster => {
+    copy_area(raster, area, placement.left, top - @top, edit lines, line_size, edit scratch)
+  })
+}
+
+// Whether this part of a scan has been added, with its corner at `left` in the line `top`.
+spec fn has_area(
+  after: [u8],
+  before: [u8],
+  stride: Int,
+  left: Int,
+  top: Int,
+  raster: Raster,
+  file: [u8],
+  area: Area,
+  count: Int,
+) -> Bool {
+  every x: Int, y: Int {
+    if 0 <= x < 8 * stride {
+      is_black_at(after, stride, x, y)
+        == (is_black_at(before, stride, x, y)
+          or (0 <= x - left < area.width
+            and 0 <= y - top < count
+            and raster.is_black(file, area.left + x - left, area.top + y - top)))
+    }
+  }
+}
+
+// Adds this part of a scan to `lines`, with its corner at their dot `left` of their line `top`.
+fn copy_area(
+  raster: Raster,
+  area: Area,
+  left: Size,
+  top: Size,
+  edit lines: [u8],
+  line_size: Size,
+  edit scratch: List<u8>,
+) {
+  proved require line_size > 0
+  claim every file: List<u8> {
+    if succeeds and raster.is_in(file) {
+      has_area(lines, old lines, line_size, left, top, raster, file, area, area.height)
+    }
+  }
+
   skip = area.left % 8
   size = pbm.line_size(skip + area.width)
   stride = raster.stride(size)
-  line_count = lines.size / line_size
   lines_at_once = scans.chunk_size.ceil_div(stride)
-  for done in 0..line_count by lines_at_once {
-    count = min(lines_at_once, line_count - done)
-    scratch.grow_to(count * stride, 0)
-    block = Block { top: area.top + first + done, count, first_byte: area.left / 8, size }
-    raster.read(block, edit scratch)
-    for i in 0..count {
-      edit line = lines.chunk(done + i, line_size)
-      bits.overlay(edit line, placement.left, scratch.chunk(i, stride), skip, area.width)
+  var done: Size = 0
+  while done < area.height {
+    invariant done <= area.height
+    invariant every file: List<u8> {
+      if raster.is_in(file) {
+        has_area(lines, old lines, line_size, left, top, raster, file, area, done)
+      }
     }
+
+    count = min(lines_at_once, area.height - done)
+    scratch.grow_to(count * stride, 0)
+    raster.read(
+      Block { top: area.top + done, count, first_byte: area.left / 8, size },
+      edit scratch,
+    )
+    for i in 0..count {
+      invariant every file: List<u8> {
+        if raster.is_in(file) {
+          has_area(lines, old lines, line_size, left, top, raster, file, area, done + i)
+        }
+      }
+
+      spec before = lines
+      from = scratch.chunk(i, stride)
+      prove every x in 0..8 * size { bits.is_black(from, x) == is_black_at(scratch, stride, x, i) }
+      bits.overlay(edit lines.chunk(top + done + i, line_size), left, from, skip, area.width)
+      proof bits.line_is_edited(before, lines, line_size, top + done + i)
+    }
+
+    done += count
   }
 }

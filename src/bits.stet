@@ -107,3 +107,29 @@ pub proof fn lines_are_edited(before: [u8], after: [u8], stride: Int, from: Int,
     }
   }
 }
+
+// The same, for a change to one line.
+pub proof fn line_is_edited(before: [u8], after: [u8], stride: Int, line: Int) {
+  require stride > 0,
+    0 <= line,
+    0 <= line * stride,
+    line * stride + stride <= before.size,
+    after.size == before.size
+  require every i in 0..after.size {
+    line * stride <= i < line * stride + stride or after[i] == before[i]
+  }
+
+  spec (start, end) = (line * stride, line * stride + stride)
+  claim every x in 0..8 * stride {
+    is_black_at(before, stride, x, line) == is_black(before[start..end], x)
+      and is_black_at(after, stride, x, line) == is_black(after[start..end], x)
+  }
+
+  claim every x: Int, y: Int {
+    if 0 <= x < 8 * stride and y != line {
+      is_black_at(after, stride, x, y) == is_black_at(before, stride, x, y)
+    }
+  }
+
+  lines_are_edited(before, after, stride, line, line + 1)
+}

@@ -44,8 +44,12 @@ pub spec fn Scan.is_in(self, file: [u8]) -> Bool { io.holds(@path.display(), fil
 
 // Whether the scan has a black dot there, if its file holds these bytes.
 pub spec fn Scan.is_black(self, file: [u8], x: Int, y: Int) -> Bool {
-  0 <= x < @header.width
-    and 0 <= y < @header.height
+  x < @header.width and 0 <= y < @header.height and @is_set(file, x, y)
+}
+
+// The same, but for any bit of the file, even one that's spare or outside the picture.
+pub spec fn Scan.is_set(self, file: [u8], x: Int, y: Int) -> Bool {
+  x >= 0
     and bits.has_dot(file.get(@raster_at + y * pbm.line_size(@header.width) + x / 8) else 0, x % 8)
 }
 
@@ -291,7 +295,7 @@ pub fn Scan.with_raster<T: Owned, E>(self, f: fn(Raster) -> T fails E) -> T {
 
 pub spec fn Raster.is_in(self, file: [u8]) -> Bool { io.holds(@file.name, file) }
 
-// Unlike a scan's, this goes on into a line's spare bits.
+// As `Scan.is_set` does, this goes on into a line's spare bits.
 pub spec fn Raster.is_black(self, file: [u8], x: Int, y: Int) -> Bool {
   x >= 0 and bits.has_dot(@byte(file, x / 8, y), x % 8)
 }
