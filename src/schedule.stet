@@ -4,7 +4,7 @@
 // it reaches into, which makes room for the next slab's, so about one slab is held at a time.
 import ./bands { Band, BandHeight }
 import ./patches { Patch }
-import ./tiles { Tile }
+import ./tiles { Tile, have_dot }
 
 // The core that writes every band. It helps with the other jobs while it has none to write.
 pub const writer = 0
@@ -21,8 +21,8 @@ pub type Schedule {
   band_height: BandHeight,
   patches: List<Patch>,
   next_patch: Size = 0,
-  // The first lines of the patches that are being turned.
-  turning: List<Size> = [],
+  // The patches that are being turned.
+  turning: List<Patch> = [],
   // The bytes that more tiles may take. It's below 0 if one band needs more than the budget.
   tile_room: Int,
   // The tiles of each band that hasn't been started, by the band's first line.
@@ -31,25 +31,77 @@ pub type Schedule {
   next_to_paint: Size = 0,
   painted: Map<Size, Buffer> = Map(),
   next_to_write: Size = 0,
+  // All of the patches and tiles that have been handed back.
+  turned: ProofOnly<List<Patch>> = proof_only([]),
+  turned_tiles: ProofOnly<List<Frozen<Tile>>> = proof_only([]),
 }
+  claim patches.are_in_order(@patches) and @next_patch <= @patches.size
+  claim @next_to_paint <= @length and @next_to_write <= @length
+  claim @next_to_paint % @band_height == 0 or @next_to_paint == @length
+  // No patch is forgotten, and no band has been started that needs one that's still to come.
+  claim every i in 0..@next_patch { @turning.has(@patches[i]) or @turned.has(@patches[i]) }
+  claim every i in @next_patch..@patches.size { @patches[i].top >= @next_to_paint }
+  claim every patch in @turning { patch.top >= @next_to_paint }
+  // No tile is dropped until every band that it reaches into has it.
+  claim every x: Int, y: Int {
+    if @next_to_paint <= y < @length {
+      have_dot(@tiles.get(y - y % @band_height) else [], x, y) == have_dot(@turned_tiles, x, y)
+    }
+  }
 
-// The patches have to be in order from the top. At most `max_bands` bands are held at once.
+// At most `max_bands` bands are held at once.
 pub fn Schedule.new(
   length: Size,
   band_height: BandHeight,
-  take patches: List<Patch>,
+  take to_turn: List<Patch>,
   tile_budget: Size,
   max_bands: Size,
 ) -> Schedule {
   require max_bands > 0
+  proved require patches.are_in_order(to_turn)
+  claim result.length == length and result.patches == to_turn
+  claim result.next_to_paint == 0 and result.next_to_write == 0 and result.painted.is_empty()
 
   spare_buffers = List.filled(max_bands, Buffer {})
-  Schedule { length, band_height, patches, tile_room: tile_budget, spare_buffers }
+  Schedule { length, band_height, patches: to_turn, tile_room: tile_budget, spare_buffers }
 }
 
 // Returns none if there's nothing to do until another job is done. The writer is told to stop only
 // after it has been given every band.
 pub fn Schedule.next(edit self, core: Int) -> Job? {
+  spec unpainted = old @next_to_paint
+  spec unwritten = old @next_to_write
+
+  // Each band to write is the one that was painted for the first line that's still unwritten.
+  claim if result is some(:write(buffer)) {
+    core == writer
+      and (old @painted).get(unwritten) == buffer
+      and not @painted.has(unwritten)
+      and @next_to_write == min(unwritten + @band_height, @length)
+  } else {
+    @next_to_write == unwritten and identical(@painted, old @painted)
+  }
+
+  claim if result is some(:stop) and core == writer { @next_to_write == @length }
+
+  // Each band to paint starts where the last one ended, and ends where it will when it's written.
+  claim if result is some(:paint(band, _)) {
+    unpainted == band.top < band.bottom == @next_to_paint
+      and band.bottom == min(unpainted + @band_height, @length)
+  } else {
+    @next_to_paint == unpainted
+  }
+
+  // It has all of its tiles: every patch that could reach it is back, with none of its dots lost.
+  claim if result is some(:paint(band, _)) {
+    (every patch in @patches { patch.top >= band.bottom or @turned.has(patch) })
+      and every x: Int, y: Int {
+        if band.top <= y < band.bottom {
+          have_dot(band.tiles, x, y) == have_dot(@turned_tiles, x, y)
+        }
+      }
+  }
+
   if core == writer and @painted.swap_remove(@next_to_write) is some(buffer) {
     @next_to_write = @band_end(@next_to_write)
     return :write(buffer)
@@ -63,6 +115,22 @@ pub fn Schedule.next(edit self, core: Int) -> Job? {
 }
 
 pub fn Schedule.finish(edit self, take done: Done) {
+  claim @next_to_paint == old @next_to_paint and @next_to_write == old @next_to_write
+  claim if done is :turned(patch, tiles) {
+    @turned == old @turned + [patch] and @turned_tiles == old @turned_tiles + tiles
+  } else {
+    @turned == old @turned and @turned_tiles == old @turned_tiles
+  }
+
+  claim every line: Size {
+    @painted.get(line)
+      == if done is :painted(top, buffer) and top == line {
+        buffer
+      } else {
+        (old @painted).get(line)
+      }
+  }
+
   match take done {
     :turned(patch, tiles) => @add_tiles(patch, tiles)
     :painted(top, buffer) => @painted[top] = buffer
@@ -90,28 +158,62 @@ fn Schedule.can_turn(self) -> Bool {
 fn Schedule.can_paint(self) -> Bool {
   @next_to_paint < @length
     and not @spare_buffers.is_empty()
-    and not @turning.any(top => @is_needed(top))
+    and not @turning.any(patch => @is_needed(patch.top))
     and not (@patches.get(@next_patch) is some(patch) and @is_needed(patch.top))
 }
 
 fn Schedule.start_patch(edit self) -> Patch {
   patch = @patches[@next_patch]
   @next_patch += 1
-  @turning.push(patch.top)
+  @turning.push(patch)
   @tile_room -= patch.memory()
   patch
 }
 
 fn Schedule.add_tiles(edit self, patch: Patch, tiles: [Frozen<Tile>]) {
-  _ = @turning.swap_remove(@turning.find(patch.top) else panic("the patch was started"))
-  for tile in tiles {
-    for top in tile.top - tile.top % @band_height..tile.bottom by @band_height {
-      @tiles.get_or_insert(top, []).push(tile)
+  _ = @turning.swap_remove(@turning.find(patch) else panic("the patch was started"))
+  for index, tile in tiles {
+    invariant every x: Int, y: Int {
+      if @next_to_paint <= y < @length {
+        have_dot(@tiles.get(y - y % @band_height) else [], x, y)
+          == (have_dot(@turned_tiles, x, y) or have_dot(tiles[..index], x, y))
+      }
     }
+
+    give_to_bands(tile, @band_height, edit @tiles)
+  }
+
+  @turned = proof_only(@turned + [patch])
+  @turned_tiles = proof_only(@turned_tiles + tiles)
+}
+
+// Adds the tile to the list of each band that it reaches into.
+fn give_to_bands(
+  tile: Frozen<Tile>,
+  height: BandHeight,
+  edit by_band: Map<Size, List<Frozen<Tile>>>,
+) {
+  claim every x: Int, y: Size {
+    top = y - y % height
+    have_dot(by_band.get(top) else [], x, y)
+      == (have_dot((old by_band).get(top) else [], x, y) or tile.is_black(x, y))
+  }
+
+  for band in tile.top / height..tile.bottom.ceil_div(height) {
+    invariant every x: Int, y: Size {
+      top = y - y % height
+      have_dot(by_band.get(top) else [], x, y)
+        == (have_dot((old by_band).get(top) else [], x, y)
+          or (y / height < band and tile.is_black(x, y)))
+    }
+
+    by_band.get_or_insert(band * height, []).push(tile)
   }
 }
 
 fn Schedule.start_band(edit self) -> Band {
+  proved require @can_paint()
+
   (top, bottom) = (@next_to_paint, @band_end(@next_to_paint))
   @next_to_paint = bottom
   tiles = @tiles.swap_remove(top) else []
