@@ -98,10 +98,7 @@ fn work(plan: Layout, drawings: [Drawing], core: Int, add: fn([u8]) fails io.Err
     :ok(job) = wakeup.wait_for_item(() => Jobs.next(core))
       else fail io.Error { path: "the roll", reason: :canceled }
     match take job {
-      :turn(patch) => {
-        tiles = drawings[patch.drawing].scan.with_raster(raster => patch.turn(raster, edit scratch))
-        Jobs.finish(:turned(patch, tiles))
-      }
+      :turn(patch) => Jobs.finish(:turned(patch, patch.turn(drawings, edit scratch)))
       :paint(band, spare) => {
         var buffer = spare
         band.paint(plan, drawings, edit buffer.lines, edit scratch.lines)

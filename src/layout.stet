@@ -115,6 +115,16 @@ pub spec fn Placement.source(self, x: Int, y: Int) -> (Int, Int) {
   }
 }
 
+// Where this dot of the scan belongs on the paper.
+pub spec fn Placement.destination(self, x: Int, y: Int) -> (Int, Int) {
+  (area, top) = (@piece.area, @top + @piece.mark_margin())
+  if @piece.is_turned {
+    (@left + area.bottom() - 1 - y, top + x - area.left)
+  } else {
+    (@left + x - area.left, top + y - area.top)
+  }
+}
+
 // Takes two pieces, each by its row and its position in that row, and any dot of the paper.
 pub proof fn pieces_are_safe(layout: Layout, a: (Size, Size), b: (Size, Size), x: Int, y: Int) {
   require a.0 < layout.rows.size and a.1 < layout.rows[a.0].placements.size

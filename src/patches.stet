@@ -8,7 +8,8 @@ import ./geometry { Area }
 import ./layout { Layout, Placement, Row }
 import ./pbm
 import ./pieces
-import ./scans { Block, Raster }
+import ./printed { Files }
+import ./scans { Block, Drawing, Raster }
 import ./squares { Stride }
 import ./tiles { Tile }
 
@@ -56,6 +57,15 @@ pub spec fn Patch.is_part_of_plan(self, plan: Layout) -> Bool {
   }
 }
 
+// Whether they cover each turned piece, and nothing else.
+pub spec fn are_cut_from(patches: [Patch], plan: Layout) -> Bool {
+  (every patch in patches { patch.is_part_of_plan(plan) }) and every row in plan.rows {
+    every it in row.placements {
+      if it.piece.is_turned { cover(patches, it) }
+    }
+  }
+}
+
 spec fn are_apart(patches: [Patch]) -> Bool {
   every j in 0..patches.size, i in 0..j { is_beside(patches[i], patches[j]) }
 }
@@ -77,15 +87,7 @@ pub data Scratch { lines: List<u8> = [], tiles: tiles.Builder = tiles.Builder() 
 // Returns the patches in the order that they're needed. The slabs that are side by side take about
 // `budget` bytes together, or more if one tile's length of their row does.
 pub fn cut(plan: Layout, budget: Size) -> List<Patch> {
-  // They cover each turned piece, and nothing else, and none overlaps another.
-  claim every row in plan.rows {
-    every it in row.placements {
-      if it.piece.is_turned { cover(result, it) }
-    }
-  }
-
-  claim every patch in result { patch.is_part_of_plan(plan) }
-  claim are_apart(result) and are_in_order(result)
+  claim are_cut_from(result, plan) and are_apart(result) and are_in_order(result)
 
   var patches = List<Patch>()
   for index, row in plan.rows {
@@ -218,14 +220,32 @@ fn cut_slab(placement: Placement, start: Int, end: Int) -> List<Patch> {
 // The most bytes that its tiles take.
 pub fn Patch.memory(self) -> Size { @area.width * tiles.line_size }
 
+// Whether it puts one of its scan's black dots here on the roll.
+pub spec fn Patch.is_ink(self, drawings: [Drawing], files: Files, x: Int, y: Int) -> Bool {
+  (scan_x, scan_y) = @source(x, y)
+  @drawing < drawings.size
+    and @drawing < files.size
+    and @has(x, y)
+    and drawings[@drawing].scan.is_set(files[@drawing], scan_x, scan_y)
+}
+
 // Returns the patch's tiles, from the top down.
-pub fn Patch.turn(self, raster: Raster, edit scratch: Scratch) -> List<Frozen<Tile>> {
+pub fn Patch.turn(self, drawings: [Drawing], edit scratch: Scratch) -> List<Frozen<Tile>> {
   claim never uses files except [files.read]
-  claim if succeeds {
-    every tile in result { @top <= tile.top and tile.bottom <= @top + @area.width }
-  }
 
   // The tiles have the scan's black dots in their places on the roll, and no others.
+  claim every files: Files {
+    if succeeds and printed.were_read_from(drawings, files) {
+      every x: Int, y: Int {
+        tiles.have_dot(result, x, y) == @is_ink(drawings, files, x, y)
+      }
+    }
+  }
+
+  drawings[@drawing].scan.with_raster(raster => @turn_raster(raster, edit scratch))
+}
+
+fn Patch.turn_raster(self, raster: Raster, edit scratch: Scratch) -> List<Frozen<Tile>> {
   claim every file: List<u8> {
     if succeeds and raster.is_in(file) {
       every x: Int, y: Int {
@@ -264,8 +284,8 @@ pub fn Patch.turn(self, raster: Raster, edit scratch: Scratch) -> List<Frozen<Ti
   scratch.tiles.finish()
 }
 
-// Whether it puts a black dot here on the roll, if its scan's file holds these bytes.
-pub spec fn Patch.is_black(self, raster: Raster, file: [u8], x: Int, y: Int) -> Bool {
+// The same as `is_ink`, for a scan that's open.
+spec fn Patch.is_black(self, raster: Raster, file: [u8], x: Int, y: Int) -> Bool {
   @has(x, y) and raster.is_black(file, @source(x, y).0, @source(x, y).1)
 }
 
@@ -298,4 +318,18 @@ fn Patch.read_lines(self, raster: Raster, first: Int, edit lines: [u8], stride: 
   spec before = lines
   raster.read(block, edit lines[start..end])
   proof bits.lines_are_edited(before, lines, stride, top - first, bottom - first)
+}
+
+// Between them, the patches have just the black dots of the turned drawings.
+pub proof fn have_the_turned_ink(
+  patches: [Patch],
+  plan: Layout,
+  drawings: [Drawing],
+  files: Files,
+  x: Int,
+  y: Int,
+) {
+  require are_cut_from(patches, plan)
+  claim printed.is_turned_ink(plan, drawings, files, x, y)
+    == any patch in patches { patch.is_ink(drawings, files, x, y) }
 }

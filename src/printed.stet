@@ -42,3 +42,57 @@ pub spec fn is_turned_ink(plan: Layout, drawings: [Drawing], files: Files, x: In
     any it in row.placements { it.piece.is_turned and is_ink(it, drawings, files, x, y) }
   }
 }
+
+// Takes a piece by its row and its position in that row, and any dot of the paper. Within the
+// piece, the roll has just what the scan has: no other drawing and no mark gets onto it.
+pub proof fn only_its_own_ink(
+  plan: Layout,
+  drawings: [Drawing],
+  files: Files,
+  at: (Size, Size),
+  x: Int,
+  y: Int,
+) {
+  require at.0 < plan.rows.size and at.1 < plan.rows[at.0].placements.size
+
+  spec placement = plan.rows[at.0].placements[at.1]
+  claim if placement.has_drawing(x, y) {
+    is_black(plan, drawings, files, x, y) == is_ink(placement, drawings, files, x, y)
+  }
+
+  prove every row in plan.rows {
+    every it in row.placements {
+      if marks.is_mark(it, plan.paper, x, y) { it.has(x, y) and not it.has_drawing(x, y) }
+    }
+  }
+
+  prove every i, row in plan.rows {
+    every j, it in row.placements {
+      if it.has(x, y) and placement.has(x, y) { (i, j) == at }
+    }
+  }
+}
+
+// Each black dot in a piece's part of its scan has a dot of the paper, and is black there.
+pub proof fn no_dot_is_lost(
+  plan: Layout,
+  drawings: [Drawing],
+  files: Files,
+  at: (Size, Size),
+  scan_x: Int,
+  scan_y: Int,
+) {
+  require at.0 < plan.rows.size and at.1 < plan.rows[at.0].placements.size
+
+  spec placement = plan.rows[at.0].placements[at.1]
+  spec index = placement.piece.drawing
+  spec place = placement.destination(scan_x, scan_y)
+  claim if index < drawings.size == files.size
+      and placement.piece.area.has(scan_x, scan_y)
+      and drawings[index].scan.is_black(files[index], scan_x, scan_y) {
+    0 <= place.0 < plan.paper.width
+      and 0 <= place.1 < plan.length()
+      and placement.source(place.0, place.1) == (scan_x, scan_y)
+      and is_black(plan, drawings, files, place.0, place.1)
+  }
+}

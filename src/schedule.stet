@@ -3,7 +3,10 @@
 // Patches are turned as far ahead as their budget allows. A tile is dropped with the last band that
 // it reaches into, which makes room for the next slab's, so about one slab is held at a time.
 import ./bands { Band, BandHeight }
+import ./layout { Layout }
 import ./patches { Patch }
+import ./printed { Files }
+import ./scans { Drawing }
 import ./tiles { Tile, have_dot }
 
 // The core that writes every band. It helps with the other jobs while it has none to write.
@@ -41,7 +44,11 @@ pub type Schedule {
   // No patch is forgotten, and no band has been started that needs one that's still to come.
   claim every i in 0..@next_patch { @turning.has(@patches[i]) or @turned.has(@patches[i]) }
   claim every i in @next_patch..@patches.size { @patches[i].top >= @next_to_paint }
-  claim every patch in @turning { patch.top >= @next_to_paint }
+  claim every patch in @turning { patch.top >= @next_to_paint and @patches.has(patch) }
+  claim every patch in @turned { @patches.has(patch) }
+  claim every method {
+    @patches == old @patches and @length == old @length and @band_height == old @band_height
+  }
   // No tile is dropped until every band that it reaches into has it.
   claim every x: Int, y: Int {
     if @next_to_paint <= y < @length {
@@ -61,6 +68,9 @@ pub fn Schedule.new(
   proved require patches.are_in_order(to_turn)
   claim result.length == length and result.patches == to_turn
   claim result.next_to_paint == 0 and result.next_to_write == 0 and result.painted.is_empty()
+  claim result.band_height == band_height
+    and result.turned.is_empty()
+    and result.turned_tiles.is_empty()
 
   spare_buffers = List.filled(max_bands, Buffer {})
   Schedule { length, band_height, patches: to_turn, tile_room: tile_budget, spare_buffers }
@@ -92,15 +102,8 @@ pub fn Schedule.next(edit self, core: Int) -> Job? {
     @next_to_paint == unpainted
   }
 
-  // It has all of its tiles: every patch that could reach it is back, with none of its dots lost.
-  claim if result is some(:paint(band, _)) {
-    (every patch in @patches { patch.top >= band.bottom or @turned.has(patch) })
-      and every x: Int, y: Int {
-        if band.top <= y < band.bottom {
-          have_dot(band.tiles, x, y) == have_dot(@turned_tiles, x, y)
-        }
-      }
-  }
+  claim if result is some(:paint(band, _)) { @has_filled(band) }
+  claim @turned == old @turned and @turned_tiles == old @turned_tiles
 
   if core == writer and @painted.swap_remove(@next_to_write) is some(buffer) {
     @next_to_write = @band_end(@next_to_write)
@@ -112,6 +115,14 @@ pub fn Schedule.next(edit self, core: Int) -> Job? {
 
   reached = if core == writer { @next_to_write } else { @next_to_paint }
   if reached == @length { :stop } else { none }
+}
+
+// Whether every patch that could reach the band is back, and the band has all of their dots there.
+spec fn Schedule.has_filled(self, band: Band) -> Bool {
+  (every patch in @patches { patch.top >= band.bottom or @turned.has(patch) })
+    and every x: Int, y: Int {
+      if band.top <= y < band.bottom { have_dot(band.tiles, x, y) == have_dot(@turned_tiles, x, y) }
+    }
 }
 
 pub fn Schedule.finish(edit self, take done: Done) {
@@ -229,4 +240,30 @@ fn Schedule.take_buffer(edit self, core: Int) -> Buffer {
   var buffer = @spare_buffers.remove(at)
   buffer.core = core
   buffer
+}
+
+// This joins the claims of `patches.cut`, `Patch.turn` and `next` to the one of `Band.paint`. It
+// supposes that each core hands back a patch with the tiles that it turned from that patch.
+pub proof fn bands_have_their_tiles(
+  schedule: Schedule,
+  band: Band,
+  plan: Layout,
+  drawings: [Drawing],
+  files: Files,
+) {
+  require patches.are_cut_from(schedule.patches, plan), schedule.has_filled(band)
+  require every x: Int, y: Int {
+    have_dot(schedule.turned_tiles, x, y)
+      == any patch in schedule.turned { patch.is_ink(drawings, files, x, y) }
+  }
+
+  claim band.has_its_tiles(plan, drawings, files)
+
+  prove every x: Int, y: Int {
+    if band.top <= y < band.bottom {
+      have_dot(band.tiles, x, y) == printed.is_turned_ink(plan, drawings, files, x, y)
+    }
+  } by {
+    patches.have_the_turned_ink(schedule.patches, plan, drawings, files, x, y)
+  }
 }

@@ -32,7 +32,7 @@ test "in whatever order cores finish, none is stuck, and each band is whole and 
   seed: u32,
 ) {
   io.save("a.pbm", Picture.noise(1603, 2, 1).file())
-  scan = scans.find("a.pbm", "a.pbm")[0]
+  drawings = scans.trim_all(scans.find("a.pbm", "a.pbm"))
   plan = turned_pieces(lengths)
   to_turn = patches.cut(plan, budget)
   var schedule = Schedule(plan.length(), band_height, to_turn, budget, max_bands)
@@ -55,11 +55,7 @@ test "in whatever order cores finish, none is stuck, and each band is whole and 
       List.filled_by(core_count, core => core).filter(core => jobs[core] is not none | some(:stop))
     core = rng.choice(busy) else break
     match jobs[core].take() else panic("it's busy") {
-      :turn(patch) => {
-        schedule.finish(
-          :turned(patch, scan.with_raster(raster => patch.turn(raster, edit scratch)))
-        )
-      }
+      :turn(patch) => schedule.finish(:turned(patch, patch.turn(drawings, edit scratch)))
       :paint(band, _) => {
         tile_lines += band.tiles.sum(
           tile => min(tile.bottom, band.bottom) - max(tile.top, band.top)
