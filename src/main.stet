@@ -7,6 +7,7 @@ import system
 import ./assembly
 import ./bands
 import ./layout { Layout }
+import ./output
 import ./packing
 import ./pieces
 import ./report
@@ -41,7 +42,26 @@ Options is cli.Cli {
 
 type Failure = output_is_a_scan | all_blank | report_lost
 
+// The roll is the only file that's ever written.
+claim never uses files except [files.read, output.write]
+
 fn run(options: Options) {
+  // It's saved where --out says, and only after each scan has been found to be another file.
+  claim before output.write(out, _, _, _) { out == options.out?.path() }
+  claim before write_roll(out, _, _, _) {
+    if out is some(path) {
+      every scan in options.scans { io.is_same_file(scan.path(), path) returned false }
+    }
+  }
+
+  // What's printed is the layout of the scans as they were trimmed.
+  claim before write_roll(_, plan, drawings, _) {
+    last scans.trim_all returned trimmed
+      and identical(trimmed, drawings)
+      and last arrange(drawings) returned laid_out
+      and identical(laid_out, plan)
+  }
+
   paper = Roll(options.roll_width, options.dpi, options.gap, options.overlap)
   if options.out?.path() is some(out) {
     if options.scans.any(scan => io.is_same_file(scan.path(), out)) {

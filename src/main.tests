@@ -107,6 +107,10 @@ test "the output can't replace a scan" with scenarios {
     write_file("a.pbm", "P4 8 1 x")
     expect plot("a.pbm --out ./a.pbm").exit_code == 2
     expect read_file_bytes("a.pbm") == copy "P4 8 1 x".bytes
+
+    write_file("b.pbm", "P4 8 1 y")
+    expect plot("a.pbm b.pbm --out b.pbm").exit_code == 2
+    expect read_file_bytes("b.pbm") == copy "P4 8 1 y".bytes
   })
 }
 
