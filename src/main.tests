@@ -57,6 +57,17 @@ test "a damaged scan is refused" with scenarios {
   })
 }
 
+test "one bad scan stops the batch before anything is written" with scenarios {
+  out = each("roll.pbm", "-")
+  with_tool(() => {
+    write_file("a.pbm", "P4 8 1 x")
+    write_file("b.pbm", "P4 8 2 x")
+    write_file("roll.pbm", "old")
+    expect plot("a.pbm b.pbm -o {out}") == failure("b.pbm is cut short")
+    expect read_file_bytes("roll.pbm") == copy "old".bytes
+  })
+}
+
 test "a missing scan is refused" with scenarios {
   with_tool(() => {
     expect plot("a.pbm") == failure("a.pbm: no such file or folder")
@@ -194,6 +205,33 @@ test "a batch with upright, turned and split drawings, with and without gaps" wi
   sketches = sizes.map(((width, height)) => Sketch { left: 3, top: 2, width, height, seed: 7 })
   gap = each(0, 3)
   with_tool(() => check_batch(sketches, Paper { width: 31, dpi: 10, gap, overlap: 6 }, 7))
+}
+
+test "a strip with no ink is printed too, so that its neighbors can be joined" with scenarios {
+  var scan = Picture.blank(100, 90)
+  scan.blacken(0, 0)
+  scan.blacken(99, 89)
+  with_tool(() => {
+    write_file("a.pbm", scan.file())
+    report = plot("a.pbm -o roll.pbm").stdout
+    file = read_file_bytes("roll.pbm") else panic("there's no output")
+    sheets = cutting.cut_up(cutting.read_roll(file), report)
+    expect sheets.size == 3 and cutting.reassemble(sheets, 5) == scan
+  })
+}
+
+test "a drawing is split by its trimmed size, and a speck in its margin counts" with scenarios {
+  var scan = Picture.blank(60, 60)
+  scan.blacken(10, 10)
+  scan.blacken(49, 59)
+  with_tool(() => {
+    write_file("a.pbm", scan.file(padding: true))
+    expect plot("a.pbm").stdout.contains("a.pbm, upright\n    40 x 50 dots from 10, 10")
+
+    scan.blacken(50, 30)
+    write_file("a.pbm", scan.file(padding: true))
+    expect plot("a.pbm").stdout.contains("a.pbm, strip 2 of 2")
+  })
 }
 
 // The gap and the overlap are the defaults, and the roll is as narrow as that allows, so a middle

@@ -22,6 +22,15 @@ test outcome {
   101, 990 => (11, true)
 }
 
+// With their margins and gaps, both ways take 3 * (372 + 28) == 4 * (272 + 28) dots of paper.
+test "of two splits that take the same paper, the one with fewer strips is chosen" {
+  narrow = Roll { ..paper, width: 103 }
+  for (width, height) in [(272, 372), (372, 272)] {
+    strips = from_drawing(0, Area { left: 0, top: 0, width, height }, narrow)
+    expect strips.size == 3 and strips[0].is_turned == (width > height)
+  }
+}
+
 test "upright strips go from the left of the scan" {
   expect pieces_of(250, 200).map(piece => (piece.area.left, piece.area.width))
     == [(7, 100), (97, 100), (187, 70)]

@@ -6,6 +6,9 @@ test dots_at_400 {
   "914mm"             => 14_393
   "0.5in"             => 200
   "77dots"            => 77
+  "77.9dots"          => 77
+  "1.0025in"          => 401
+  "1.00251in"         => none
   "0mm"               => 0
   "914"               => none
   "mm"                => none
