@@ -34,6 +34,14 @@ for name in - /dev/stdout; do
   expect_text err 'Paper length'
 done
 
+# A roll is no use without its report, so losing either is a failure.
+if [ -w /dev/full ]; then
+  lose_report() { plot a.pbm --out - 2> /dev/full; }
+  lose_roll() { plot a.pbm --out - > /dev/full; }
+  expect_exit 1 lose_report
+  expect_exit 1 lose_roll
+fi
+
 ln -s a.pbm link.pbm
 expect_exit 2 plot a.pbm --out link.pbm
 expect_text err 'one of the scans'
