@@ -50,9 +50,7 @@ pub fn Band.paint(
   line_size = pbm.line_size(plan.paper.width)
   lines.clear()
   lines.grow_to((@bottom - @top) * line_size, 0)
-  prove lines.size / stride == @bottom - @top
   for index, tile in @tiles {
-    invariant lines.size == (@bottom - @top) * stride
     invariant every x in 0..8 * stride, y in 0..@bottom - @top {
       is_black_at(lines, stride, x, y) == any i in 0..index { @tiles[i].is_black(x, @top + y) }
     }
@@ -67,7 +65,6 @@ pub fn Band.paint(
   }
 
   for index in first..end {
-    invariant lines.size == (@bottom - @top) * stride
     invariant every files: Files {
       if printed.were_read_from(drawings, files) {
         every x in 0..8 * stride, y in 0..@bottom - @top {
@@ -188,9 +185,7 @@ fn Band.paint_margin(
           or (start <= @top + y and y < line and marks.is_mark(placement, paper, x, @top + y)))
     }
 
-    spec before = lines
     marks.paint(placement, paper, @top + line, edit lines.chunk(line, line_size))
-    proof bits.line_is_edited(before, lines, line_size, line)
   }
 }
 

@@ -31,8 +31,6 @@ pub simd fn overlay(edit to: [u8], at: Size, from: [u8], skip: Size, count: Size
   head = min((8 - at % 8) % 8, count)
   if head > 0 { to[at / 8] |= few_dots(from, skip, head) >> (at % 8) }
 
-  prove is_overlaid(to, old to, at, from, skip, head)
-
   (first, size) = ((at + head) / 8, (count - head) / 8)
   if size > 0 {
     add_shifted(edit to[first..first + size], from[(skip + head) / 8..], (skip + head) % 8)
@@ -130,6 +128,4 @@ pub proof fn line_is_edited(before: [u8], after: [u8], stride: Int, line: Int) {
       is_black_at(after, stride, x, y) == is_black_at(before, stride, x, y)
     }
   }
-
-  lines_are_edited(before, after, stride, line, line + 1)
 }

@@ -129,15 +129,9 @@ fn cut_row(row: Row, budget: Size) -> List<Patch> {
   across = turned.sum(it => (it.left % 8 + it.piece.width()).ceil_div(tiles.side))
   var patches = List<Patch>()
   for index, placement in row.placements {
-    invariant every i in 0..index {
-      if row.placements[i].piece.is_turned { cover(patches, row.placements[i]) }
-    }
-
     invariant every patch in patches {
       any i in 0..index { patch.is_part_of(row.placements[i]) }
     }
-
-    invariant are_apart(patches)
 
     if not placement.piece.is_turned { continue }
     patches.append(cut_piece(placement, (budget / tile_size / across).clamp(1, max_patch_tiles)))
@@ -158,7 +152,6 @@ fn cut_piece(placement: Placement, max_tiles: Size) -> List<Patch> {
   slab_length = tile_count.ceil_div(tile_count.ceil_div(max_tiles)) * tiles.side
   var patches = List<Patch>(), start: Int = area.left
   while start < area.right() {
-    invariant area.left <= start <= area.right() and are_apart(patches)
     invariant every patch in patches { patch.is_part_of(placement) and patch.area.right() <= start }
     invariant every x: Int, y: Int {
       if placement.has_drawing(x, y) and placement.source(x, y).0 < start {
@@ -193,18 +186,11 @@ fn cut_slab(placement: Placement, start: Int, end: Int) -> List<Patch> {
   top = placement.top + piece.mark_margin() + start - piece.area.left
   var patches = List<Patch>(), left: Int = placement.left
   while left < placement.right() {
-    invariant placement.left <= left <= placement.right() and are_apart(patches)
     invariant every patch in patches {
       patch.is_part_of(placement)
         and patch.area.left == start
         and patch.area.right() == end
         and patch.left + patch.area.height <= left
-    }
-
-    invariant every x: Int, y: Int {
-      if placement.has_drawing(x, y) and start <= placement.source(x, y).0 < end and x < left {
-        is_covered(patches, placement, x, y)
-      }
     }
 
     right = min(left / 8 * 8 + tiles.side, placement.right())
@@ -263,10 +249,6 @@ fn Patch.turn_raster(self, raster: Raster, edit scratch: Scratch) -> List<Frozen
   indent = @left % 8
   for column in 0..(indent + @area.height).ceil_div(squares.side) {
     invariant scratch.tiles.column_count == column
-    invariant scratch.tiles.first_byte == @left / 8
-      and scratch.tiles.top == @top
-      and scratch.tiles.skip == skip
-      and scratch.tiles.length == @area.width
     invariant every file: List<u8> {
       if raster.is_in(file) {
         every x in 0..64 * column, y in skip..skip + @area.width {
@@ -310,14 +292,8 @@ fn Patch.read_lines(self, raster: Raster, first: Int, edit lines: [u8], stride: 
   (start, end) = ((top - first) * stride, (bottom - first) * stride)
   lines[..start].fill(0)
   lines[end..squares.side * stride].fill(0)
-  prove every x in 0..8 * stride, y in 0..squares.side {
-    top <= first + y < bottom or not is_black_at(lines, stride, x, y)
-  }
-
   block = Block { top, count: bottom - top, first_byte: @area.left / 8, size: @line_size() }
-  spec before = lines
   raster.read(block, edit lines[start..end])
-  proof bits.lines_are_edited(before, lines, stride, top - first, bottom - first)
 }
 
 // Between them, the patches have just the black dots of the turned drawings.

@@ -140,12 +140,10 @@ fn split(whole: Piece, paper: Roll) -> List<Piece> {
   count = strip_count(whole.width(), paper)
   var strips = List<Piece>()
   for index in 0..count {
-    invariant strips.size == index
     invariant every i, piece in strips {
       piece.strip == Strip { number: i + 1, count, mark_margin: paper.mark_margin() }
     }
 
-    invariant every i in 1..index { are_neighbors(strips[i - 1], strips[i], paper) }
     invariant if 0 < index < count {
       start = (index - 1) * (paper.width - paper.overlap)
       strips[index - 1].is_turned == whole.is_turned
@@ -164,17 +162,10 @@ fn split(whole: Piece, paper: Roll) -> List<Piece> {
     start = index * (paper.width - paper.overlap)
     area = printed_columns(whole, start, min(start + paper.width, whole.width()))
     strip = Strip { number: index + 1, count, mark_margin: paper.mark_margin() }
-    piece = Piece { ..whole, area, strip }
-    prove start + paper.overlap < whole.width()
-    prove index + 1 == count or start + paper.width < whole.width() by {
-      if index + 1 < count {
-        mul_monotonic(index + 1, count - 1, paper.width - paper.overlap)
-      }
-    }
 
-    prove piece.has_room_for_marks(paper)
-    prove index == 0 or are_neighbors(strips[index - 1], piece, paper)
-    strips.push(piece)
+    // Only the last strip is cut short.
+    prove index + 1 == count or start + paper.width < whole.width()
+    strips.push(Piece { ..whole, area, strip })
   }
 
   strips

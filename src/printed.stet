@@ -60,15 +60,11 @@ pub proof fn only_its_own_ink(
     is_black(plan, drawings, files, x, y) == is_ink(placement, drawings, files, x, y)
   }
 
-  prove every row in plan.rows {
-    every it in row.placements {
-      if marks.is_mark(it, plan.paper, x, y) { it.has(x, y) and not it.has_drawing(x, y) }
-    }
-  }
-
+  // A mark is in its own piece's margins, and no other piece has this dot.
   prove every i, row in plan.rows {
     every j, it in row.placements {
-      if it.has(x, y) and placement.has(x, y) { (i, j) == at }
+      (not marks.is_mark(it, plan.paper, x, y) or (it.has(x, y) and not it.has_drawing(x, y)))
+        and (not (it.has(x, y) and placement.has(x, y)) or (i, j) == at)
     }
   }
 }

@@ -198,20 +198,10 @@ fn share_out(scans: [Scan]) -> List<Share> {
 
   var shares = List<Share>()
   for index, scan in scans {
-    invariant every i in 0..index {
-      every y in 0..scans[i].header.height { is_shared(shares, i, y) }
-    }
-
     height = scan.header.height
     lines_at_once = share_size.ceil_div(scan.line_size())
     var top: Size = 0
     while top < height {
-      invariant every i in 0..index {
-        every y in 0..scans[i].header.height { is_shared(shares, i, y) }
-      }
-
-      invariant every y in 0..top { is_shared(shares, index, y) }
-
       bottom = min(top + lines_at_once, height)
       shares.push(Share { scan: index, top, bottom })
       top = bottom
@@ -246,7 +236,6 @@ fn Scan.find_ink(self, raster: Raster, top: Size, bottom: Size) -> Area? {
   lines_at_once = min(chunk_size.ceil_div(line_size), bottom - top)
   var inked_area: Area? = none, chunk = List.filled(lines_at_once * line_size, u8(0)), y = top
   while y < bottom {
-    invariant top <= y <= bottom
     invariant every file: List<u8> {
       if @is_in(file) { @is_trimmed(file, top, y, inked_area) }
     }
@@ -331,18 +320,8 @@ pub fn Raster.read(self, block: Block, edit into: [u8]) {
         if @is_in(file) { @has_lines(file, block, into, block.size, i) }
       }
 
-      spec before = into
       read_fully(@file, start + i * @line_size, edit into.chunk(i, block.size))
-      prove every k in 0..block.size, y in 0..i {
-        bits.byte_at(into, block.size, k, y) == bits.byte_at(before, block.size, k, y)
-      } by {
-        mul_monotonic(y + 1, i, block.size)
-      }
     }
-  }
-
-  prove every file: List<u8> {
-    if @is_in(file) { @has_lines(file, block, into, stride, block.count) }
   }
 }
 

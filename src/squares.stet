@@ -108,7 +108,6 @@ inline fn trade_bytes(from: [u8], stride: Stride, first: Int, edit to: [u8], edi
     for lane in 0..8 { ink[lane] |= lines[i][lane] }
   }
 
-  prove has_ink_of(ink, from, stride, first)
   transpose_bytes(edit lines)
   for i in 0..8 { store_words(edit to, first * square_size + 64 * i, lines[i]) }
 }

@@ -103,13 +103,10 @@ inline fn Tile.paint_row(self, row: Int, top: Int, count: Int, edit lines: [u8],
 
     column = columns.trailing_zeros()
     prove done <= column < 8 and has_bit(@inked, 8 * row + column)
-    prove every k in 8 * row + done..8 * row + column { not has_bit(@inked, k) }
     proof no_bits_between(@inked, 8 * row + done, 8 * row + column)
     words = @squares.chunk(index, square_size)[8 * skip..8 * (skip + count)]
-    prove every x in 0..64, y in 0..count {
-      is_black_at(words, 8, x, y) == @is_black(8 * @first_byte + 64 * column + x, top + y)
-    }
 
+    // The squares that were passed over are the blank ones.
     prove every x in 8 * @first_byte + 64 * done..8 * @first_byte + 64 * column, y in 0..count {
       not @is_black(x, top + y)
     }
@@ -141,8 +138,9 @@ inline fn paint_words(edit lines: [u8], stride: Stride, at: Size, words: [u8]) {
   if at + 8 <= stride {
     var to = at
     for i in 0..words.size / 8 {
-      invariant to == i * stride + at
+      // The lines above this one have their words, and nothing else has changed.
       invariant has_words(lines, old lines, stride, at, words, i)
+      invariant to == i * stride + at
 
       spec before = lines
       add_word(edit lines, to, words, 8 * i)
@@ -153,14 +151,7 @@ inline fn paint_words(edit lines: [u8], stride: Stride, at: Size, words: [u8]) {
     for i in 0..words.size / 8 {
       invariant has_words(lines, old lines, stride, at, words, i)
 
-      spec before = lines
-      for k in 0..stride - at {
-        invariant is_added(lines, before, i * stride + at, words, 8 * i, k)
-
-        lines[i * stride + at + k] |= words[8 * i + k]
-      }
-
-      proof one_more_word(lines, before, old lines, stride, at, words, i)
+      for k in 0..stride - at { lines[i * stride + at + k] |= words[8 * i + k] }
     }
   }
 
@@ -239,11 +230,6 @@ pub fn Builder.add_column(edit self, lines: [u8], stride: Stride) {
   var turned = [u8(0); slice_size]
   for tile in 0..tile_count {
     invariant @slices.size == old @slices.size + tile and (old @slices).is_prefix_of(@slices)
-    invariant @squares.size % square_size == 0 and (old @squares).is_prefix_of(@squares)
-    invariant every slice in @slices { slice.end() <= @squares.size }
-    invariant every t in 0..tile {
-      @slices[old @slices.size + t].shows(@squares, lines, stride, t, length)
-    }
 
     spec before = @squares
     slice = turn_and_keep(lines, stride, tile, length, edit turned, edit @squares)
@@ -260,7 +246,6 @@ pub fn Builder.add_column(edit self, lines: [u8], stride: Stride) {
   prove every x in 0..64, y in 0..length {
     @is_black(left + x, y) == is_black_at(lines, stride, y, 63 - x)
   } by {
-    prove (left + x) / 64 * tile_count == old @slices.size
     prove @slices[old @slices.size + y / side].shows(@squares, lines, stride, y / side, length)
   }
 
@@ -284,14 +269,12 @@ inline fn turn_and_keep(
   claim result.shows(kept, lines, stride, tile, length)
 
   wanted = u8(0xff) >> max(8 * (tile + 1) - length.ceil_div(squares.side), 0)
-  prove every row in 0..8 { tile * side + 64 * row >= length or has_bit(wanted, row) }
   from = lines[tile * slice_line_size..]
   has_ink = squares.turn_slice(from, stride, edit turned)
   slice = Slice { first_square: kept.size / square_size, inked: has_ink & wanted }
   var rows = slice.inked
   spec var done = 0
   while rows != 0 {
-    invariant 0 <= done <= 8 and (old kept).is_prefix_of(kept)
     invariant kept.size == (slice.first_square + bits_below(slice.inked, done)) * square_size
     invariant every k in 0..8 { has_bit(rows, k) == (k >= done and has_bit(slice.inked, k)) }
     invariant every k in 0..done {
@@ -301,15 +284,12 @@ inline fn turn_and_keep(
     }
 
     row = rows.trailing_zeros()
-    prove done <= row < 8 and has_bit(slice.inked, row)
-    prove every k in done..row { not has_bit(slice.inked, k) }
     proof no_bits_between(slice.inked, done, row)
     kept.extend(turned.chunk(row, square_size))
     rows &= rows - 1
     spec done = row + 1
   }
 
-  prove every k in done..8 { not has_bit(slice.inked, k) }
   proof no_bits_between(slice.inked, done, 8)
   prove every x in 0..64, y in 0..min(side, length - tile * side) {
     slice.is_black(kept, x, y) == is_black_at(lines, stride, tile * side + y, 63 - x)
@@ -344,7 +324,6 @@ pub fn Builder.finish(self) -> List<Frozen<Tile>> {
 
   var tiles = List<Frozen<Tile>>()
   for number in 0..@tile_count() {
-    invariant every tile in tiles { @top <= tile.top and tile.bottom <= @top + @length }
     invariant every x: Int, y: Int {
       have_dot(tiles, x, y)
         == (@top <= y < @top - @skip + number * side
@@ -390,10 +369,6 @@ fn join_masks(slices: [Slice; 8]) -> u64 {
 
   var inked = u64(0)
   for square in 0..64 {
-    invariant every k in 0..64 {
-      has_bit(inked, k) == (k < square and has_bit(slices[k % 8].inked, k / 8))
-    }
-
     inked |= u64((slices[square % 8].inked >> (square / 8)) & 1) << square
   }
 
@@ -425,7 +400,6 @@ fn gather_squares(slices: [Slice; 8], inked: u64, from: [u8]) -> List<u8> {
 
     square = left.trailing_zeros()
     prove done <= square < 64 and has_bit(inked, square)
-    prove every k in done..square { not has_bit(inked, k) }
     proof no_bits_between(inked, done, square)
     slice = slices[square % 8]
     kept.extend(
@@ -438,19 +412,6 @@ fn gather_squares(slices: [Slice; 8], inked: u64, from: [u8]) -> List<u8> {
   prove every x in 0..side, y in 0..side {
     is_kept_black(inked, kept, 8 * (y / 64) + x / 64, x % 64, y % 64)
       == slices[x / 64].is_black(from, x % 64, y)
-  } by {
-    k = 8 * (y / 64) + x / 64
-    prove k % 8 == x / 64 and k / 8 == y / 64
-    if has_bit(inked, k) {
-      copy_has_same_dots(
-        kept,
-        bits_below(inked, k),
-        from,
-        slices[x / 64].position(y / 64),
-        x % 64,
-        y % 64,
-      )
-    }
   }
 
   kept

@@ -44,8 +44,6 @@ proof fn both_trades_turn(
   claim is_black_in(to, square, x, y) == is_black_at(from, stride, square * side + y, side - 1 - x)
 
   prove is_black_in(to, square, x, y) == has_dot(slice_byte(to, square, y / 8, y % 8, x / 8), x % 8)
-  prove slice_byte(halfway, 7 - x % 8, y / 8, square, x / 8)
-    == source_byte(from, stride, 7 - x % 8, x / 8, square, y / 8)
 }
 
 proof fn no_ink_is_blank(ink: [u64; 8], from: [u8], stride: Int, square: Int, x: Int, y: Int) {
@@ -55,5 +53,4 @@ proof fn no_ink_is_blank(ink: [u64; 8], from: [u8], stride: Int, square: Int, x:
 
   k = 7 - y / 8
   prove source_byte(from, stride, y % 8, k, square, x / 8) == 0
-  multiply_both_sides(y, 56 - 8 * k + y % 8, stride)
 }

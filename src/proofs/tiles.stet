@@ -69,20 +69,6 @@ proof fn one_more_word(
   require stride > 0, at >= 0, i >= 0, has_words(before, first, stride, at, words, i)
   require is_added(after, before, i * stride + at, words, 8 * i, min(8, stride - at))
   claim has_words(after, first, stride, at, words, i + 1)
-
-  prove every k: Int, y: Int {
-    if 0 <= k < stride and 0 <= y {
-      byte_at(after, stride, k, y)
-        == if y == i and at <= k < at + 8 {
-          byte_at(before, stride, k, y) | byte_at(words, 8, k - at, y)
-        } else {
-          byte_at(before, stride, k, y)
-        }
-    }
-  } by {
-    if y < i { mul_monotonic(y + 1, i, stride) }
-    if y > i { mul_monotonic(i + 1, y, stride) }
-  }
 }
 
 // Where one of its squares is among the kept ones, and the byte after its last.
@@ -112,24 +98,11 @@ spec fn is_copy(to: [u8], square: Int, from: [u8], original: Int) -> Bool {
 proof fn copy_has_same_dots(to: [u8], square: Int, from: [u8], original: Int, x: Int, y: Int) {
   require is_copy(to, square, from, original), 0 <= x < 64, 0 <= y < 64
   claim squares.is_black_in(to, square, x, y) == squares.is_black_in(from, original, x, y)
-
-  prove to[square * square_size..(square + 1) * square_size][8 * y + x / 8]
-    == from[original * square_size + 8 * y + x / 8]
-}
-
-proof fn more_bits_below(mask: u64, from: Int, to: Int) {
-  require from <= to
-  decreases to - from
-  claim bits_below(mask, from) <= bits_below(mask, to)
-
-  if from < to { more_bits_below(mask, from, to - 1) }
 }
 
 proof fn slice_is_kept(slice: Slice, before: [u8], after: [u8]) {
   require slice.end() <= before.size, before.is_prefix_of(after)
   claim every x in 0..64, y in 0..side {
     slice.is_black(after, x, y) == slice.is_black(before, x, y)
-  } by {
-    more_bits_below(slice.inked, y / 64 + 1, 8)
   }
 }

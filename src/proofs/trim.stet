@@ -22,7 +22,5 @@ proof fn inked_byte_inks_its_line(lines: [u8], stride: Int, at: Int) {
   require stride > 0, 0 <= at < lines.size, lines[at] != 0
   claim has_ink_in_line(lines, stride, 8 * stride, at / stride)
 
-  prove byte_at(lines, stride, at % stride, at / stride) == lines[at]
-  prove has_dot(lines[at], lines[at].leading_zeros())
   prove is_black_at(lines, stride, 8 * (at % stride) + lines[at].leading_zeros(), at / stride)
 }
