@@ -13,7 +13,12 @@ pub table Problem | message: Str {
 }
 
 // Returns how many bytes hold a line of this many dots.
-pub fn line_size(dots: Size) -> Size { (dots + 7) / 8 }
+pub fn line_size(dots: Size) -> Size {
+  // The claims about dots all count on this, as the code does.
+  claim dots <= 8 * result < dots + 8
+
+  (dots + 7) / 8
+}
 
 pub fn Header.raster_size(self) -> Int { line_size(@width) * @height }
 
