@@ -16,9 +16,10 @@ SPEC.md is a brief, and leaves these to be decided.
 2. My drawing is never scaled or mirrored. It's printed dot for dot, upright or turned a quarter turn.
 3. My drawing is split only when it fits the roll neither way.
 4. Separate drawings never overlap, and nothing runs off the roll.
-5. No cut in the report goes through a drawing or a joining mark.
+5. Every cut in the report is on the paper, and none goes through a drawing or a joining mark.
 6. The output is identical for any band height.
 7. A run that fails never damages my scans, or leaves half an output file.
+8. Neighboring strips overlap by as much as I asked, and my drawing lines up when their marks do.
 
 ## Other rules
 - Every picture in a PBM file is a drawing. The report calls the later ones `name#2`, `name#3` and so

@@ -64,24 +64,55 @@ a bit for each of its dots, and up to two where they're turned, so a very tall o
 too.
 
 ## What's proved
-These are about the layout, given the size of each drawing after trimming.
-- A drawing that fits the roll either way stays in one piece.
-- A drawing's pieces cover all of it, and each fits the roll.
-- No two pieces get the same dot of paper, counting the space for their joining marks.
-- No cut goes through a piece or that space.
+The proofs follow the dots from the scans' files to the bands of the roll. They take each picture's
+size and place in its file from its header, and suppose that the file doesn't change during the run.
+They're about steps that finish, so they don't say that a run never fails, panics or hangs.
+
+**Trimming**
+- What's left of a scan is the smallest rectangle that has all of its black dots, however its lines
+  were shared among the cores.
+
+**Layout**
+- A drawing that fits the roll either way, once it's trimmed, stays in one piece.
+- A drawing's pieces cover all of it, and each has a place on the roll, upright or turned. None is
+  scaled or mirrored.
+- Neighboring strips overlap by exactly the dots that `--overlap` comes to.
+- A strip's marks are in its own margins, and off its drawing. When two neighbors are laid so that
+  the drawing lines up, their marks do too.
+- No two pieces get the same dot of paper, counting their margins.
+- Every cut is on the paper, and none goes through a piece or a joining mark.
+
+**Printing**
+- A turned piece's patches cover it exactly, and land where the layout says. A patch's tiles have
+  all of its black dots and no others, though blank squares are dropped.
+- The schedule gives out the bands once each and in order, both to paint and to write, and only tells
+  the writer to stop after the last. It gives out no band to paint until every patch that reaches it
+  is back, and the band then has all of those tiles' dots.
+- A band that has its tiles is painted with exactly the scans' black dots, where the layout says,
+  and the marks. That covers the vector shifts and transposes, and doesn't depend on the band's
+  height. Nothing else gets onto a drawing.
+
+These three stop at the loop that each core runs, in src/assembly.stet. That it hands back what it
+made of each job, and writes the header and each band that it's given, is only tested.
+
+**Files**
+- The roll is the only file that's written, and only after each scan has been found to be another
+  file.
 
 ## What's checked on every run
-Before anything is written, it checks that the layout has each piece exactly once, and that no row is
-wider than the roll. A run also fails if a scan's size or time has changed when it's read again.
+Before anything is written, it checks that packing has kept each piece exactly once, and that no row
+is wider than the roll. The proofs of the layout rest on these two checks. A run also fails if a
+scan's size or time has changed when it's read again.
 
 ## What's only tested
-- Reading scans, trimming, the vector shifts and transposes, the marks and the report's text. So it's
-  tested, and not proved, that the dots land where the layout says, with none lost, scaled or
-  mirrored. One test cuts up generated rolls as their reports say, joins the strips by their marks,
-  and compares the result with the scans. Others compare rolls with a plain version that copies a dot
-  at a time, and test/large.py checks every dot of 300 MB of scans.
-- The output is identical for any band height, and however the cores take turns.
+- The whole run, from the command line to the saved roll: that no dot is lost, and that the output
+  is identical for any band height and however the cores take turns. One test cuts up generated
+  rolls as their reports say, joins the strips by their marks, and compares the result with the
+  scans. Another does that with the 118-dot crosses of 600 dpi. Others compare rolls with a plain
+  version that copies a dot at a time, and test/large.py checks every dot of 300 MB of scans.
+- Reading headers, turning lengths into dots, the size of a mark, and the report's text. So it's
+  tested that the report gives the cuts that the proofs are about.
+- No core waits forever, and the bands and tiles in hand stay within their budgets.
 - Up to 12 pieces get the shortest possible layout in rows, which is compared with a full search for
   up to 6. Larger batches get a good layout, but not always the shortest.
-- After a failure, a kill or a power cut, the output file is the old one or the whole new one, and
-  it never replaces a scan.
+- After a failure, a kill or a power cut, the output file is the old one or the whole new one.
