@@ -92,8 +92,9 @@ They're about steps that finish, so they don't say that a run never fails, panic
   and the marks. That covers the vector shifts and transposes, and doesn't depend on the band's
   height. Nothing else gets onto a drawing.
 
-These three stop at the loop that each core runs, in src/assembly.stet. That it hands back what it
-made of each job, and writes the header and each band that it's given, is only tested.
+These three stop at src/assembly.stet, which sets up the schedule and has the loop that each core
+runs. It's only tested that a core hands back what it made of each job, and that the writer writes
+the header and each band that it's given.
 
 **Files**
 - The roll is the only file that's written, and only after each scan has been found to be another

@@ -98,29 +98,57 @@ fn arrange(drawings: [scans.Drawing], paper: Roll) -> Layout {
     }
   }
 
+  // The pieces are the ones that were made for this paper, so strips keep their overlaps.
+  claim every index, drawing in drawings {
+    if drawing.inked_area is some(area) {
+      every piece in pieces.from_drawing(index, area, paper) { is_placed(piece, result) }
+    }
+  }
+
   // Each piece on the roll is a part of its drawing, and is all of it if that fits either way.
   claim every row in result.rows {
     every it in row.placements { is_fair_part(it.piece, drawings, paper) }
   }
 
-  var batch = List<pieces.Piece>()
-  for index, drawing in drawings {
-    invariant every piece in batch {
-      is_fair_part(piece, drawings, paper) and piece.has_room_for_marks(paper)
-    }
+  batch = make_pieces(drawings, paper)
+  plan = Layout(packing.pack(batch, paper), paper)
 
-    invariant every i in 0..index {
-      every x: Int, y: Int {
-        if drawings[i].inked_area is some(area) and area.has(x, y) {
-          any piece in batch { piece.drawing == i and piece.area.has(x, y) }
-        }
+  // Packing and placing lose none of them.
+  prove every piece in batch { is_placed(piece, plan) }
+  plan
+}
+
+fn make_pieces(drawings: [scans.Drawing], paper: Roll) -> List<pieces.Piece> {
+  claim every piece in result {
+    is_fair_part(piece, drawings, paper) and piece.has_room_for_marks(paper)
+  }
+
+  claim every index, drawing in drawings {
+    if drawing.inked_area is some(area) {
+      every piece in pieces.from_drawing(index, area, paper) { result.has(piece) }
+    }
+  }
+
+  claim every index, drawing in drawings {
+    every x: Int, y: Int {
+      if drawing.inked_area is some(area) and area.has(x, y) {
+        any piece in result { piece.drawing == index and piece.area.has(x, y) }
       }
     }
+  }
 
+  var batch = List<pieces.Piece>()
+  for index, drawing in drawings {
     if drawing.inked_area is some(area) { batch.append(pieces.from_drawing(index, area, paper)) }
   }
 
-  Layout(packing.pack(batch, paper), paper)
+  batch
+}
+
+spec fn is_placed(piece: pieces.Piece, plan: Layout) -> Bool {
+  any row in plan.rows {
+    any it in row.placements { it.piece.stands_for(piece) }
+  }
 }
 
 spec fn is_fair_part(piece: pieces.Piece, drawings: [scans.Drawing], paper: Roll) -> Bool {
