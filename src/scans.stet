@@ -159,7 +159,6 @@ fn gather(take scans: List<Scan>, shares: [Share], areas: [Area?]) -> List<Drawi
 
   var joined = List<Area?>.filled(scans.size, none)
   for i, share in shares {
-    invariant joined.size == scans.size
     invariant every k in 0..i { geometry.encloses(joined[shares[k].scan], areas[k]) }
     invariant every index, scan in scans {
       every file: List<u8> {

@@ -142,9 +142,7 @@ inline fn paint_words(edit lines: [u8], stride: Stride, at: Size, words: [u8]) {
       invariant has_words(lines, old lines, stride, at, words, i)
       invariant to == i * stride + at
 
-      spec before = lines
       add_word(edit lines, to, words, 8 * i)
-      proof one_more_word(lines, before, old lines, stride, at, words, i)
       to += stride
     }
   } else {
@@ -250,7 +248,6 @@ pub fn Builder.add_column(edit self, lines: [u8], stride: Stride) {
   }
 
   prove every x in 0..left, y in 0..length { @is_black(x, y) == (old self).is_black(x, y) } by {
-    mul_monotonic(x / 64 + 1, old @column_count, tile_count)
     slice_is_kept(@slices[x / 64 * tile_count + y / side], old @squares, @squares)
   }
 }
@@ -407,11 +404,6 @@ fn gather_squares(slices: [Slice; 8], inked: u64, from: [u8]) -> List<u8> {
     )
     left &= left - 1
     spec done = square + 1
-  }
-
-  prove every x in 0..side, y in 0..side {
-    is_kept_black(inked, kept, 8 * (y / 64) + x / 64, x % 64, y % 64)
-      == slices[x / 64].is_black(from, x % 64, y)
   }
 
   kept

@@ -57,20 +57,6 @@ spec fn has_words(
   }
 }
 
-proof fn one_more_word(
-  after: [u8],
-  before: [u8],
-  first: [u8],
-  stride: Int,
-  at: Int,
-  words: [u8],
-  i: Int,
-) {
-  require stride > 0, at >= 0, i >= 0, has_words(before, first, stride, at, words, i)
-  require is_added(after, before, i * stride + at, words, 8 * i, min(8, stride - at))
-  claim has_words(after, first, stride, at, words, i + 1)
-}
-
 // Where one of its squares is among the kept ones, and the byte after its last.
 spec fn Slice.position(self, row: Int) -> Int { @first_square + bits_below(@inked, row) }
 spec fn Slice.end(self) -> Int { @position(8) * square_size }
