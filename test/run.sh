@@ -28,7 +28,8 @@ expect_exit 0 plot a.pbm --out roll.pbm
 printf 'P4\n16 4\n\0\0\377\0\200\0\0\0' | cmp - roll.pbm
 
 # Standard output gets only the roll, however it's named.
-for name in - /dev/stdout; do
+ln -s /dev/stdout plotter
+for name in - /dev/stdout plotter; do
   expect_exit 0 plot a.pbm --out "$name"
   cmp out roll.pbm
   expect_text err 'Paper length'
