@@ -1,0 +1,74 @@
+#!/usr/bin/env python3
+"""Runs the built program, $PROGRAM, with its standard streams and --out leading to the same place
+or to different ones, and checks everything that each place gets."""
+import itertools
+import os
+import socket
+import subprocess
+
+SCAN = b"P4\n8 2\n\xff\x80"
+ROLL = b"P4\n16 4\n\0\0\xff\0\x80\0\0\0"
+REPORT = b"""Roll width: 1.6 mm (16 dots) at 254 dpi
+Paper length: 0.4 mm (4 dots)
+
+Row 1: cut across the roll at 0.4 mm (4 dots)
+  a.pbm, upright
+    8 x 2 dots from 0, 0 in the scan to 0, 1 on the roll
+    cut along the row at 0.9 mm (9 dots) from the left
+"""
+NO_PLACE = b"rollplot: the report has nowhere to go but into the roll (see --help)\n"
+
+
+def read(path):
+    with open(path, "rb") as file:
+        return file.read()
+
+
+def plot(out, stdout, stderr):
+    with open("a.pbm", "wb") as file:
+        file.write(SCAN)
+    options = "--roll 16dots --dpi 254 --gap 2dots --overlap 3dots a.pbm".split()
+    command = [os.environ["PROGRAM"], *options, *(["--out", out] if out else [])]
+    return subprocess.run(command, stdout=stdout, stderr=stderr, timeout=60)
+
+
+def plot_into(kind, out, is_merged):
+    """Returns the exit code, what standard output's place got, and what standard error got."""
+    if kind == "file":
+        writer = os.open("out", os.O_WRONLY | os.O_CREAT | os.O_TRUNC)
+    elif kind == "pipe":
+        reader, writer = os.pipe()
+    else:
+        reader, writer = (end.detach() for end in socket.socketpair())
+    run = plot(out, writer, writer if is_merged else subprocess.PIPE)
+    os.close(writer)
+    return run.returncode, read("out" if kind == "file" else reader), run.stderr or b""
+
+
+def check(case, got, expected):
+    assert got == expected, f"{case}: expected {expected}, but got {got}"
+
+
+os.symlink("/dev/stdout", "link")
+os.symlink("out", "link-to-out")
+stream_names = ["-", "/dev/stdout", "/dev/fd/1", "/dev//stdout", "link"]
+if os.path.exists("/proc/self/fd/1"):
+    stream_names.append("/proc/self/fd/1")
+
+# The roll never shares a place with the report, however that place is named.
+cases = list(itertools.product(["file", "pipe"], stream_names))
+for kind, out in cases + [("socket", "-"), ("file", "out"), ("file", "link-to-out")]:
+    check(f"{out} into a {kind}", plot_into(kind, out, False), (0, ROLL, REPORT))
+    check(f"{out} into a {kind}, with 2>&1", plot_into(kind, out, True), (2, NO_PLACE, b""))
+
+# While the roll is elsewhere, the report goes to standard output.
+for kind in ["file", "pipe", "socket"]:
+    for out, is_merged in itertools.product([None, "roll.pbm", "/dev/null"], [False, True]):
+        check(f"{out} beside a {kind}", plot_into(kind, out, is_merged), (0, REPORT, b""))
+    check(f"/dev/stderr beside a {kind}", plot_into(kind, "/dev/stderr", False), (0, REPORT, ROLL))
+check("roll.pbm", read("roll.pbm"), ROLL)
+
+# Anything can be discarded together.
+check("all discarded", plot("-", subprocess.DEVNULL, subprocess.DEVNULL).returncode, 0)
+run = plot("/dev/null", subprocess.DEVNULL, subprocess.PIPE)
+check("both discarded", (run.returncode, run.stderr), (0, b""))
