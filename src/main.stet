@@ -10,6 +10,7 @@ import ./layout { Layout }
 import ./output
 import ./packing
 import ./pieces
+import ./redirection { Stream }
 import ./report
 import ./roll { Roll }
 import ./scans
@@ -40,7 +41,7 @@ Options is cli.Cli {
   overlap as "--overlap LENGTH"
 }
 
-type Failure = output_is_a_scan | all_blank | report_lost
+type Failure = output_is_a_scan | report_in_roll | all_blank | report_lost
 
 // The roll is the only file that's ever written.
 claim never uses files except [files.read, output.write]
@@ -69,6 +70,8 @@ fn run(options: Options) {
     }
   }
 
+  report_stream = choose_report_stream(options.out)
+
   cores.at_most(max_cores)
   drawings = scans.trim_all(options.scans.flat_map(file => scans.find(file.path(), file.text())))
   plan = arrange(drawings, paper)
@@ -77,11 +80,22 @@ fn run(options: Options) {
   if options.out is some(out) { write_roll(out.path(), plan, drawings, options.band_height) }
 
   text = report.text(plan, drawings)
-  if options.out?.text() is some("-" | "/dev/stdout" | "/dev/fd/1") {
-    if Stderr.write(text) is :failed(_) { fail Failure.report_lost }
-  } else {
-    io.write_stdout(text)
+  match report_stream {
+    :output => io.write_stdout(text)
+    :error => if Stderr.write(text) is :failed(_) { fail Failure.report_lost }
   }
+}
+
+// Keeps the report out of the roll. This has to be asked before a save replaces the roll's file.
+fn choose_report_stream(out: cli.FileOrDash?) -> Stream {
+  name = out else return :output
+  roll_path = name.path() else Stream.output.path()
+
+  // These names are printed to, even on a system where they lead nowhere.
+  is_printed = name.text() is "-" | "/dev/stdout" | "/dev/fd/1"
+  if not is_printed and not Stream.output.leads_to(roll_path) { return :output }
+  if Stream.error.leads_to(roll_path) { fail Failure.report_in_roll }
+  :error
 }
 
 fn arrange(drawings: [scans.Drawing], paper: Roll) -> Layout {
@@ -169,12 +183,15 @@ fn write_roll(out: Path?, plan: Layout, drawings: [scans.Drawing], band_height: 
 
 fn report_failure(message: Str) -> u8 { io.report(1, "rollplot: {system.unquoted_line(message)}") }
 
+fn report_mistake(message: LogLine) -> u8 { cli.report(cli.invalid("rollplot", message)) }
+
 fn main() -> u8 {
   options = cli.read<Options>("rollplot") catch e { return cli.report(e) }
   run(options) catch e {
     return match e {
-      roll.Problem(problem) => cli.report(cli.invalid("rollplot", problem.message))
-      Failure(:output_is_a_scan) => cli.report(cli.invalid("rollplot", "--out is one of the scans"))
+      roll.Problem(problem) => report_mistake(problem.message)
+      Failure(:output_is_a_scan) => report_mistake("--out is one of the scans")
+      Failure(:report_in_roll) => report_mistake("the report has nowhere to go but into the roll")
       Failure(:all_blank) => report_failure("every drawing is blank, so there's nothing to print")
       Failure(:report_lost) => report_failure("the report couldn't be written")
       scans.BadScan(scan) => report_failure("{scan.name} {scan.problem.message}")
