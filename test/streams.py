@@ -17,6 +17,7 @@ Row 1: cut across the roll at 0.4 mm (4 dots)
     cut along the row at 0.9 mm (9 dots) from the left
 """
 NO_PLACE = b"rollplot: the report has nowhere to go but into the roll (see --help)\n"
+IN_SCAN = b"rollplot: standard output is one of the scans (see --help)\n"
 
 
 def read(path):
@@ -67,6 +68,12 @@ for kind in ["file", "pipe", "socket"]:
         check(f"{out} beside a {kind}", plot_into(kind, out, is_merged), (0, REPORT, b""))
     check(f"/dev/stderr beside a {kind}", plot_into(kind, "/dev/stderr", False), (0, REPORT, ROLL))
 check("roll.pbm", read("roll.pbm"), ROLL)
+
+# Neither the roll nor the report is added to a scan, or written over one.
+for mode, out in itertools.product(["ab", "r+b"], ["-", None, "roll.pbm"]):
+    with open("a.pbm", mode) as scan:
+        run = plot(out, scan, subprocess.PIPE)
+    check(f"{out} into the scan", (run.returncode, read("a.pbm"), run.stderr), (2, SCAN, IN_SCAN))
 
 # Anything can be discarded together.
 check("all discarded", plot("-", subprocess.DEVNULL, subprocess.DEVNULL).returncode, 0)
