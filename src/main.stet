@@ -55,6 +55,15 @@ fn run(options: Options) {
     }
   }
 
+  // Nothing goes to standard output until each scan has been found to be another file, either.
+  claim before write_roll(_, _, _, _) {
+    every scan in options.scans { Stream.leads_to(:output, scan.path()) returned false }
+  }
+
+  claim before io.write_stdout(_) {
+    every scan in options.scans { Stream.leads_to(:output, scan.path()) returned false }
+  }
+
   // What's printed is the layout of the scans as they were trimmed.
   claim before write_roll(_, plan, drawings, _) {
     last scans.trim_all returned trimmed
