@@ -36,6 +36,7 @@ SPEC.md is a brief, and leaves these to be decided.
   roll. Each is printed even if it has no ink, and the last may be placed before the others.
 - A joining mark is a cross of 5 mm, or the overlap's width if that's less, and at least 3 dots. Marks
   go above and below a strip, never on the drawing.
+- The run is refused if `--out` or standard output is one of the scans.
 - The report never goes into the roll's file or pipe. If standard output leads there, by any name, it
   goes to standard error. If that does too, as with `2>&1` or under `nohup`, the run is refused.
 - If a run fails while the roll is going to standard output or a pipe, part of it may have been sent.

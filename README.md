@@ -99,6 +99,8 @@ the header and each band that it's given.
 **Files**
 - The roll is the only file that's written, and only after each scan has been found to be another
   file.
+- Nothing goes to standard output until the same has been asked of it. Finding where it leads is only
+  tested.
 
 ## What's checked on every run
 Before anything is written, it checks that packing has kept each piece exactly once, and that no row

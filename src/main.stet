@@ -41,7 +41,7 @@ Options is cli.Cli {
   overlap as "--overlap LENGTH"
 }
 
-type Failure = output_is_a_scan | report_in_roll | all_blank | report_lost
+type Failure = output_is_a_scan | stdout_is_a_scan | report_in_roll | all_blank | report_lost
 
 // The roll is the only file that's ever written.
 claim never uses files except [files.read, output.write]
@@ -77,6 +77,10 @@ fn run(options: Options) {
     if options.scans.any(scan => io.is_same_file(scan.path(), out)) {
       fail Failure.output_is_a_scan
     }
+  }
+
+  if options.scans.any(scan => Stream.output.leads_to(scan.path())) {
+    fail Failure.stdout_is_a_scan
   }
 
   report_stream = choose_report_stream(options.out)
@@ -200,6 +204,7 @@ fn main() -> u8 {
     return match e {
       roll.Problem(problem) => report_mistake(problem.message)
       Failure(:output_is_a_scan) => report_mistake("--out is one of the scans")
+      Failure(:stdout_is_a_scan) => report_mistake("standard output is one of the scans")
       Failure(:report_in_roll) => report_mistake("the report has nowhere to go but into the roll")
       Failure(:all_blank) => report_failure("every drawing is blank, so there's nothing to print")
       Failure(:report_lost) => report_failure("the report couldn't be written")
