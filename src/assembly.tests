@@ -190,3 +190,14 @@ test "short bands are joined, and only one is held if it's huge" {
   expect [1, 64, 1001].map(asked => Sizes(plan, asked).band_height) == [195, 256, 1001]
   expect Sizes(plan, Int.max_value()) is Sizes { band_height: 100_000, max_bands: 1, .. }
 }
+
+test "the widest roll is assembled a line at a time" {
+  piece = Piece {
+    drawing: 0,
+    area: Area { left: 0, top: 0, width: 8, height: 2 },
+    is_turned: false,
+  }
+
+  plan = Layout([[piece]], Roll { width: 2_147_483_647, dpi: 600, gap: 118, overlap: 236 })
+  expect Sizes(plan, 64) is Sizes { band_height: 1, max_bands: 1, .. }
+}
