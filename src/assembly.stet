@@ -36,6 +36,10 @@ pub data Sizes {
 }
 
 pub fn Sizes.new(plan: Layout, band_height: BandHeight) -> Sizes {
+  // Whatever height is asked for, the bands in hand keep to their budget, or are just one line.
+  spec lines_held = result.max_bands * result.band_height
+  claim lines_held == 1 or lines_held * pbm.line_size(plan.paper.width) <= bands_budget
+
   line_size = pbm.line_size(plan.paper.width)
   height = min(min_band_size.ceil_div(line_size).round_up(band_height), plan.length())
   core_count = min(cores.count(), plan.length().ceil_div(min_band_size.ceil_div(line_size)))
