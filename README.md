@@ -39,7 +39,7 @@ the crosses of one on the crosses of the other.
 | `-o`, `--out FILE` | Where to write the roll. With `-` it goes to standard output, and the report to standard error. Without this option, only the report is made. |
 | `--gap LENGTH` | The space between drawings, with the cut down its middle. It's 5 mm by default. |
 | `--overlap LENGTH` | How far strips overlap, from 3 dots to half of the roll. It's 10 mm by default. |
-| `--band-height LINES` | How many lines are assembled at once. It's 64 by default. Short bands are taken several at a time, to make up half a megabyte. |
+| `--band-height LINES` | How many lines are assembled at once. It's 64 by default. Short bands are taken several at a time, to make up half a megabyte, and one of over 32 MB is taken in parts. |
 
 It exits with 2 for a mistake in the command line, and with 1 if a scan is damaged, every drawing is
 blank, or a file can't be read or written.
@@ -60,8 +60,8 @@ The pipe and the disk set the pace of the last two. bench/make_day.py makes that
 bench/time_day.py times it.
 
 Blank parts of a turned drawing take no memory, so dense pictures need 10 to 20 MB more. A band takes
-a bit for each of its dots, and up to two where they're turned, so a very tall or wide one needs more
-too.
+a bit for each of its dots, and up to two where they're turned, so a tall or wide one needs more too.
+With the tallest, the day's batch takes about 90 MB.
 
 ## What's proved
 The proofs follow the dots from the scans' files to the bands of the roll. They take each picture's

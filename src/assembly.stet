@@ -13,7 +13,7 @@ import ./schedule { Done, Job, Schedule, writer }
 // Each band is a job and a write, so short ones are taken several at a time, to make up this size.
 const min_band_size = 512 << 10
 
-// The bytes that the bands in hand may take, unless one alone is larger.
+// The bytes that the bands in hand may take, unless one line alone is larger.
 const bands_budget = 32 << 20
 
 // The most that a slab takes if it's all ink. A scan is read once for each of its slabs, so smaller
@@ -41,11 +41,13 @@ pub fn Sizes.new(plan: Layout, band_height: BandHeight) -> Sizes {
   claim lines_held == 1 or lines_held * pbm.line_size(plan.paper.width) <= bands_budget
 
   line_size = pbm.line_size(plan.paper.width)
-  height = min(min_band_size.ceil_div(line_size).round_up(band_height), plan.length())
-  core_count = min(cores.count(), plan.length().ceil_div(min_band_size.ceil_div(line_size)))
+  min_lines = min_band_size.ceil_div(line_size)
+  max_lines = max(bands_budget / line_size, 1)
+  height = min(min(min_lines.round_up(band_height), max_lines), plan.length())
+  core_count = min(cores.count(), plan.length().ceil_div(min_lines))
   Sizes {
     band_height: height,
-    max_bands: (bands_budget / line_size / height).clamp(1, 2 * core_count),
+    max_bands: min(max_lines / height, 2 * core_count),
     slab_budget,
     tile_budget: slab_budget + slab_slack,
     core_count,

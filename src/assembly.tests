@@ -184,11 +184,11 @@ test "a canceled run saves nothing" {
   expect Fs.files.keys() == ["a.pbm"]
 }
 
-test "short bands are joined, and only one is held if it's huge" {
+test "short bands are joined, and tall ones are cut down to the budget" {
   area = Area { left: 0, top: 0, width: 21_590, height: 100_000 }
   plan = laid_out([[Piece { drawing: 0, area, is_turned: false }]], 0)
   expect [1, 64, 1001].map(asked => Sizes(plan, asked).band_height) == [195, 256, 1001]
-  expect Sizes(plan, Int.max_value()) is Sizes { band_height: 100_000, max_bands: 1, .. }
+  expect Sizes(plan, Int.max_value()) is Sizes { band_height: 12_432, max_bands: 1, .. }
 }
 
 test "the widest roll is assembled a line at a time" {
