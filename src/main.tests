@@ -266,3 +266,13 @@ test "a roll that's so wide that a band can be one line is the same for any heig
     }
   })
 }
+
+test "a roll that's too large for any file is refused" with scenarios {
+  out = each("roll.pbm", "-")
+  with_tool(() => {
+    write_file("a.pbm", "P4 8 1 x")
+    expect plot("a.pbm --roll 2147483647dots --gap 2147483647dots -o {out}")
+      == failure("the roll: it's too large")
+    expect read_file_bytes("roll.pbm") is none
+  })
+}
