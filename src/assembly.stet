@@ -1,4 +1,6 @@
 // Writes the roll, with all cores turning tiles and painting bands, and one of them writing.
+must only panic explicitly
+
 import cores
 import io
 import tasks
