@@ -28,16 +28,21 @@ const slab_slack = 2 << 20
 // Each time this much has been written to a file, the disk is told to catch up.
 const sync_interval = 16 << 20
 
+type BandCount = Size where it >= 1
+type CoreCount = Int where 1 <= it <= 256
+
 // How the work is divided. None of this changes the output.
 pub data Sizes {
   band_height: BandHeight,
-  max_bands: Size,
+  max_bands: BandCount,
   slab_budget: Size,
   tile_budget: Size,
-  core_count: Size,
+  core_count: CoreCount,
 }
 
 pub fn Sizes.new(plan: Layout, band_height: BandHeight) -> Sizes {
+  require plan.length() > 0
+
   // Whatever height is asked for, the bands in hand keep to their budget, or are just one line.
   spec lines_held = result.max_bands * result.band_height
   claim lines_held == 1 or lines_held * pbm.line_size(plan.paper.width) <= bands_budget
@@ -78,6 +83,10 @@ fn Dispatcher.finish(edit self, take done: Done) {
 
 // Saves the roll as `out`, or prints it if that's none.
 pub fn write(out: Path?, plan: Layout, drawings: [Drawing], sizes: Sizes) {
+  header = pbm.header_text(plan.paper.width, plan.length())
+  size = Size.of(i128(plan.length()) * pbm.line_size(plan.paper.width) + header.size)
+    else fail io.Error { path: "the roll", reason: :too_large }
+
   to_turn = patches.cut(plan, sizes.slab_budget)
   jobs = Schedule(plan.length(), sizes.band_height, to_turn, sizes.tile_budget, sizes.max_bands)
   with Jobs = Dispatcher { schedule: jobs } {
@@ -85,9 +94,6 @@ pub fn write(out: Path?, plan: Layout, drawings: [Drawing], sizes: Sizes) {
       if core != writer {
         return work(plan, drawings, core, _ => {})
       }
-
-      header = pbm.header_text(plan.paper.width, plan.length())
-      size = header.size + plan.length() * pbm.line_size(plan.paper.width)
 
       // allow(unused-provider): Scans aren't meant to be read through the output's Disk.
       output.write(out, size, sync_interval, add => {
