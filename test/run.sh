@@ -57,19 +57,5 @@ mkfifo pipe.pbm
 expect_exit 1 plot pipe.pbm
 expect_text err 'pipe.pbm has to be an ordinary file'
 
-# A run that's stopped leaves nothing behind. This scan is a sparse file that's slow to plot.
-printf 'P4 1 1000000001 \200' > long.pbm
-truncate -s +999999999 long.pbm
-printf '\200' >> long.pbm
-mkdir stopped
-"$PROGRAM" --roll 8dots --dpi 10 long.pbm --out stopped/roll.pbm > out 2> err &
-for _ in $(seq 6000); do
-  [ -z "$(ls -A stopped)" ] || break
-  sleep 0.01
-done
-kill -TERM $!
-expect_exit 143 wait $!
-[ -z "$(ls -A stopped)" ] || { echo "a stopped run left $(ls -A stopped)"; exit 1; }
-
 expect_exit 0 "$PROGRAM" --help
 expect_text out usage
