@@ -39,5 +39,7 @@ SPEC.md is a brief, and leaves these to be decided.
 - The run is refused if `--out` or standard output is one of the scans.
 - The report never goes into the roll's file or pipe. If standard output leads there, by any name, it
   goes to standard error. If that does too, as with `2>&1` or under `nohup`, the run is refused.
-- If a run fails while the roll is going to standard output or a pipe, part of it may have been sent.
-  Only the exit code shows that.
+- If a run fails while the roll is going to standard output, a pipe or a descriptor such as
+  /dev/fd/3, part of it may have been sent. Only the exit code shows that.
+- A run that's asked to stop removes its unfinished roll. `kill -9` or a power cut can leave that
+  beside the output as a hidden file, which the next save of that output removes.

@@ -187,7 +187,7 @@ spec fn is_fair_part(piece: pieces.Piece, drawings: [scans.Drawing], paper: Roll
 
 // Ctrl-C cancels the save, so that its huge temporary file is removed before the program ends.
 fn write_roll(out: Path?, plan: Layout, drawings: [scans.Drawing], band_height: bands.BandHeight) {
-  (_, received) = sockets.until_signal([:int, :term, :hup], 5s, () => {
+  (_, received) = sockets.until_signal([:int, :term, :hup, :quit, :xcpu], 5s, () => {
     assembly.write(out, plan, drawings, assembly.Sizes(plan, band_height))
   })
 
