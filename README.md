@@ -69,13 +69,15 @@ size and place in its file from its header, and suppose that the file doesn't ch
 They're about steps that finish, so they don't say that a run never fails, panics or hangs.
 
 **Trimming**
+- Every file on the command line is searched for pictures, and each that's found is trimmed.
 - What's left of a scan is the smallest rectangle that has all of its black dots, however its lines
   were shared among the cores.
 
 **Layout**
+- The layout is made for the roll, resolution, gap and overlap that were asked for.
 - A drawing that fits the roll either way, once it's trimmed, stays in one piece.
 - A drawing's pieces cover all of it, and each has a place on the roll, upright or turned. None is
-  scaled or mirrored.
+  scaled or mirrored, and none is handed to packing twice.
 - Neighboring strips overlap by exactly the dots that `--overlap` comes to.
 - A strip's marks are in its own margins, and off its drawing. When two neighbors are laid so that
   the drawing lines up, their marks do too.

@@ -64,6 +64,22 @@ fn run(options: Options) {
     every scan in options.scans { Stream.leads_to(:output, scan.path()) returned false }
   }
 
+  // The layout is made for the paper that was asked for.
+  claim before arrange(_, paper) {
+    paper.is_as_asked(options.roll_width, options.dpi, options.gap, options.overlap)
+  }
+
+  // No file is left out of the batch, and no picture that was found in one.
+  claim before scans.trim_all(batch) {
+    every file in options.scans {
+      any scans.find(path, _) returned found {
+        path == file.path() and every scan in found {
+          any it in batch { identical(it, scan) }
+        }
+      }
+    }
+  }
+
   // What's printed is the layout of the scans as they were trimmed.
   claim before write_roll(_, plan, drawings, _) {
     last scans.trim_all returned trimmed
@@ -114,6 +130,9 @@ fn choose_report_stream(out: cli.FileOrDash?) -> Stream {
 fn arrange(drawings: [scans.Drawing], paper: Roll) -> Layout {
   claim result.paper == paper
 
+  // No piece is handed to packing twice.
+  claim before packing.pack(batch, _) { are_distinct(batch) }
+
   // Every dot that's left after trimming is in some piece of its drawing on the roll.
   claim every index, drawing in drawings {
     every x: Int, y: Int {
@@ -146,6 +165,7 @@ fn arrange(drawings: [scans.Drawing], paper: Roll) -> Layout {
 }
 
 fn make_pieces(drawings: [scans.Drawing], paper: Roll) -> List<pieces.Piece> {
+  claim are_distinct(result)
   claim every piece in result {
     is_fair_part(piece, drawings, paper) and piece.has_room_for_marks(paper)
   }
@@ -170,6 +190,14 @@ fn make_pieces(drawings: [scans.Drawing], paper: Roll) -> List<pieces.Piece> {
   }
 
   batch
+}
+
+// Each is of another drawing, or is another strip of it.
+spec fn are_distinct(batch: [pieces.Piece]) -> Bool {
+  every j in 0..batch.size, i in 0..j {
+    batch[i].drawing != batch[j].drawing
+      or (batch[i].strip is some(a) and batch[j].strip is some(b) and a.number != b.number)
+  }
 }
 
 spec fn is_placed(piece: pieces.Piece, plan: Layout) -> Bool {

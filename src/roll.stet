@@ -22,6 +22,8 @@ pub table Problem | message: LogLine {
 }
 
 pub fn Roll.new(width: Length, dpi: Dpi, gap: Length, overlap: Length) -> Roll {
+  claim if succeeds { result.is_as_asked(width, dpi, gap, overlap) }
+
   width_dots = width.to_dots(dpi) else fail Problem.bad_width
   gap_dots = gap.to_dots(dpi) else fail Problem.large_gap
   overlap_dots = overlap.to_dots(dpi) else fail Problem.large_overlap
@@ -29,6 +31,13 @@ pub fn Roll.new(width: Length, dpi: Dpi, gap: Length, overlap: Length) -> Roll {
   if overlap_dots < min_mark_size { fail Problem.small_overlap }
   if 2 * overlap_dots > width_dots { fail Problem.large_overlap }
   Roll { width: width_dots, dpi, gap: gap_dots, overlap: overlap_dots }
+}
+
+pub spec fn Roll.is_as_asked(self, width: Length, dpi: Dpi, gap: Length, overlap: Length) -> Bool {
+  @dpi == dpi
+    and width.to_dots(dpi) == @width
+    and gap.to_dots(dpi) == @gap
+    and overlap.to_dots(dpi) == @overlap
 }
 
 // The width and height of a joining mark, which is 5 mm if the overlap has room for that.
