@@ -10,6 +10,13 @@ SPEC.md is a brief, and leaves these to be decided.
   in it isn't blank.
 - **Must drawings be printed in the order given?** No. They're reordered to save paper, and the
   report says where each one went.
+- **How far should it go to notice that a scan changes during a run?** It compares the file's identity,
+  size and modification time. So it misses an edit in place that keeps the size and puts the time
+  back, and new dots in the old margins are then lost. Hashing each scan would catch that, at the cost
+  of reading it all again.
+- **May the roll be longer than a scan can be?** Yes, though Netpbm can't read more than 2,147,483,647
+  lines, which is 90 km at 600 dpi. Only a roll of over 2^56 bytes is refused. There's no limit for
+  the paper that's left on the real roll, so a mistaken `--gap` shows only in the report.
 
 ## Rules that always hold
 1. No black dot is lost. Trimming takes only white, and a drawing's strips cover all of it.

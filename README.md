@@ -101,8 +101,8 @@ the header and each band that it's given.
 **Files**
 - The roll is the only file that's written, and only after each scan has been found to be another
   file.
-- Nothing goes to standard output until the same has been asked of it. Finding where it leads is only
-  tested.
+- Neither the roll nor the report goes to standard output until that, too, has been found not to be a
+  scan. Finding where it leads is only tested.
 
 ## What's checked on every run
 Before anything is written, it checks that packing has kept each piece exactly once, and that no row
@@ -117,7 +117,10 @@ scan's size or time has changed when it's read again.
   version that copies a dot at a time, and test/large.py checks every dot of 300 MB of scans.
 - Reading headers, turning lengths into dots, the size of a mark, and the report's text. So it's
   tested that the report gives the cuts that the proofs are about.
+- Neighboring pieces are a whole gap apart, with the cut down its middle.
+- The report never goes into the roll's file or pipe.
 - No core waits forever, and the bands and tiles in hand stay within their budgets.
 - Up to 12 pieces get the shortest possible layout in rows, which is compared with a full search for
   up to 6. Larger batches get a good layout, but not always the shortest.
 - After a failure, a kill or a power cut, the output file is the old one or the whole new one.
+  A run that's asked to stop leaves nothing else behind.
