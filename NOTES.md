@@ -1,22 +1,9 @@
 # Notes
 
 ## Open questions
-SPEC.md is a brief, and leaves these to be decided.
-- **Which file format?** Raw PBM (P4), in and out, since it's packed one bit to a dot and can be read
-  at any place. Scans in TIFF or PDF have to be converted first.
-- **What's the resolution?** PBM doesn't say, so the user has to, and it's the same for the whole
-  batch. A wrong guess would waste paper, so there's no default.
-- **Is a speck of dust part of a drawing?** Yes. No black dot may be lost, so a margin with one speck
-  in it isn't blank.
-- **Must drawings be printed in the order given?** No. They're reordered to save paper, and the
-  report says where each one went.
-- **How far should it go to notice that a scan changes during a run?** It compares the file's identity,
-  size and modification time. So it misses an edit in place that keeps the size and puts the time
-  back, and new dots in the old margins are then lost. Hashing each scan would catch that, at the cost
-  of reading it all again.
-- **May the roll be longer than a scan can be?** Yes, though Netpbm can't read more than 2,147,483,647
-  lines, which is 90 km at 600 dpi. Only a roll of over 2^56 bytes is refused. There's no limit for
-  the paper that's left on the real roll, so a mistaken `--gap` shows only in the report.
+- **Should a drawing be split the other way if only that way's keys fit the roll?** It isn't. The
+  direction is chosen by paper alone, and the run is refused if a key such as `1:10/10` is then too
+  wide, even where `1:9/9` would have fitted. It takes a roll of about 2 cm.
 
 ## Rules that always hold
 1. No black dot is lost. Trimming takes only white, and a drawing's strips cover all of it.
@@ -27,8 +14,20 @@ SPEC.md is a brief, and leaves these to be decided.
 6. The output is identical for any band height.
 7. A run that fails never damages my scans, or leaves half an output file.
 8. Neighboring strips overlap by as much as I asked, and my drawing lines up when their marks do.
+9. Once the paper is cut as the report says, every piece carries its own label, whole, and no two
+   labels are alike.
+10. No label or cutting line puts a dot on a drawing, a joining mark or another label.
+11. All of these hold with `--labels`, `--cut-lines` or both, and a day's batch takes about the same
+    time and memory with them.
 
 ## Other rules
+- One resolution holds for the whole batch, and there's no default, since a wrong guess wastes paper.
+- A speck of dust is part of a drawing, so a margin with one in it isn't blank.
+- Drawings are reordered to save paper.
+- A change to a scan during a run is noticed by the file's identity, size and modification time. Scans
+  aren't hashed, so an edit in place that keeps the size and puts the time back is missed.
+- The roll's length has no limit, even past the 2,147,483,647 lines that Netpbm can read. Only a roll
+  of over 2^56 bytes is refused.
 - Every picture in a PBM file is a drawing. The report calls the later ones `name#2`, `name#3` and so
   on. Any other data after a picture, apart from white space, is refused.
 - A scan has to be an ordinary file, and from 1 to 2,147,483,647 dots each way, as in Netpbm.
@@ -50,3 +49,30 @@ SPEC.md is a brief, and leaves these to be decided.
   /dev/fd/3, part of it may have been sent. Only the exit code shows that.
 - A run that's asked to stop removes its unfinished roll. `kill -9` or a power cut can leave that
   beside the output as a hidden file, which the next save of that output removes.
+
+### Labels
+- A label is one line above its piece, from the piece's left edge, however the drawing is turned.
+- Its text is a key, a space and the report's name for the drawing. The key counts pictures from 1 in
+  the order given, blank ones too, and a strip adds its place, as in `7:2/3`.
+- Letters are 5 by 7 squares, with one square between them. A square is 0.5 mm, rounded down to whole
+  dots and at least 1.
+- Each character that isn't printable ASCII becomes one `?`. An accent that's stored apart from its
+  letter counts as a character.
+- A label adds 9 squares to its piece's length, 7 of text and 2 blank. A strip's marks come after it.
+- A text that's too wide loses as little of the name's start as it must, for `...`. If none of the
+  name would be left, the key stands alone.
+- A piece that's narrower than its key is widened on the right. A key that's wider than the roll is
+  refused with 2, before anything is written. A blank drawing has no label, so its key never is.
+- A label's room counts for gaps, cuts, turns, the direction of strips and the shortest layout, but
+  never causes a split.
+- The report gives each label's text after its piece's place, which is the drawing's own corner.
+
+### Cutting lines
+- Each cut in the report is a dashed line, and no other is. A row's crosses the roll, one along a row
+  runs from the row's start to its end, and an end's runs between the cuts or edges beside its piece.
+- A line is 0.2 mm thick and centered on its cut, with an odd dot above it or left of it. What's off
+  the paper is left out.
+- Dashes and spaces are 2 mm, starting with a dash at the left or the top. Both sizes are rounded down
+  to whole dots, and are at least 1.
+- A gap of less than the thickness and 2 dots is refused with 2, even if only the report is made.
+- The lines change neither the layout nor the report.
