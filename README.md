@@ -39,6 +39,7 @@ the crosses of one on the crosses of the other.
 | `-o`, `--out FILE` | Where to write the roll. With `-` it goes to standard output, and the report to standard error. Without this option, only the report is made. |
 | `--gap LENGTH` | The space between drawings, with the cut down its middle. It's 5 mm by default. |
 | `--overlap LENGTH` | How far strips overlap, from 3 dots to half of the roll. It's 10 mm by default. |
+| `--cut-lines` | Prints each cut as a dashed line, 0.2 mm thick. The gap has to be at least 2 dots more than that. |
 | `--band-height LINES` | How many lines are assembled at once. It's 64 by default. Short bands are taken several at a time, to make up half a megabyte, and one of over 32 MB is taken in parts. |
 
 It exits with 2 for a mistake in the command line, and with 1 if a scan is damaged, every drawing is

@@ -1,4 +1,5 @@
 import system { FakeDisk }
+import ./cut_lines
 import ./geometry { Area }
 import ./marks
 import ./pictures { Picture }
@@ -42,6 +43,14 @@ fn plain_roll(plan: Layout, scan: Picture) -> List<u8> {
 
     for y in 0..plan.length() {
       marks.paint(placement, plan.paper, y, edit dots.chunk(y, line_size))
+    }
+  }
+
+  if plan.paper.has_cut_lines {
+    for row in plan.rows {
+      for y in 0..plan.length() {
+        cut_lines.paint(row, plan.paper, y, edit dots.chunk(y, line_size))
+      }
     }
   }
 
@@ -126,6 +135,15 @@ test "the strips of a split drawing, with their marks" {
   strips = pieces.from_drawing(0, Area { left: 2, top: 1, width, height }, paper)
   plan = Layout(strips.map(strip => [strip]), paper)
   check_roll(Picture.noise(width + 2, height + 1, 7), plan, each(1, 4, 1000), 0)
+}
+
+test "cutting lines that reach into the next row, wherever a band ends" {
+  paper = Roll { width: 45, dpi: 635, gap: 7, overlap: 3, has_cut_lines: true }
+  row = [(9, 60, false), (59, 8, true), (10, 3, false)].map(((width, height, is_turned)) => {
+    Piece { drawing: 0, area: Area { left: 0, top: 0, width, height }, is_turned }
+  })
+
+  check_roll(Picture.noise(60, 60, 9), Layout([copy row, copy row], paper), each(1, 2, 67, 68), 0)
 }
 
 test "a narrow piece of a scan that's so wide that each line is read by itself" {

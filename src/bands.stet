@@ -1,5 +1,6 @@
 // Assembles one band of the output's lines.
 import ./bits { is_black_at }
+import ./cut_lines
 import ./geometry { Area }
 import ./layout { Layout, Placement, Row }
 import ./marks
@@ -83,12 +84,14 @@ pub fn Band.paint(
 
   prove every files: Files, x: Int, y: Int {
     if @top <= y < @bottom {
-      printed.is_black(plan, drawings, files, x, y)
+      printed.is_from_piece(plan, drawings, files, x, y)
         == (printed.is_turned_ink(plan, drawings, files, x, y) or any i in first..end {
           any it in plan.rows[i].placements { is_painted(it, plan.paper, drawings, files, x, y) }
         })
     }
   }
+
+  if plan.paper.has_cut_lines { @paint_cut_lines(plan, edit lines) }
 }
 
 // Whether the piece has a black dot there that doesn't come from a tile.
@@ -143,6 +146,50 @@ fn Band.paint_row(
     }
 
     @paint_marks(placement, paper, edit lines, line_size)
+  }
+}
+
+fn Band.paint_cut_lines(self, plan: Layout, edit lines: [u8]) {
+  spec stride = pbm.line_size(plan.paper.width)
+  proved require plan.paper.has_cut_lines, @top <= @bottom, lines.size == (@bottom - @top) * stride
+  claim every x in 0..8 * stride, y in 0..@bottom - @top {
+    is_black_at(lines, stride, x, y)
+      == (is_black_at(old lines, stride, x, y) or printed.is_cut_line(plan, x, @top + y))
+  }
+
+  // A line is on both sides of its cut, so a row that ends just above the band can reach into it.
+  reach = plan.paper.line_thickness()
+  first = plan.rows.partition_point(row => row.end + reach <= @top)
+  end = plan.rows.partition_point(row => row.start - reach < @bottom)
+  for index in first..end {
+    invariant every x in 0..8 * stride, y in 0..@bottom - @top {
+      is_black_at(lines, stride, x, y)
+        == (is_black_at(old lines, stride, x, y)
+          or any i in first..index { cut_lines.is_cut_line(plan.rows[i], plan.paper, x, @top + y) })
+    }
+
+    @paint_row_cuts(plan.rows[index], plan.paper, edit lines)
+  }
+}
+
+fn Band.paint_row_cuts(self, row: Row, paper: Roll, edit lines: [u8]) {
+  spec stride = pbm.line_size(paper.width)
+  proved require @top <= @bottom, lines.size == (@bottom - @top) * stride
+  proved require paper.has_cut_lines, every it in row.placements { it.side_cut <= paper.width }
+  claim every x in 0..8 * stride, y in 0..@bottom - @top {
+    is_black_at(lines, stride, x, y)
+      == (is_black_at(old lines, stride, x, y) or cut_lines.is_cut_line(row, paper, x, @top + y))
+  }
+
+  (reach, line_size) = (paper.line_thickness(), pbm.line_size(paper.width))
+  for line in max(row.start - reach - @top, 0)..min(row.end + reach, @bottom) - @top {
+    invariant every x in 0..8 * stride, y in 0..@bottom - @top {
+      is_black_at(lines, stride, x, y)
+        == (is_black_at(old lines, stride, x, y)
+          or (y < line and cut_lines.is_cut_line(row, paper, x, @top + y)))
+    }
+
+    cut_lines.paint(row, paper, @top + line, edit lines.chunk(line, line_size))
   }
 }
 

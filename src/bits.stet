@@ -16,10 +16,25 @@ pub spec fn byte_at(lines: [u8], stride: Int, k: Int, y: Int) -> u8 {
 
 pub spec fn has_dot(byte: u8, x: Int) -> Bool { 0 <= x < 8 and (byte >> (7 - x)) & 1 == 1 }
 
-pub inline fn blacken(edit line: [u8], x: Size) {
+inline fn blacken(edit line: [u8], x: Size) {
   claim every i: Int { is_black(line, i) == (is_black(old line, i) or i == x) }
 
   line[x / 8] |= u8(0x80) >> (x % 8)
+}
+
+// Blackens the dots from `start` up to `end`.
+pub fn blacken_run(edit line: [u8], start: Size, end: Size) {
+  claim every x: Int {
+    is_black(line, x) == (is_black(old line, x) or start <= x < end)
+  }
+
+  for x in start..end {
+    invariant every i: Int {
+      is_black(line, i) == (is_black(old line, i) or start <= i < x)
+    }
+
+    blacken(edit line, x)
+  }
 }
 
 // Adds `count` dots of `from`, starting with its dot `skip`, to `to` from its dot `at` on. Nothing

@@ -62,6 +62,42 @@ pub fn cut_up(roll: Picture, report: Str) -> List<Sheet> {
   sheets
 }
 
+// Rules a dashed line along each of the report's cuts. No line may go over a dot of the roll.
+pub fn with_cut_lines(roll: Picture, report: Str, dpi: Int) -> Picture {
+  (thickness, dash) = (max(dpi * 2 / 254, 1), max(dpi * 20 / 254, 1))
+
+  // Each cut has whether it runs across the roll, where it is, and where it starts and ends.
+  var cuts = List<(Bool, Int, Int, Int)>(), top = 0, bottom = 0, left = 0, right = 0
+  for line in report.lines() {
+    if line.starts_with("Row ") {
+      (top, bottom, right) = (bottom, dots_in(line), 0)
+      cuts.push((true, bottom, 0, roll.width))
+    } else if line.ends_with(" on the roll") {
+      (left, right) = (right, roll.width)
+    } else if line.starts_with("    cut along") {
+      right = dots_in(line)
+      cuts.push((false, right, top, bottom))
+    } else if line.starts_with("    cut off") {
+      cuts.push((true, top + dots_in(line), left, right))
+    }
+  }
+
+  var ruled = copy roll
+  for (is_across, at, start, end) in cuts {
+    for along in start..end {
+      for across in at + thickness / 2 - thickness..at + thickness / 2 {
+        (x, y) = if is_across { (along, across) } else { (across, along) }
+        if x < roll.width and y < roll.height and (along - start) % (2 * dash) < dash {
+          expect not roll.is_black(x, y)
+          ruled.blacken(x, y)
+        }
+      }
+    }
+  }
+
+  ruled
+}
+
 // Returns the drawing that these sheets make up, trimmed and upright. Any marks have to be crosses
 // of this size.
 pub fn reassemble(sheets: [Sheet], mark_size: Size) -> Picture {

@@ -27,6 +27,7 @@ data Options {
   out: cli.FileOrDash?,  // where to write the roll, as PBM
   gap: Length = Length { amount: 5, unit: :millimeters },  // the space left for each cut
   overlap: Length = Length { amount: 10, unit: :millimeters },  // how far strips overlap
+  cut_lines: Bool,  // print each cut as a dashed line
   band_height: bands.BandHeight = 64,  // how many lines are assembled at once
 }
 
@@ -67,6 +68,7 @@ fn run(options: Options) {
   // The layout is made for the paper that was asked for.
   claim before arrange(_, paper) {
     paper.is_as_asked(options.roll_width, options.dpi, options.gap, options.overlap)
+      and paper.has_cut_lines == options.cut_lines
   }
 
   // No file is left out of the batch, and no picture that was found in one.
@@ -88,7 +90,7 @@ fn run(options: Options) {
       and identical(laid_out, plan)
   }
 
-  paper = Roll(options.roll_width, options.dpi, options.gap, options.overlap)
+  paper = Roll(options.roll_width, options.dpi, options.gap, options.overlap, options.cut_lines)
   if options.out?.path() is some(out) {
     if options.scans.any(scan => io.is_same_file(scan.path(), out)) {
       fail Failure.output_is_a_scan

@@ -74,16 +74,17 @@ test "a missing scan is refused" with scenarios {
   })
 }
 
-table Mistake   | arguments: Str         | message: Str {
-  no_unit       | "--roll 914"           | "a length such as 914mm"
-  no_width      | "--roll 0.01mm"        | "--roll has to come to between 1 and"
-  large_width   | "--roll 99999999in"    | "--roll has to come to between 1 and"
-  no_resolution | "--dpi 0"              | "--dpi"
-  no_band       | "--band-height 0"      | "has to be at least 1"
-  large_gap     | "--gap 99999999in"     | "--gap can't come to more than"
-  small_overlap | "--overlap 2dots"      | "--overlap has to come to at least 3 dots"
-  huge_overlap  | "--overlap 99999999in" | "--overlap can't be more than half"
-  large_overlap | "--overlap 21dots"     | "--overlap can't be more than half"
+table Mistake   | arguments: Str            | message: Str {
+  no_unit       | "--roll 914"              | "a length such as 914mm"
+  no_width      | "--roll 0.01mm"           | "--roll has to come to between 1 and"
+  large_width   | "--roll 99999999in"       | "--roll has to come to between 1 and"
+  no_resolution | "--dpi 0"                 | "--dpi"
+  no_band       | "--band-height 0"         | "has to be at least 1"
+  large_gap     | "--gap 99999999in"        | "--gap can't come to more than"
+  small_overlap | "--overlap 2dots"         | "--overlap has to come to at least 3 dots"
+  huge_overlap  | "--overlap 99999999in"    | "--overlap can't be more than half"
+  large_overlap | "--overlap 21dots"        | "--overlap can't be more than half"
+  small_gap     | "--cut-lines --gap 3dots" | "--gap has to be at least 2 dots more"
 }
 
 test "impossible options are refused" with scenarios {
@@ -165,7 +166,8 @@ fn Sketch.scan(self) -> Picture {
   scan
 }
 
-fn check_batch(sketches: [Sketch], paper: Paper, band: Extent) {
+// Writes the scans, and returns the command that plots them.
+fn set_up(sketches: [Sketch], paper: Paper) -> Text {
   var command = "--roll {paper.width}dots --dpi {paper.dpi}"
   command.add(" --gap {paper.gap}dots --overlap {paper.overlap}dots")
   for i, sketch in sketches {
@@ -173,6 +175,11 @@ fn check_batch(sketches: [Sketch], paper: Paper, band: Extent) {
     command.add(" {i}.pbm")
   }
 
+  command
+}
+
+fn check_batch(sketches: [Sketch], paper: Paper, band: Extent) {
+  command = set_up(sketches, paper)
   outcome = run_command("{command} -o roll.pbm --band-height {band}")
   expect outcome.exit_code == 0
   file = read_file_bytes("roll.pbm") else panic("there's no output")
@@ -274,5 +281,79 @@ test "a roll that's too large for any file is refused" with scenarios {
     expect plot("a.pbm --roll 2147483647dots --gap 2147483647dots -o {out}")
       == failure("the roll: it's too large")
     expect read_file_bytes("roll.pbm") is none
+  })
+}
+
+fn saved_roll() -> Picture {
+  cutting.read_roll(read_file_bytes("roll.pbm") else panic("there's no output"))
+}
+
+test "each cut is a dashed line along just what's cut" with scenarios {
+  with_tool(() => {
+    write_file("a.pbm", "P4 8 5\n>>>>>")
+    write_file("b.pbm", "P4 8 3\n888")
+    paper = "--roll 16dots --dpi 30 --gap 3dots --overlap 3dots"
+    expect run_command("{paper} --cut-lines -o roll.pbm a.pbm b.pbm").stdout == """
+      Roll width: 13.5 mm (16 dots) at 30 dpi
+      Paper length: 6.8 mm (8 dots)
+
+      Row 1: cut across the roll at 6.8 mm (8 dots)
+        a.pbm, upright
+          5 x 5 dots from 2, 0 in the scan to 0, 1 on the roll
+          cut along the row at 5.9 mm (7 dots) from the left
+        b.pbm, upright
+          3 x 3 dots from 2, 0 in the scan to 8, 1 on the roll
+          cut along the row at 11.0 mm (13 dots) from the left
+          cut off its end at 5.1 mm (6 dots) from the start of the row
+
+      """
+    expect saved_roll().drawn() == """
+      ......#.....#...
+      #####.#.###.#...
+      #####...###.....
+      #####...###.....
+      #####.#.....#...
+      #####.###..##...
+      ................
+      ##..##..##..##..
+      """
+  })
+}
+
+test "a cutting line of 4 dots needs a gap of 6" with scenarios {
+  with_tool(() => {
+    write_file("dot.pbm", "P4 8 1\n@")
+    refused = run_command("--roll 914mm --dpi 600 --gap 5dots --cut-lines dot.pbm")
+    expect refused.exit_code == 2 and refused.stdout == "" and refused.stderr.contains("gap")
+    expect run_command("--roll 914mm --dpi 600 --gap 6dots --cut-lines dot.pbm").exit_code == 0
+  })
+}
+
+type FineResolution = Int where 1 <= it <= 700
+
+fn check_cut_lines(batch: Str, dpi: FineResolution) {
+  command = "{batch} --dpi {dpi}"
+  outcome = run_command("{command} -o roll.pbm")
+  expect outcome.exit_code == 0
+  expected = cutting.with_cut_lines(saved_roll(), outcome.stdout, dpi)
+  expect run_command("{command} -o roll.pbm --cut-lines") == outcome
+  expect saved_roll() == expected
+}
+
+test "cutting lines add only the report's cuts to the roll, and go over no dot" (
+  sketches: Sketches,
+  paper: Paper,
+  dpi: FineResolution,
+) with scenarios {
+  gap = max(paper.gap, max(dpi * 2 / 254, 1) + 2)
+  with_tool(() => check_cut_lines(set_up(sketches, Paper { ..paper, gap }), dpi))
+}
+
+// The second piece's cuts are one dot from the roll's edge and from the paper's end.
+test "the part of a cutting line that's off the paper is left out" with scenarios {
+  with_tool(() => {
+    write_file("a.pbm", Picture.noise(9, 61, 1).file())
+    write_file("b.pbm", Picture.noise(9, 60, 2).file())
+    check_cut_lines("--roll 30dots --gap 7dots --overlap 3dots a.pbm b.pbm", 700)
   })
 }

@@ -55,13 +55,7 @@ fn paint_cross(size: Size, y: Size, edit line: [u8], left: Size) {
 
   arm = (size - max(size / 25, 1)) / 2
   margin = if arm <= y < size - arm { 0 } else { arm }
-  for x in left + margin..left + size - margin {
-    invariant every i: Int {
-      is_black(line, i) == (is_black(old line, i) or left + margin <= i < x)
-    }
-
-    bits.blacken(edit line, x)
-  }
+  bits.blacken_run(edit line, left + margin, left + size - margin)
 }
 
 // A mark is in its own strip's margins. So it's never on a drawing, and no cut goes through it.

@@ -84,6 +84,11 @@ pub fn Picture.turned_clockwise(self) -> Picture {
   turned
 }
 
+// Draws each line, with # for a black dot.
+pub fn Picture.drawn(self) -> Text {
+  @dots.chunks(@width).map(line => line.map(dot => if dot { "#" } else { "." }).join("")).join("\n")
+}
+
 pub fn Picture.trimmed(self) -> Picture { @crop(@inked_area() else panic("it's blank")) }
 
 pub fn Picture.black_count(self) -> Int { @dots.count(is_black => is_black) }

@@ -1,5 +1,6 @@
 // Says what each dot of the roll should be. Only claims use this, and it knows nothing of bands,
 // tiles or cores, so a band that matches it is the same however the work was divided.
+import ./cut_lines
 import ./layout { Layout, Placement }
 import ./marks
 import ./scans { Drawing }
@@ -13,6 +14,14 @@ pub spec fn were_read_from(drawings: [Drawing], files: Files) -> Bool {
 }
 
 pub spec fn is_black(plan: Layout, drawings: [Drawing], files: Files, x: Int, y: Int) -> Bool {
+  is_from_piece(plan, drawings, files, x, y) or is_cut_line(plan, x, y)
+}
+
+pub spec fn is_cut_line(plan: Layout, x: Int, y: Int) -> Bool {
+  any row in plan.rows { cut_lines.is_cut_line(row, plan.paper, x, y) }
+}
+
+pub spec fn is_from_piece(plan: Layout, drawings: [Drawing], files: Files, x: Int, y: Int) -> Bool {
   any row in plan.rows {
     any it in row.placements {
       is_ink(it, drawings, files, x, y) or marks.is_mark(it, plan.paper, x, y)
