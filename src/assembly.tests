@@ -35,8 +35,9 @@ fn plain_roll(plan: Layout, scan: Picture) -> List<u8> {
     part = scan.crop(piece.area)
     printed = if piece.is_turned { part.turned_clockwise() } else { part }
     for y in 0..printed.height {
-      edit line = dots.chunk(placement.top + piece.mark_margin() + y, line_size)
-      for x in placement.left..placement.right() {
+      edit line =
+        dots.chunk(placement.top + piece.label_length + piece.mark_margin() + y, line_size)
+      for x in placement.left..placement.left + printed.width {
         if printed.is_black(x - placement.left, y) { line[x / 8] |= u8(0x80) >> (x % 8) }
       }
     }
@@ -131,7 +132,7 @@ test "a turned drawing that's mostly blank keeps every speck" (
 
 test "the strips of a split drawing, with their marks" {
   (width, height) = each((40, 70), (70, 40))
-  paper = Roll { width: 30, dpi: 26, gap: 1, overlap: 7 }
+  paper = Roll { width: 30, dpi: 26, gap: 1, overlap: 7, has_labels: each(false, true) }
   strips = pieces.from_drawing(0, Area { left: 2, top: 1, width, height }, paper)
   plan = Layout(strips.map(strip => [strip]), paper)
   check_roll(Picture.noise(width + 2, height + 1, 7), plan, each(1, 4, 1000), 0)

@@ -204,7 +204,7 @@ fn Band.paint_marks(self, placement: Placement, paper: Roll, edit lines: [u8], l
   }
 
   margin = placement.piece.mark_margin()
-  @paint_margin(placement, paper, placement.top, edit lines, line_size)
+  @paint_margin(placement, paper, placement.label_bottom(), edit lines, line_size)
   @paint_margin(placement, paper, placement.bottom() - margin, edit lines, line_size)
 }
 
@@ -258,7 +258,7 @@ fn Band.paint_upright(
   }
 
   piece = placement.piece
-  start = placement.top + piece.mark_margin()
+  start = placement.drawing_top()
   (top, bottom) = (max(start, @top), min(start + piece.drawing_length(), @bottom))
   if top >= bottom { return }
 

@@ -38,6 +38,3 @@ pub fn printable(text: Str) -> Text {
 
   printed
 }
-
-// How many squares wide a text of this many letters is.
-pub fn text_width(letter_count: Size) -> Int { letter_count * pitch - 1 }

@@ -17,6 +17,11 @@ pub data Placement {
 pub fn Placement.right(self) -> Int { @left + @piece.width() }
 pub fn Placement.bottom(self) -> Int { @top + @piece.length() }
 
+// The label comes first, then any margin for joining marks, and then the drawing.
+pub fn Placement.label_bottom(self) -> Int { @top + @piece.label_length }
+pub fn Placement.drawing_top(self) -> Int { @label_bottom() + @piece.mark_margin() }
+pub fn Placement.drawing_right(self) -> Int { @left + @piece.drawing_width() }
+
 // The paper between two cuts across the whole roll. Its pieces stand side by side.
 pub type Row {
   pub readonly start: Size,
@@ -94,19 +99,19 @@ spec fn holds(row: Row, group: [Piece]) -> Bool {
     and every i in 0..group.size { row.placements[i].piece == group[i] }
 }
 
-// Whether the dot is part of the piece, or of the margins that hold its joining marks.
+// Whether the dot is part of the piece, with the room for its label and its joining marks.
 pub spec fn Placement.has(self, x: Int, y: Int) -> Bool {
   @left <= x < @left + @piece.width() and @top <= y < @top + @piece.length()
 }
 
-// The same, without those margins.
+// The same, without that room.
 pub spec fn Placement.has_drawing(self, x: Int, y: Int) -> Bool {
-  @has(x, y) and @top + @piece.mark_margin() <= y < @bottom() - @piece.mark_margin()
+  @left <= x < @drawing_right() and @drawing_top() <= y < @bottom() - @piece.mark_margin()
 }
 
 // The dot of the scan that belongs at this dot of the paper.
 pub spec fn Placement.source(self, x: Int, y: Int) -> (Int, Int) {
-  (across, along) = (x - @left, y - @top - @piece.mark_margin())
+  (across, along) = (x - @left, y - @drawing_top())
   area = @piece.area
   if @piece.is_turned {
     (area.left + along, area.bottom() - 1 - across)
@@ -117,7 +122,7 @@ pub spec fn Placement.source(self, x: Int, y: Int) -> (Int, Int) {
 
 // Where this dot of the scan belongs on the paper.
 pub spec fn Placement.destination(self, x: Int, y: Int) -> (Int, Int) {
-  (area, top) = (@piece.area, @top + @piece.mark_margin())
+  (area, top) = (@piece.area, @drawing_top())
   if @piece.is_turned {
     (@left + area.bottom() - 1 - y, top + x - area.left)
   } else {

@@ -9,15 +9,16 @@ import ./roll { Roll }
 pub spec fn is_mark(placement: Placement, paper: Roll, x: Int, y: Int) -> Bool {
   size = paper.mark_size()
   inset = (paper.overlap - size) / 2
-  (from_left, from_right) = (x - placement.left, x - (placement.right() - paper.overlap))
+  (from_left, from_right) = (x - placement.left, x - (placement.drawing_right() - paper.overlap))
   placement.piece.strip is some(strip)
     and (strip.number > 1 and is_in_pair(placement, size, from_left - inset, y)
       or strip.number < strip.count and is_in_pair(placement, size, from_right - inset, y))
 }
 
-// One cross is at the very top of the piece, and the other at the very bottom.
+// One cross is just below any label, and the other at the very bottom.
 spec fn is_in_pair(placement: Placement, size: Int, x: Int, y: Int) -> Bool {
-  is_in_cross(size, x, y - placement.top) or is_in_cross(size, x, y - (placement.bottom() - size))
+  is_in_cross(size, x, y - placement.label_bottom())
+    or is_in_cross(size, x, y - (placement.bottom() - size))
 }
 
 spec fn is_in_cross(size: Int, x: Int, y: Int) -> Bool {
@@ -34,14 +35,14 @@ pub fn paint(placement: Placement, paper: Roll, y: Size, edit line: [u8]) {
   strip = placement.piece.strip else return
   size = paper.mark_size()
   inset = (paper.overlap - size) / 2
-  for top in [placement.top, placement.bottom() - size] {
+  for top in [placement.label_bottom(), placement.bottom() - size] {
     if not top <= y < top + size { continue }
     if strip.number > 1 {
       paint_cross(size, y - top, edit line, placement.left + inset)
     }
 
     if strip.number < strip.count {
-      paint_cross(size, y - top, edit line, placement.right() - paper.overlap + inset)
+      paint_cross(size, y - top, edit line, placement.drawing_right() - paper.overlap + inset)
     }
   }
 }
@@ -64,7 +65,7 @@ pub proof fn marks_stay_in_margins(placement: Placement, paper: Roll, x: Int, y:
 
   spec margin = placement.piece.mark_margin()
   claim placement.has(x, y)
-  claim y < placement.top + margin or y >= placement.bottom() - margin
+  claim placement.label_bottom() <= y < placement.drawing_top() or y >= placement.bottom() - margin
 }
 
 // If two neighboring strips are laid so that the drawing lines up, so do their marks. `x` counts
@@ -72,10 +73,15 @@ pub proof fn marks_stay_in_margins(placement: Placement, paper: Roll, x: Int, y:
 pub proof fn marks_line_up(left: Placement, right: Placement, paper: Roll, x: Int, y: Int) {
   require pieces.are_neighbors(left.piece, right.piece, paper), 0 <= x < paper.overlap
 
-  claim is_mark(left, paper, left.right() - paper.overlap + x, left.top + y)
+  claim is_mark(left, paper, left.drawing_right() - paper.overlap + x, left.top + y)
     == is_mark(right, paper, right.left + x, right.top + y)
 
   // There is a mark to go by, in the middle of the overlap.
   spec size = paper.mark_size()
-  claim is_mark(right, paper, right.left + (paper.overlap - size) / 2 + size / 2, right.top)
+  claim is_mark(
+    right,
+    paper,
+    right.left + (paper.overlap - size) / 2 + size / 2,
+    right.label_bottom(),
+  )
 }

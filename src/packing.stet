@@ -82,7 +82,7 @@ fn Item.new(piece: Piece, paper: Roll) -> Item {
   other = Piece { ..piece, is_turned: not piece.is_turned }
   if piece.strip is not none or other.width() > paper.width {
     Item { flat: piece, tall: piece }
-  } else if other.width() > piece.width() {
+  } else if other.drawing_width() > piece.drawing_width() {
     Item { flat: other, tall: piece }
   } else {
     Item { flat: piece, tall: other }

@@ -4,10 +4,10 @@ import ./layout { Layout }
 
 const paper = Roll { width: 100, dpi: 254, gap: 4, overlap: 10 }
 
-fn batch_of(sizes: [(Side, Side)]) -> List<Piece> {
+fn batch_of(sizes: [(Side, Side)], roll: Roll = paper) -> List<Piece> {
   var batch = List<Piece>()
   for index, (width, height) in sizes {
-    batch.append(pieces.from_drawing(index, Area { left: 0, top: 0, width, height }, paper))
+    batch.append(pieces.from_drawing(index, Area { left: 0, top: 0, width, height }, roll))
   }
 
   batch
@@ -79,11 +79,9 @@ fn least_paper(batch: [Piece], rows: List<(Int, Int)>) -> Int {
   var least = Int.max_value()
   for is_swapped in [false, true] {
     if is_swapped and piece.strip is not none { continue }
-    (width, length) = if is_swapped {
-      (Int(piece.length()), Int(piece.width()))
-    } else {
-      (Int(piece.width()), Int(piece.length()))
-    }
+    (across, along) = (piece.drawing_width(), piece.drawing_length())
+    width = max(if is_swapped { along } else { across }, piece.key_width)
+    length = (if is_swapped { across } else { along }) + piece.length() - along
 
     for at in 0..=rows.size {
       var after = copy rows
@@ -107,6 +105,24 @@ test "no layout in rows is shorter than a small batch's" (count: SmallBatch, see
   sizes = List.filled_by(count, _ => (Side(1 + rng.below(110)), Side(1 + rng.below(110))))
   batch = batch_of(sizes)
   expect Layout(pack(batch, paper), paper).length() == least_paper(batch, [])
+}
+
+// The keys are 25 and 55 dots wide, so many of these are narrower than theirs one way or both.
+test "nor is one shorter with the room for labels" (count: SmallBatch, seed: u32) {
+  var rng = random.new(seed)
+  labeled = Roll { ..paper, has_labels: true }
+  batch = List.filled_by(count, i => {
+    area = Area { left: 0, top: 0, width: 1 + rng.below(70), height: 1 + rng.below(110) }
+    pieces.from_drawing(6 + i, area, labeled)[0]
+  })
+
+  expect Layout(pack(batch, labeled), labeled).length() == least_paper(batch, [])
+}
+
+test "a drawing that's narrower than its key both ways still lies flat" {
+  labeled = Roll { ..paper, has_labels: true }
+  expect pack(batch_of([(3, 20)], labeled), labeled)[0][0].is_turned
+  expect not pack(batch_of([(20, 3)], labeled), labeled)[0][0].is_turned
 }
 
 test "twelve pieces fill three rows exactly, where a first fit needs four" {

@@ -126,7 +126,7 @@ fn cut_row(row: Row, budget: Size) -> List<Patch> {
   claim are_apart(result)
 
   turned = row.placements.filter(placement => placement.piece.is_turned)
-  across = turned.sum(it => (it.left % 8 + it.piece.width()).ceil_div(tiles.side))
+  across = turned.sum(it => (it.left % 8 + it.piece.drawing_width()).ceil_div(tiles.side))
   var patches = List<Patch>()
   for index, placement in row.placements {
     invariant every patch in patches {
@@ -183,9 +183,9 @@ fn cut_slab(placement: Placement, start: Int, end: Int) -> List<Patch> {
   }
 
   piece = placement.piece
-  top = placement.top + piece.mark_margin() + start - piece.area.left
+  top = placement.drawing_top() + start - piece.area.left
   var patches = List<Patch>(), left: Int = placement.left
-  while left < placement.right() {
+  while left < placement.drawing_right() {
     invariant every patch in patches {
       patch.is_part_of(placement)
         and patch.area.left == start
@@ -193,7 +193,7 @@ fn cut_slab(placement: Placement, start: Int, end: Int) -> List<Patch> {
         and patch.left + patch.area.height <= left
     }
 
-    right = min(left / 8 * 8 + tiles.side, placement.right())
+    right = min(left / 8 * 8 + tiles.side, placement.drawing_right())
     lines = pieces.printed_columns(piece, left - placement.left, right - placement.left)
     area = Area { ..lines, left: start, width: end - start }
     patches.push(Patch { drawing: piece.drawing, area, left, top })

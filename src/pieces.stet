@@ -12,12 +12,18 @@ pub data Piece {
   // Whether it's printed a quarter turn clockwise.
   is_turned: Bool,
   strip: Strip? = none,
+  // The room for its label, which is the same however it's turned.
+  label_length: Dots = 0,
+  key_width: Size = 0,
 }
 
-// The piece's size across the roll.
-pub fn Piece.width(self) -> Side {
+// The size across the roll of the drawing alone.
+pub fn Piece.drawing_width(self) -> Side {
   if @is_turned { @area.height } else { @area.width }
 }
+
+// The piece's size across the roll, with any blank paper that its key needs on the right.
+pub fn Piece.width(self) -> Size { max(@drawing_width(), @key_width) }
 
 // The size along the roll of the drawing alone.
 pub fn Piece.drawing_length(self) -> Side {
@@ -26,12 +32,32 @@ pub fn Piece.drawing_length(self) -> Side {
 
 pub fn Piece.mark_margin(self) -> Dots { @strip?.mark_margin else 0 }
 
-// The piece's size along the roll, with its joining marks.
-pub fn Piece.length(self) -> Size { @drawing_length() + 2 * @mark_margin() }
+// The piece's size along the roll, with its label and its joining marks.
+pub fn Piece.length(self) -> Size { @label_length + @drawing_length() + 2 * @mark_margin() }
+
+// The start of its label, which tells it from every other piece, such as "7" or "7:2/3".
+pub fn Piece.key(self) -> Text {
+  strip = @strip else return "{@drawing + 1}"
+  "{@drawing + 1}:{strip.number}/{strip.count}"
+}
+
+fn Piece.with_label_room(self, paper: Roll) -> Piece {
+  claim result.has_room_for_label(paper)
+  claim result == Piece { ..self, label_length: result.label_length, key_width: result.key_width }
+
+  key_width = if paper.has_labels { paper.text_width(@key().size) } else { 0 }
+  Piece { ..self, label_length: paper.label_length(), key_width }
+}
+
+// Whether it has just the room that this paper's labels take, which is none if there are none.
+pub spec fn Piece.has_room_for_label(self, paper: Roll) -> Bool {
+  @label_length == paper.label_length()
+    and @key_width == if paper.has_labels { paper.text_width(@key().size) } else { 0 }
+}
 
 // Whether its margins are longer than a cross, and it's wide enough for the overlap that holds one.
 pub spec fn Piece.has_room_for_marks(self, paper: Roll) -> Bool {
-  @strip is none or (@mark_margin() > paper.mark_size() and @width() > paper.overlap)
+  @strip is none or (@mark_margin() > paper.mark_size() and @drawing_width() > paper.overlap)
 }
 
 // Whether this is `piece` as packing may leave it, which turns a whole drawing but never a strip.
@@ -39,9 +65,12 @@ pub spec fn Piece.stands_for(self, piece: Piece) -> Bool {
   @drawing == piece.drawing
     and @area == piece.area
     and @strip == piece.strip
+    and @label_length == piece.label_length
+    and @key_width == piece.key_width
     and (@strip is none or @is_turned == piece.is_turned)
 }
 
+// A piece is wider than the roll only if its key is.
 pub fn from_drawing(drawing: Size, area: Area, paper: Roll) -> List<Piece> {
   // A drawing is split only when neither orientation fits the roll.
   claim if area.width <= paper.width or area.height <= paper.width {
@@ -50,18 +79,22 @@ pub fn from_drawing(drawing: Size, area: Area, paper: Roll) -> List<Piece> {
 
   // Otherwise it becomes strips, and each shares exactly the overlap with the one before.
   claim if area.width > paper.width and area.height > paper.width { are_strips(result, paper) }
-  claim every piece in result { piece.has_room_for_marks(paper) }
+  claim every piece in result {
+    piece.has_room_for_marks(paper) and piece.has_room_for_label(paper)
+  }
 
   // No dot is lost, and every piece is a part of the drawing that fits the roll.
   claim covers(result, area)
   claim every piece in result {
-    piece.drawing == drawing and is_inside(piece.area, area) and piece.width() <= paper.width
+    piece.drawing == drawing
+      and is_inside(piece.area, area)
+      and piece.drawing_width() <= paper.width
   }
 
-  upright = Piece { drawing, area, is_turned: false }
-  turned = Piece { drawing, area, is_turned: true }
-  if upright.width() <= paper.width { return [upright] }
-  if turned.width() <= paper.width { return [turned] }
+  upright = Piece { drawing, area, is_turned: false }.with_label_room(paper)
+  turned = Piece { ..upright, is_turned: true }
+  if upright.drawing_width() <= paper.width { return [upright] }
+  if turned.drawing_width() <= paper.width { return [turned] }
 
   split(
     if split_cost(turned, paper) < split_cost(upright, paper) { turned } else { upright },
@@ -94,10 +127,11 @@ pub spec fn are_neighbors(left: Piece, right: Piece, paper: Roll) -> Bool {
     and right.strip is some(second)
     and second.number == first.number + 1
     and second.number <= second.count == first.count
-    and left.width() == paper.width
-    and (right.width() == paper.width or second.number == second.count)
+    and left.drawing_width() == paper.width
+    and (right.drawing_width() == paper.width or second.number == second.count)
     and left.is_turned == right.is_turned
     and left.mark_margin() == right.mark_margin()
+    and left.label_length == right.label_length
     and if left.is_turned {
       a.left == b.left and a.width == b.width and b.bottom() - a.top == paper.overlap
     } else {
@@ -112,10 +146,10 @@ pub spec fn is_inside(part: Area, whole: Area) -> Bool {
 // The paper that the strips take if each has a row to itself. Of two ways that take the same, the
 // one with fewer joins is better.
 fn split_cost(whole: Piece, paper: Roll) -> (i128, Int) {
-  require whole.width() > paper.width
+  require whole.drawing_width() > paper.width
 
-  count = strip_count(whole.width(), paper)
-  (i128(count) * (whole.drawing_length() + 2 * paper.mark_margin() + paper.gap), count)
+  count = strip_count(whole.drawing_width(), paper)
+  (i128(count) * (whole.length() + 2 * paper.mark_margin() + paper.gap), count)
 }
 
 fn strip_count(width: Side, paper: Roll) -> Side {
@@ -128,16 +162,19 @@ fn strip_count(width: Side, paper: Roll) -> Side {
 
 // Every strip but the last is as wide as the roll, which leaves the most room beside the last.
 fn split(whole: Piece, paper: Roll) -> List<Piece> {
-  require whole.width() > paper.width
+  require whole.drawing_width() > paper.width
   claim covers(result, whole.area) and are_strips(result, paper)
-  claim every piece in result { piece.has_room_for_marks(paper) }
+  claim every piece in result {
+    piece.has_room_for_marks(paper) and piece.has_room_for_label(paper)
+  }
+
   claim every piece in result {
     piece.drawing == whole.drawing
       and is_inside(piece.area, whole.area)
-      and piece.width() <= paper.width
+      and piece.drawing_width() <= paper.width
   }
 
-  count = strip_count(whole.width(), paper)
+  count = strip_count(whole.drawing_width(), paper)
   var strips = List<Piece>()
   for index in 0..count {
     invariant every i, piece in strips {
@@ -160,12 +197,12 @@ fn split(whole: Piece, paper: Roll) -> List<Piece> {
     }
 
     start = index * (paper.width - paper.overlap)
-    area = printed_columns(whole, start, min(start + paper.width, whole.width()))
+    area = printed_columns(whole, start, min(start + paper.width, whole.drawing_width()))
     strip = Strip { number: index + 1, count, mark_margin: paper.mark_margin() }
 
     // Only the last strip is cut short.
-    prove index + 1 == count or start + paper.width < whole.width()
-    strips.push(Piece { ..whole, area, strip })
+    prove index + 1 == count or start + paper.width < whole.drawing_width()
+    strips.push(Piece { ..whole, area, strip }.with_label_room(paper))
   }
 
   strips
@@ -174,7 +211,7 @@ fn split(whole: Piece, paper: Roll) -> List<Piece> {
 // Returns the part of the scan that's printed in a piece's columns from `start` up to `end`. A
 // clockwise turn puts the bottom of the scan on the left.
 pub fn printed_columns(piece: Piece, start: Int, end: Int) -> Area {
-  require 0 <= start < end <= piece.width()
+  require 0 <= start < end <= piece.drawing_width()
 
   if piece.is_turned {
     Area { ..piece.area, top: piece.area.bottom() - end, height: end - start }

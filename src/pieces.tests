@@ -56,3 +56,26 @@ test "every strip shows something new, and has room for its marks" (
   expect strips.sum(piece => piece.width()) - (strips.size - 1) * paper.overlap
     == if strips[0].is_turned { height } else { width }
 }
+
+// A square is 2 dots, so a label is 18 dots long, and a key of n letters is 12n - 2 wide.
+const labeled = Roll { ..paper, dpi: 102, has_labels: true }
+
+fn labeled_pieces(drawing: Size, width: Side, height: Side) -> List<(Text, Int, Int)> {
+  from_drawing(drawing, Area { left: 7, top: 3, width, height }, labeled)
+    .map(piece => (piece.key(), Int(piece.width()), Int(piece.length())))
+}
+
+test "a label lengthens its piece, widens it to its key, and never causes a split" {
+  expect labeled_pieces(0, 100, 999) == [("1", 100, 1017)]
+  expect labeled_pieces(0, 999, 100) == [("1", 100, 1017)]
+  expect labeled_pieces(8, 3, 5) == [("9", 10, 23)]
+  expect labeled_pieces(9, 3, 5) == [("10", 22, 23)]
+  expect labeled_pieces(6, 101, 101) == [("7:1/2", 100, 143), ("7:2/2", 58, 143)]
+}
+
+// Without labels, 4 * (260 + 28) dots is less than 3 * (360 + 28). With them, it's more.
+test "each strip's label counts in the direction of a split" {
+  area = Area { left: 0, top: 0, width: 360, height: 260 }
+  expect from_drawing(0, area, Roll { ..labeled, has_labels: false }).size == 4
+  expect from_drawing(0, area, labeled).size == 3
+}

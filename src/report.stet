@@ -34,7 +34,7 @@ fn place_text(placement: Placement, drawing: Drawing) -> Text {
   turn = if piece.is_turned { "turned clockwise" } else { "upright" }
   "  {safe_name(drawing)}{part}, {turn}\n"
     + "    {area.width} x {area.height} dots from {area.left}, {area.top} in the scan"
-    + " to {placement.left}, {placement.top + piece.mark_margin()} on the roll\n"
+    + " to {placement.left}, {placement.drawing_top()} on the roll\n"
 }
 
 // Leaves out a cut that would be at the paper's edge.

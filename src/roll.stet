@@ -1,4 +1,5 @@
 // The paper roll, and the distances that are kept on it.
+import ./font
 import ./geometry { Dots, Side }
 import ./units { Dpi, Length }
 
@@ -12,6 +13,7 @@ pub data Roll {
   gap: Dots,
   // How much of a split drawing is printed on both of two neighboring strips.
   overlap: Side,
+  has_labels: Bool = false,
   has_cut_lines: Bool = false,
 }
   where min_mark_size <= overlap,
@@ -59,6 +61,19 @@ pub fn Roll.mark_size(self) -> Side { min(@overlap, max(@dpi * 50 / 254, min_mar
 
 // The space before and after a strip that holds its joining marks, clear of the drawing.
 pub fn Roll.mark_margin(self) -> Dots { @mark_size() + @mark_size().ceil_div(5) }
+
+// A label's letters are made of squares of 0.5 mm.
+pub fn Roll.square_size(self) -> Side { tenths_to_dots(5, @dpi) }
+
+// The space before each piece that holds its label, with two blank squares below the text.
+pub fn Roll.label_length(self) -> Dots {
+  if @has_labels { (font.height + 2) * @square_size() } else { 0 }
+}
+
+// How many dots wide a label of this many letters is.
+pub fn Roll.text_width(self, letter_count: Size) -> Int {
+  (letter_count * font.pitch - 1) * @square_size()
+}
 
 // A cutting line is 0.2 mm thick, and its dashes and spaces are 2 mm long.
 pub fn Roll.line_thickness(self) -> Side { tenths_to_dots(2, @dpi) }
