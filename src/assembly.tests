@@ -1,5 +1,6 @@
 import system { FakeDisk }
 import ./cut_lines
+import ./font
 import ./geometry { Area }
 import ./marks
 import ./pictures { Picture }
@@ -43,7 +44,17 @@ fn plain_roll(plan: Layout, scan: Picture) -> List<u8> {
     }
 
     for y in 0..plan.length() {
-      marks.paint(placement, plan.paper, y, edit dots.chunk(y, line_size))
+      edit line = dots.chunk(y, line_size)
+      marks.paint(placement, plan.paper, y, edit line)
+      if y >= placement.top {
+        font.paint(
+          placement.label,
+          plan.paper.square_size(),
+          y - placement.top,
+          edit line,
+          placement.left,
+        )
+      }
     }
   }
 
@@ -130,12 +141,23 @@ test "a turned drawing that's mostly blank keeps every speck" (
   check_roll(Picture.specks(600, 530, count, seed), laid_out([[rule, sheet]], gap), band_height, 0)
 }
 
-test "the strips of a split drawing, with their marks" {
+test "the strips of a split drawing, with their marks and any labels" {
   (width, height) = each((40, 70), (70, 40))
   paper = Roll { width: 30, dpi: 26, gap: 1, overlap: 7, has_labels: each(false, true) }
   strips = pieces.from_drawing(0, Area { left: 2, top: 1, width, height }, paper)
-  plan = Layout(strips.map(strip => [strip]), paper)
+  plan = Layout(strips.map(strip => [strip]), paper, ["a"])
   check_roll(Picture.noise(width + 2, height + 1, 7), plan, each(1, 4, 1000), 0)
+}
+
+test "labels over upright, turned and widened pieces, wherever a band ends" {
+  paper = Roll { width: 99, dpi: 102, gap: 3, overlap: 3, has_labels: true, has_cut_lines: true }
+  row = [(3, 20, false), (20, 4, true), (9, 61, true)].map(((width, height, is_turned)) => {
+    Piece { ..pieces.from_drawing(0, Area { left: 1, top: 0, width, height }, paper)[0], is_turned }
+  })
+
+  plan = Layout([copy row, copy row], paper, ["abc"])
+  expect plan.rows[0].placements.map(it => it.label) == ["1", "1", "1 abc"]
+  check_roll(Picture.noise(21, 61, 9), plan, each(1, 5, 1000), 0)
 }
 
 test "cutting lines that reach into the next row, wherever a band ends" {

@@ -1,6 +1,7 @@
 // Assembles one band of the output's lines.
 import ./bits { is_black_at }
 import ./cut_lines
+import ./font
 import ./geometry { Area }
 import ./layout { Layout, Placement, Row }
 import ./marks
@@ -104,7 +105,7 @@ spec fn is_painted(
   y: Int,
 ) -> Bool {
   (not it.piece.is_turned and printed.is_ink(it, drawings, files, x, y))
-    or (it.has(x, y) and marks.is_mark(it, paper, x, y))
+    or (it.has(x, y) and (marks.is_mark(it, paper, x, y) or printed.is_label(it, paper, x, y)))
 }
 
 fn Band.paint_row(
@@ -117,7 +118,10 @@ fn Band.paint_row(
 ) {
   spec stride = pbm.line_size(paper.width)
   proved require @top <= @bottom, lines.size == (@bottom - @top) * stride
-  proved require every it in row.placements { it.piece.has_room_for_marks(paper) }
+  proved require every it in row.placements {
+    it.piece.has_room_for_marks(paper) and it.is_labeled_for(paper)
+  }
+
   claim every files: Files {
     if succeeds and printed.were_read_from(drawings, files) {
       every x in 0..8 * stride, y in 0..@bottom - @top {
@@ -146,6 +150,35 @@ fn Band.paint_row(
     }
 
     @paint_marks(placement, paper, edit lines, line_size)
+    @paint_label(placement, paper, edit lines, line_size)
+  }
+}
+
+fn Band.paint_label(self, placement: Placement, paper: Roll, edit lines: [u8], line_size: Size) {
+  proved require line_size > 0,
+    lines.size == (@bottom - @top) * line_size,
+    placement.is_labeled_for(paper)
+  claim every x in 0..8 * line_size, y in 0..@bottom - @top {
+    is_black_at(lines, line_size, x, y)
+      == (is_black_at(old lines, line_size, x, y)
+        or (placement.has(x, @top + y) and printed.is_label(placement, paper, x, @top + y)))
+  }
+
+  for line in max(placement.top - @top, 0)..min(placement.label_bottom(), @bottom) - @top {
+    invariant every x in 0..8 * line_size, y in 0..@bottom - @top {
+      is_black_at(lines, line_size, x, y)
+        == (is_black_at(old lines, line_size, x, y)
+          or (y < line and printed.is_label(placement, paper, x, @top + y)))
+    }
+
+    edit dots = lines.chunk(line, line_size)
+    font.paint(
+      placement.label,
+      paper.square_size(),
+      @top + line - placement.top,
+      edit dots,
+      placement.left,
+    )
   }
 }
 

@@ -1,5 +1,7 @@
 // The letters of a label, which are made of squares. There's one for each printable ASCII
 // character.
+import ./bits
+import ./geometry { Side }
 
 pub const width = 5
 pub const height = 7
@@ -23,7 +25,7 @@ fn read_sheet() -> List<List<Bool>> {
 }
 
 // Whether the letter has a black square there, counting from its top left. None is outside it.
-pub fn is_black(letter: u8, x: Int, y: Int) -> Bool {
+fn is_black(letter: u8, x: Int, y: Int) -> Bool {
   claim if result { 0 <= x < width and 0 <= y < height }
 
   0 <= x < width and 0 <= y < height and letters.get(Int(letter) - ' ')?.get(y * width + x) == true
@@ -37,4 +39,33 @@ pub fn printable(text: Str) -> Text {
   }
 
   printed
+}
+
+// Whether the text has a black dot there, counting from its top left, in squares of this size.
+pub spec fn is_in_text(text: [u8], square: Side, x: Int, y: Int) -> Bool {
+  x >= 0 and y >= 0 and has_square(text, x / square, y / square)
+}
+
+spec fn has_square(text: [u8], column: Int, row: Int) -> Bool {
+  text.get(column / pitch) is some(letter) and is_black(letter, column % pitch, row)
+}
+
+// Adds the text's line of dots `y`, starting at the dot `left`.
+pub fn paint(text: [u8], square: Side, y: Size, edit line: [u8], left: Size) {
+  claim every x: Int {
+    bits.is_black(line, x) == (bits.is_black(old line, x) or is_in_text(text, square, x - left, y))
+  }
+
+  row = y / square
+  for column in 0..text.size * pitch {
+    invariant every x: Int {
+      bits.is_black(line, x)
+        == (bits.is_black(old line, x)
+          or (x - left < column * square and is_in_text(text, square, x - left, y)))
+    }
+
+    if is_black(text[column / pitch], column % pitch, row) {
+      bits.blacken_run(edit line, left + column * square, left + (column + 1) * square)
+    }
+  }
 }

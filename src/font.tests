@@ -29,3 +29,24 @@ test printable {
   "a\tb\u{7f}"          => "a?b?"
   "図\u{1f4d0}\u{fffd}" => "???"
 }
+
+test "a text is painted in squares, with one between letters" {
+  lines = List.filled_by(16, y => {
+    var line = [u8(0); 4]
+    paint("L1", 2, y, edit line, 3)
+    line.load_be32(0).to_radix(2, 32).replace("0", ".").replace("1", "#")
+  })
+
+  rows: List<Text> = [
+    "...##..............##...........",
+    "...##............####...........",
+    "...##..............##...........",
+    "...##..............##...........",
+    "...##..............##...........",
+    "...##..............##...........",
+    "...##########....######.........",
+    "................................",
+  ]
+
+  expect lines == rows.flat_map(row => List.filled(2, row))
+}

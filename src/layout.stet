@@ -1,6 +1,7 @@
 // Gives each piece its place on the roll, and works out the cuts. Places are in dots from the
 // roll's left edge and from the start of the paper, and a cut at n runs between the dots n - 1 and
 // n.
+import ./labels
 import ./pieces { Piece }
 import ./roll { Roll }
 
@@ -12,6 +13,18 @@ pub data Placement {
   side_cut: Size,
   // The cut below the piece, once it's apart from its neighbors. It may be the end of the row.
   end_cut: Size,
+  // The text that's printed above it. It's empty if the paper has no labels.
+  label: Text,
+}
+
+// Whether it has a label just if the paper does, and that's its own and fits the room for it.
+pub spec fn Placement.is_labeled_for(self, paper: Roll) -> Bool {
+  @piece.has_room_for_label(paper)
+    and if paper.has_labels {
+      labels.is_label_for(@label, @piece, paper)
+    } else {
+      @label.is_empty()
+    }
 }
 
 pub fn Placement.right(self) -> Int { @left + @piece.width() }
@@ -42,11 +55,17 @@ pub type Layout { pub readonly paper: Roll, pub readonly rows: List<Row> }
       it.right() <= it.side_cut <= @paper.width and it.piece.has_room_for_marks(@paper)
     }
   }
+  claim every row in @rows {
+    every it in row.placements { it.is_labeled_for(@paper) }
+  }
 
-// Each list of pieces becomes a row, and has to fit the roll with a gap between neighbors.
-pub fn Layout.new(groups: [List<Piece>], paper: Roll) -> Layout {
+// Each list of pieces becomes a row, and has to fit the roll with a gap between neighbors. Labels
+// need `names`, which has one for each drawing.
+pub fn Layout.new(groups: [List<Piece>], paper: Roll, names: [Text] = []) -> Layout {
   proved require every group in groups {
-    every piece in group { piece.has_room_for_marks(paper) }
+    every piece in group {
+      piece.has_room_for_marks(paper) and piece.has_room_for_label(paper)
+    }
   }
 
   claim result.paper == paper and result.rows.size == groups.size
@@ -54,7 +73,7 @@ pub fn Layout.new(groups: [List<Piece>], paper: Roll) -> Layout {
 
   var rows = List<Row>(), start: Size = 0
   for group in groups {
-    row = Row(group, start, paper)
+    row = Row(group, start, paper, names)
     start = row.end
     rows.push(row)
   }
@@ -71,9 +90,10 @@ pub fn Layout.length(self) -> Size {
 }
 
 // Half of the gap is kept on each side of a cut, including the two ends of the paper.
-fn Row.new(group: [Piece], start: Size, paper: Roll) -> Row {
+fn Row.new(group: [Piece], start: Size, paper: Roll, names: [Text]) -> Row {
+  proved require every piece in group { piece.has_room_for_label(paper) }
   claim result.start == start and holds(result, group)
-  claim every placement in result.placements { placement.side_cut <= paper.width }
+  claim every it in result.placements { it.side_cut <= paper.width and it.is_labeled_for(paper) }
 
   (before, after) = (paper.gap / 2, paper.gap - paper.gap / 2)
   top = start + before
@@ -86,7 +106,8 @@ fn Row.new(group: [Piece], start: Size, paper: Roll) -> Row {
 
     end_cut = top + piece.length() + after
     side_cut = min(right + after, paper.width)
-    placements.push(Placement { piece, left, top, side_cut, end_cut })
+    label = if paper.has_labels { labels.text(piece, names[piece.drawing], paper) } else { "" }
+    placements.push(Placement { piece, left, top, side_cut, end_cut, label })
     end = max(end, end_cut)
     left = right + paper.gap
   }

@@ -116,7 +116,8 @@ test "nor is one shorter with the room for labels" (count: SmallBatch, seed: u32
     pieces.from_drawing(6 + i, area, labeled)[0]
   })
 
-  expect Layout(pack(batch, labeled), labeled).length() == least_paper(batch, [])
+  names = List<Text>.filled(6 + count, "a.pbm")
+  expect Layout(pack(batch, labeled), labeled, names).length() == least_paper(batch, [])
 }
 
 test "a drawing that's narrower than its key both ways still lies flat" {

@@ -1,8 +1,10 @@
 // Says what each dot of the roll should be. Only claims use this, and it knows nothing of bands,
 // tiles or cores, so a band that matches it is the same however the work was divided.
 import ./cut_lines
+import ./font
 import ./layout { Layout, Placement }
 import ./marks
+import ./roll { Roll }
 import ./scans { Drawing }
 
 // The bytes of each drawing's file.
@@ -24,9 +26,16 @@ pub spec fn is_cut_line(plan: Layout, x: Int, y: Int) -> Bool {
 pub spec fn is_from_piece(plan: Layout, drawings: [Drawing], files: Files, x: Int, y: Int) -> Bool {
   any row in plan.rows {
     any it in row.placements {
-      is_ink(it, drawings, files, x, y) or marks.is_mark(it, plan.paper, x, y)
+      is_ink(it, drawings, files, x, y)
+        or marks.is_mark(it, plan.paper, x, y)
+        or is_label(it, plan.paper, x, y)
     }
   }
+}
+
+// Whether the piece's label has a black dot there.
+pub spec fn is_label(placement: Placement, paper: Roll, x: Int, y: Int) -> Bool {
+  font.is_in_text(placement.label, paper.square_size(), x - placement.left, y - placement.top)
 }
 
 // Whether the piece has one of its scan's black dots there.
