@@ -27,6 +27,7 @@ data Options {
   out: cli.FileOrDash?,  // where to write the roll, as PBM
   gap: Length = Length { amount: 5, unit: :millimeters },  // the space left for each cut
   overlap: Length = Length { amount: 10, unit: :millimeters },  // how far strips overlap
+  labels: Bool,  // print each piece's number and name above it
   cut_lines: Bool,  // print each cut as a dashed line
   band_height: bands.BandHeight = 64,  // how many lines are assembled at once
 }
@@ -42,7 +43,13 @@ Options is cli.Cli {
   overlap as "--overlap LENGTH"
 }
 
-type Failure = output_is_a_scan | stdout_is_a_scan | report_in_roll | all_blank | report_lost
+type Failure =
+  | output_is_a_scan
+  | stdout_is_a_scan
+  | report_in_roll
+  | wide_key(Text)
+  | all_blank
+  | report_lost
 
 // The roll is the only file that's ever written.
 claim never uses files except [files.read, output.write]
@@ -68,6 +75,7 @@ fn run(options: Options) {
   // The layout is made for the paper that was asked for.
   claim before arrange(_, paper) {
     paper.is_as_asked(options.roll_width, options.dpi, options.gap, options.overlap)
+      and paper.has_labels == options.labels
       and paper.has_cut_lines == options.cut_lines
   }
 
@@ -90,7 +98,10 @@ fn run(options: Options) {
       and identical(laid_out, plan)
   }
 
-  paper = Roll(options.roll_width, options.dpi, options.gap, options.overlap, options.cut_lines)
+  paper = Roll(
+    options.roll_width, options.dpi, options.gap, options.overlap, options.labels,
+    options.cut_lines,
+  )
   if options.out?.path() is some(out) {
     if options.scans.any(scan => io.is_same_file(scan.path(), out)) {
       fail Failure.output_is_a_scan
@@ -130,7 +141,13 @@ fn choose_report_stream(out: cli.FileOrDash?) -> Stream {
 }
 
 fn arrange(drawings: [scans.Drawing], paper: Roll) -> Layout {
-  claim result.paper == paper
+  claim if succeeds { result.paper == paper }
+
+  // It's refused just when a key is wider than the roll.
+  claim fails == any index, drawing in drawings {
+    drawing.inked_area is some(area)
+      and any piece in pieces.from_drawing(index, area, paper) { piece.key_width > paper.width }
+  }
 
   // No piece is handed to packing twice.
   claim before packing.pack(batch, _) { are_distinct(batch) }
@@ -138,7 +155,7 @@ fn arrange(drawings: [scans.Drawing], paper: Roll) -> Layout {
   // Every dot that's left after trimming is in some piece of its drawing on the roll.
   claim every index, drawing in drawings {
     every x: Int, y: Int {
-      if drawing.inked_area is some(area) and area.has(x, y) {
+      if succeeds and drawing.inked_area is some(area) and area.has(x, y) {
         any row in result.rows {
           any it in row.placements { it.piece.drawing == index and it.piece.area.has(x, y) }
         }
@@ -148,18 +165,25 @@ fn arrange(drawings: [scans.Drawing], paper: Roll) -> Layout {
 
   // The pieces are the ones that were made for this paper, so strips keep their overlaps.
   claim every index, drawing in drawings {
-    if drawing.inked_area is some(area) {
+    if succeeds and drawing.inked_area is some(area) {
       every piece in pieces.from_drawing(index, area, paper) { is_placed(piece, result) }
     }
   }
 
   // Each piece on the roll is a part of its drawing, and is all of it if that fits either way.
-  claim every row in result.rows {
-    every it in row.placements { is_fair_part(it.piece, drawings, paper) }
+  claim if succeeds {
+    every row in result.rows {
+      every it in row.placements { is_fair_part(it.piece, drawings, paper) }
+    }
   }
 
   batch = make_pieces(drawings, paper)
-  plan = Layout(packing.pack(batch, paper), paper)
+  if batch.first_where(piece => piece.key_width > paper.width) is some(piece) {
+    fail Failure.wide_key(piece.key())
+  }
+
+  names = drawings.map(drawing => report.safe_name(drawing))
+  plan = Layout(packing.pack(batch, paper), paper, names)
 
   // Packing and placing lose none of them.
   prove every piece in batch { is_placed(piece, plan) }
@@ -169,7 +193,9 @@ fn arrange(drawings: [scans.Drawing], paper: Roll) -> Layout {
 fn make_pieces(drawings: [scans.Drawing], paper: Roll) -> List<pieces.Piece> {
   claim are_distinct(result)
   claim every piece in result {
-    is_fair_part(piece, drawings, paper) and piece.has_room_for_marks(paper)
+    is_fair_part(piece, drawings, paper)
+      and piece.has_room_for_marks(paper)
+      and piece.has_room_for_label(paper)
   }
 
   claim every index, drawing in drawings {
@@ -236,6 +262,8 @@ fn main() -> u8 {
       Failure(:output_is_a_scan) => report_mistake("--out is one of the scans")
       Failure(:stdout_is_a_scan) => report_mistake("standard output is one of the scans")
       Failure(:report_in_roll) => report_mistake("the report has nowhere to go but into the roll")
+      Failure(:wide_key(key)) =>
+        report_mistake("a label's key, {system.unquoted_line(key)}, is wider than --roll")
       Failure(:all_blank) => report_failure("every drawing is blank, so there's nothing to print")
       Failure(:report_lost) => report_failure("the report couldn't be written")
       scans.BadScan(scan) => report_failure("{scan.name} {scan.problem.message}")

@@ -17,6 +17,7 @@ pub fn text(plan: Layout, drawings: [Drawing]) -> Text {
     report.add("\nRow {index + 1}: cut across the roll at {describe(row.end, dpi)}\n")
     for placement in row.placements {
       report.add(place_text(placement, drawings[placement.piece.drawing]))
+      if plan.paper.has_labels { report.add("    label: {placement.label}\n") }
       report.add(cuts_text(placement, row, plan.paper))
     }
   }
@@ -25,7 +26,7 @@ pub fn text(plan: Layout, drawings: [Drawing]) -> Text {
 }
 
 // A file's name could have a line break in it, and pass for a cut.
-fn safe_name(drawing: Drawing) -> Text { printf.replace_control_chars(drawing.scan.name) }
+pub fn safe_name(drawing: Drawing) -> Text { printf.replace_control_chars(drawing.scan.name) }
 
 fn place_text(placement: Placement, drawing: Drawing) -> Text {
   piece = placement.piece

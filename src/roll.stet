@@ -33,10 +33,13 @@ pub fn Roll.new(
   dpi: Dpi,
   gap: Length,
   overlap: Length,
+  has_labels: Bool,
   has_cut_lines: Bool,
 ) -> Roll {
   claim if succeeds {
-    result.is_as_asked(width, dpi, gap, overlap) and result.has_cut_lines == has_cut_lines
+    result.is_as_asked(width, dpi, gap, overlap)
+      and result.has_labels == has_labels
+      and result.has_cut_lines == has_cut_lines
   }
 
   width_dots = width.to_dots(dpi) else fail Problem.bad_width
@@ -46,7 +49,7 @@ pub fn Roll.new(
   if overlap_dots < min_mark_size { fail Problem.small_overlap }
   if 2 * overlap_dots > width_dots { fail Problem.large_overlap }
   if has_cut_lines and gap_dots < min_gap_for_lines(dpi) { fail Problem.small_gap }
-  Roll { width: width_dots, dpi, gap: gap_dots, overlap: overlap_dots, has_cut_lines }
+  Roll { width: width_dots, dpi, gap: gap_dots, overlap: overlap_dots, has_labels, has_cut_lines }
 }
 
 pub spec fn Roll.is_as_asked(self, width: Length, dpi: Dpi, gap: Length, overlap: Length) -> Bool {
