@@ -1,10 +1,20 @@
 // Does what the office does: follows a report to cut up a roll, and joins the strips by their
 // marks. It uses only the report's text and the roll's dots.
+import ./font
 import ./geometry { Area }
 import ./pictures { Picture }
 
 // A piece of paper that's been cut out, and what the report says is on it.
-pub data Sheet { name: Text, strip_number: Int?, is_turned: Bool, paper: Picture }
+pub data Sheet {
+  name: Text,
+  strip_number: Int?,
+  is_turned: Bool,
+  label: Text?,
+  // Where the piece starts on the sheet, and how wide its drawing is.
+  left: Int,
+  drawing_width: Int,
+  paper: Picture,
+}
 
 fn numbers(line: Str) -> List<Int> {
   line.replace(",", " ").words().filter_map(word => word.to_int())
@@ -43,10 +53,15 @@ pub fn cut_up(roll: Picture, report: Str) -> List<Sheet> {
         else roll.width
       height = lines.first_where(line => line.starts_with("cut off")).map(line => dots_in(line))
         else end - top
+      [across, down, _, _, x, _] = numbers(lines[1]) else panic("no place in {lines[1]}")
+      is_turned = lines[0].ends_with("turned clockwise")
       sheets.push(Sheet {
         name: lines[0].trim().cut(',').0,
         strip_number: numbers(lines[0]).first(),
-        is_turned: lines[0].ends_with("turned clockwise"),
+        is_turned,
+        label: lines.get(2)?.strip_prefix("label: ").map(label => "{label}"),
+        left: x - left,
+        drawing_width: if is_turned { down } else { across },
         paper: roll.crop(Area { left, top, width: right - left, height }),
       })
 
@@ -60,6 +75,26 @@ pub fn cut_up(roll: Picture, report: Str) -> List<Sheet> {
   expect top == roll.height
   expect sheets.sum(sheet => sheet.paper.black_count()) == roll.black_count()
   sheets
+}
+
+// Checks that the sheet has the report's label at `top`, and nothing else in the 9 squares from
+// there or above them. Returns the rest of the sheet.
+pub fn without_label(sheet: Sheet, top: Size, square: Size) -> Sheet {
+  (width, length) = (sheet.paper.width, top + 9 * square)
+  var expected = Picture.blank(width, length)
+  for i, letter in (sheet.label else panic("{sheet.name} has no label")).bytes {
+    for y in 0..7 * square {
+      for x in 0..5 * square {
+        if font.is_black(letter, x / square, y / square) {
+          expected.blacken(sheet.left + i * 6 * square + x, top + y)
+        }
+      }
+    }
+  }
+
+  expect sheet.paper.crop(Area { left: 0, top: 0, width, height: length }) == expected
+  rest = Area { left: 0, top: length, width, height: sheet.paper.height - length }
+  Sheet { ..sheet, paper: sheet.paper.crop(rest) }
 }
 
 // Rules a dashed line along each of the report's cuts. No line may go over a dot of the roll.

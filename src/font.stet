@@ -25,7 +25,7 @@ fn read_sheet() -> List<List<Bool>> {
 }
 
 // Whether the letter has a black square there, counting from its top left. None is outside it.
-fn is_black(letter: u8, x: Int, y: Int) -> Bool {
+pub fn is_black(letter: u8, x: Int, y: Int) -> Bool {
   claim if result { 0 <= x < width and 0 <= y < height }
 
   0 <= x < width and 0 <= y < height and letters.get(Int(letter) - ' ')?.get(y * width + x) == true

@@ -178,8 +178,28 @@ fn set_up(sketches: [Sketch], paper: Paper) -> Text {
   command
 }
 
-fn check_batch(sketches: [Sketch], paper: Paper, band: Extent) {
-  command = set_up(sketches, paper)
+// Tries the whole name, and then drops its characters one at a time until the text fits.
+fn plain_label(key: Str, name: Str, width: Int, square: Int) -> Text {
+  for dropped in 0..name.size {
+    text = if dropped == 0 { "{key} {name}" } else { "{key} ...{name[dropped..]}" }
+    if (5 * text.size + text.size - 1) * square <= width { return text }
+  }
+
+  "{key}"
+}
+
+// Checks the labels of one drawing's sheets, and cuts them off.
+fn without_labels(sheets: [cutting.Sheet], number: Int, paper: Paper) -> List<cutting.Sheet> {
+  square = max(paper.dpi * 5 / 254, 1)
+  sheets.map(sheet => {
+    place = sheet.strip_number.map(strip => ":{strip}/{sheets.size}") else ""
+    expect sheet.label == plain_label("{number}{place}", sheet.name, sheet.drawing_width, square)
+    cutting.without_label(sheet, paper.gap / 2, square)
+  })
+}
+
+fn check_batch(sketches: [Sketch], paper: Paper, band: Extent, has_labels: Bool = false) {
+  command = set_up(sketches, paper) + if has_labels { " --labels" } else { "" }
   outcome = run_command("{command} -o roll.pbm --band-height {band}")
   expect outcome.exit_code == 0
   file = read_file_bytes("roll.pbm") else panic("there's no output")
@@ -193,7 +213,8 @@ fn check_batch(sketches: [Sketch], paper: Paper, band: Extent) {
   sheets = cutting.cut_up(cutting.read_roll(file), outcome.stdout)
   for i, sketch in sketches {
     drawing = sketch.scan().trimmed()
-    its_sheets = sheets.filter(sheet => sheet.name == "{i}.pbm")
+    var its_sheets = sheets.filter(sheet => sheet.name == "{i}.pbm")
+    if has_labels { its_sheets = without_labels(its_sheets, i + 1, paper) }
     expect (its_sheets.size > 1) == (drawing.width > paper.width and drawing.height > paper.width)
     expect cutting.reassemble(its_sheets, mark_size) == drawing
   }
@@ -207,11 +228,23 @@ test "cutting up the roll as the report says gives back every drawing, for any b
   with_tool(() => check_batch(sketches, paper, band))
 }
 
-test "a batch with upright, turned and split drawings, with and without gaps" with scenarios {
+// The roll has room for a key such as 5:4/4.
+test "each sheet that's cut out has its own label, whole, and gives back its drawing" (
+  sketches: Sketches,
+  paper: Paper,
+  band: Extent,
+) with scenarios {
+  with_tool(() => check_batch(sketches, Paper { ..paper, width: max(paper.width, 29) }, band, true))
+}
+
+test "a batch with upright, turned and split drawings, with and without gaps and labels"
+    with scenarios {
   sizes = [(75, 46), (46, 75), (60, 9), (9, 60), (5, 5), (1, 1), (31, 32), (13, 17)]
   sketches = sizes.map(((width, height)) => Sketch { left: 3, top: 2, width, height, seed: 7 })
-  gap = each(0, 3)
-  with_tool(() => check_batch(sketches, Paper { width: 31, dpi: 10, gap, overlap: 6 }, 7))
+  (gap, has_labels) = (each(0, 3), each(false, true))
+  with_tool(
+    () => check_batch(sketches, Paper { width: 31, dpi: 10, gap, overlap: 6 }, 7, has_labels)
+  )
 }
 
 test "a strip with no ink is printed too, so that its neighbors can be joined" with scenarios {
@@ -255,6 +288,22 @@ test "strips are joined by their 5 mm crosses at a plotter's resolution" with sc
     sheets = cutting.cut_up(cutting.read_roll(file), outcome.stdout)
     expect sheets.size == 3 and sheets[0].is_turned == is_turned
     expect cutting.reassemble(sheets, mark_size) == scan
+  })
+}
+
+test "strips and a speck carry their labels at a plotter's resolution" with scenarios {
+  scan = Picture.noise(400, 380, 1)
+  with_tool(() => {
+    write_file("a.pbm", scan.file())
+    write_file("b.pbm", "P4 8 1 @")
+    command = "--roll 370dots --gap 7dots --overlap 9dots --labels a.pbm b.pbm"
+    report = run_command("{command} --dpi 400 -o roll.pbm").stdout
+    sheets = cutting.cut_up(saved_roll(), report)
+    expect sheets.filter_map(sheet => sheet.label) == ["1:1/2", "1:2/2", "2"]
+
+    drawings = sheets.map(sheet => cutting.without_label(sheet, 3, 7))
+    expect cutting.reassemble(drawings[..2], 9) == scan and drawings[2].paper.black_count() == 1
+    check_cut_lines(command, 400)
   })
 }
 
@@ -347,6 +396,11 @@ test "cutting lines add only the report's cuts to the roll, and go over no dot" 
 ) with scenarios {
   gap = max(paper.gap, max(dpi * 2 / 254, 1) + 2)
   with_tool(() => check_cut_lines(set_up(sketches, Paper { ..paper, gap }), dpi))
+}
+
+test "nor do cutting lines go over a label" (sketches: Sketches, paper: Paper) with scenarios {
+  batch = Paper { ..paper, width: max(paper.width, 29), gap: max(paper.gap, 3) }
+  with_tool(() => check_cut_lines("{set_up(sketches, batch)} --labels", paper.dpi))
 }
 
 // The second piece's cuts are one dot from the roll's edge and from the paper's end.
