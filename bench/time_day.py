@@ -4,7 +4,7 @@
     bench/time_day.py FOLDER PROGRAM...
 
 The roll is written beside the folder, and removed again. To time only some of the outputs, name
-them in $OUTPUTS.
+them in $OUTPUTS. Any more options for the program, such as --labels, go in $OPTIONS.
 """
 import glob
 import os
@@ -17,6 +17,7 @@ ROUNDS = 7
 
 folder, *programs = sys.argv[1:]
 scans = sorted(glob.glob(f"{folder}/*.pbm"))
+options = os.environ.get("OPTIONS", "").split()
 roll = folder.rstrip("/") + "-roll.pbm"
 OUTPUTS = {"report": [], "discarded": ["-o", "-"], "pipe": ["-o", "-"], "file": ["-o", roll]}
 
@@ -28,7 +29,7 @@ def run(program, output):
         reader = subprocess.Popen(["cat"], stdin=subprocess.PIPE, stdout=subprocess.DEVNULL)
     start = time.perf_counter()
     child = subprocess.Popen(
-        [program, "--roll", "914mm", "--dpi", "600", *OUTPUTS[output], *scans],
+        [program, "--roll", "914mm", "--dpi", "600", *options, *OUTPUTS[output], *scans],
         stdout=reader.stdin if reader else subprocess.DEVNULL,
         stderr=subprocess.DEVNULL,
     )
