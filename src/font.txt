@@ -45,8 +45,8 @@ P      Q      R      S      T      U      V      W      X      Y      Z      [
 
 \      ]      ^      _      `      a      b      c      d      e      f      g
 .....  .###.  ..#..  .....  .#...  .....  #....  .....  ....#  .....  ..##.  .....
-#....  ...#.  .#.#.  .....  ..#..  .....  #....  .....  ....#  .....  .#..#  .####
-.#...  ...#.  #...#  .....  ...#.  .###.  ####.  .####  .####  .###.  .#...  #...#
+#....  ...#.  .#.#.  .....  ..#..  .....  #....  .....  ....#  .....  .#..#  .....
+.#...  ...#.  #...#  .....  ...#.  .###.  ####.  .####  .####  .###.  .#...  .####
 ..#..  ...#.  .....  .....  .....  ....#  #...#  #....  #...#  #...#  ###..  #...#
 ...#.  ...#.  .....  .....  .....  .####  #...#  #....  #...#  #####  .#...  .####
 ....#  ...#.  .....  .....  .....  #...#  #...#  #....  #...#  #....  .#...  ....#
