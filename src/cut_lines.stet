@@ -1,6 +1,6 @@
 // Prints each cut of the report as a dashed line, along just what's cut.
 import ./bits { is_black }
-import ./layout { Row }
+import ./layout { Layout, Row }
 import ./roll { Roll }
 
 // Whether this dot of the paper is in the line of one of the row's cuts.
@@ -77,4 +77,14 @@ fn paint_dashes(edit line: [u8], start: Size, end: Size, dash: Size) {
     left = start + 2 * index * dash
     bits.blacken_run(edit line, left, min(left + dash, end))
   }
+}
+
+// Takes any row, and a piece by its row and its position in that row. No line of the one puts a dot
+// on the other, so none is on a drawing, a joining mark or a label.
+pub proof fn lines_miss_pieces(plan: Layout, row_index: Size, at: (Size, Size), x: Int, y: Int) {
+  require row_index < plan.rows.size
+  require at.0 < plan.rows.size and at.1 < plan.rows[at.0].placements.size
+
+  claim not (plan.rows[at.0].placements[at.1].has(x, y)
+    and is_cut_line(plan.rows[row_index], plan.paper, x, y))
 }

@@ -25,3 +25,9 @@ pub spec fn is_label_for(label: Str, piece: Piece, paper: Roll) -> Bool {
     and label.starts_with(key)
     and (label.size == key.size or label.get(key.size) == ' ')
 }
+
+// Pieces with the same label are the same drawing, and the same strip of it.
+pub proof fn no_two_are_alike(label: Str, a: Piece, b: Piece, paper: Roll) {
+  require is_label_for(label, a, paper), is_label_for(label, b, paper)
+  claim a.drawing == b.drawing and a.strip?.number == b.strip?.number
+}

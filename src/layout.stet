@@ -58,6 +58,20 @@ pub type Layout { pub readonly paper: Roll, pub readonly rows: List<Row> }
   claim every row in @rows {
     every it in row.placements { it.is_labeled_for(@paper) }
   }
+  claim every row in @rows { row.keeps_gap(@paper) }
+
+// Whether there's half a gap between each piece and the cuts around it, with any odd dot after it.
+pub spec fn Row.keeps_gap(self, paper: Roll) -> Bool {
+  (before, after) = (paper.gap / 2, paper.gap - paper.gap / 2)
+  (every it in @placements {
+    it.top == @start + before
+      and it.end_cut == it.bottom() + after
+      and it.side_cut == min(it.right() + after, paper.width)
+  })
+    and every j in 0..@placements.size, i in 0..j {
+      @placements[i].side_cut + before <= @placements[j].left
+    }
+}
 
 // Each list of pieces becomes a row, and has to fit the roll with a gap between neighbors. Labels
 // need `names`, which has one for each drawing.
@@ -92,7 +106,7 @@ pub fn Layout.length(self) -> Size {
 // Half of the gap is kept on each side of a cut, including the two ends of the paper.
 fn Row.new(group: [Piece], start: Size, paper: Roll, names: [Text]) -> Row {
   proved require every piece in group { piece.has_room_for_label(paper) }
-  claim result.start == start and holds(result, group)
+  claim result.start == start and holds(result, group) and result.keeps_gap(paper)
   claim every it in result.placements { it.side_cut <= paper.width and it.is_labeled_for(paper) }
 
   (before, after) = (paper.gap / 2, paper.gap - paper.gap / 2)

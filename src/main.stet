@@ -204,6 +204,11 @@ fn make_pieces(drawings: [scans.Drawing], paper: Roll) -> List<pieces.Piece> {
     }
   }
 
+  claim every piece in result {
+    drawings.get(piece.drawing)?.inked_area is some(area)
+      and pieces.from_drawing(piece.drawing, area, paper).has(piece)
+  }
+
   claim every index, drawing in drawings {
     every x: Int, y: Int {
       if drawing.inked_area is some(area) and area.has(x, y) {

@@ -179,12 +179,13 @@ fn split(whole: Piece, paper: Roll) -> List<Piece> {
   for index in 0..count {
     invariant every i, piece in strips {
       piece.strip == Strip { number: i + 1, count, mark_margin: paper.mark_margin() }
+        and piece.is_turned == whole.is_turned
+        and piece.has_room_for_label(paper)
     }
 
     invariant if 0 < index < count {
       start = (index - 1) * (paper.width - paper.overlap)
-      strips[index - 1].is_turned == whole.is_turned
-        and strips[index - 1].area == printed_columns(whole, start, start + paper.width)
+      strips[index - 1].area == printed_columns(whole, start, start + paper.width)
     }
 
     invariant every x: Int, y: Int {

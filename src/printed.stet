@@ -62,7 +62,7 @@ pub spec fn is_turned_ink(plan: Layout, drawings: [Drawing], files: Files, x: In
 }
 
 // Takes a piece by its row and its position in that row, and any dot of the paper. Within the
-// piece, the roll has just what the scan has: no other drawing and no mark gets onto it.
+// piece, the roll has just what the scan has: no other drawing, mark, label or line gets onto it.
 pub proof fn only_its_own_ink(
   plan: Layout,
   drawings: [Drawing],
@@ -78,13 +78,44 @@ pub proof fn only_its_own_ink(
     is_black(plan, drawings, files, x, y) == is_ink(placement, drawings, files, x, y)
   }
 
-  // A mark is in its own piece's margins, and no other piece has this dot.
+  // In the same way, the room for its label has just that, and its margins have just its marks.
+  claim if placement.has(x, y) and not placement.has_drawing(x, y) {
+    is_black(plan, drawings, files, x, y)
+      == if y < placement.label_bottom() {
+        is_label(placement, plan.paper, x, y)
+      } else {
+        marks.is_mark(placement, plan.paper, x, y)
+      }
+  }
+
+  // A mark or a label is in its own piece's room for it, and no other piece has this dot.
   prove every i, row in plan.rows {
     every j, it in row.placements {
-      (not marks.is_mark(it, plan.paper, x, y) or (it.has(x, y) and not it.has_drawing(x, y)))
+      (not marks.is_mark(it, plan.paper, x, y)
+          or (it.has(x, y) and not it.has_drawing(x, y) and y >= it.label_bottom()))
         and (not (it.has(x, y) and placement.has(x, y)) or (i, j) == at)
     }
   }
+
+  prove every row in plan.rows {
+    every it in row.placements {
+      if is_label(it, plan.paper, x, y) { it.has(x, y) and y < it.label_bottom() }
+    }
+  } by {
+    label_stays_in_its_room(it, plan.paper, x, y)
+  }
+
+  prove every i in 0..plan.rows.size {
+    not (placement.has(x, y) and cut_lines.is_cut_line(plan.rows[i], plan.paper, x, y))
+  } by {
+    cut_lines.lines_miss_pieces(plan, i, at, x, y)
+  }
+}
+
+// All of a label is on its own piece, which no cut goes through, and above any marks.
+pub proof fn label_stays_in_its_room(placement: Placement, paper: Roll, x: Int, y: Int) {
+  require placement.is_labeled_for(paper)
+  claim if is_label(placement, paper, x, y) { placement.has(x, y) and y < placement.label_bottom() }
 }
 
 // Each black dot in a piece's part of its scan has a dot of the paper, and is black there.
