@@ -28,13 +28,7 @@ pub fn blacken_run(edit line: [u8], start: Size, end: Size) {
     is_black(line, x) == (is_black(old line, x) or start <= x < end)
   }
 
-  for x in start..end {
-    invariant every i: Int {
-      is_black(line, i) == (is_black(old line, i) or start <= i < x)
-    }
-
-    blacken(edit line, x)
-  }
+  for x in start..end { blacken(edit line, x) }
 }
 
 // Adds `count` dots of `from`, starting with its dot `skip`, to `to` from its dot `at` on. Nothing

@@ -177,6 +177,7 @@ fn split(whole: Piece, paper: Roll) -> List<Piece> {
   count = strip_count(whole.drawing_width(), paper)
   var strips = List<Piece>()
   for index in 0..count {
+    // The strips are numbered in order, and all are turned and labeled alike.
     invariant every i, piece in strips {
       piece.strip == Strip { number: i + 1, count, mark_margin: paper.mark_margin() }
         and piece.is_turned == whole.is_turned

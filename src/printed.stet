@@ -88,7 +88,7 @@ pub proof fn only_its_own_ink(
       }
   }
 
-  // A mark or a label is in its own piece's room for it, and no other piece has this dot.
+  // A mark is in its own piece's margins, and no other piece has this dot.
   prove every i, row in plan.rows {
     every j, it in row.placements {
       (not marks.is_mark(it, plan.paper, x, y)
@@ -102,12 +102,14 @@ pub proof fn only_its_own_ink(
       if is_label(it, plan.paper, x, y) { it.has(x, y) and y < it.label_bottom() }
     }
   } by {
+    // A label is no wider than its piece.
     label_stays_in_its_room(it, plan.paper, x, y)
   }
 
   prove every i in 0..plan.rows.size {
     not (placement.has(x, y) and cut_lines.is_cut_line(plan.rows[i], plan.paper, x, y))
   } by {
+    // A line stays in the gap.
     cut_lines.lines_miss_pieces(plan, i, at, x, y)
   }
 }
