@@ -3,7 +3,7 @@
 ## Open questions
 - **Should a drawing be split the other way if only that way's keys fit the roll?** It isn't. The
   direction is chosen by paper alone, and the run is refused if a key such as `1:10/10` is then too
-  wide, even where `1:9/9` would have fitted. It takes a roll of about 2 cm.
+  wide, even where `1:9/9` would have fitted. It takes a roll of only 2 or 3 cm.
 
 ## Rules that always hold
 1. No black dot is lost. Trimming takes only white, and a drawing's strips cover all of it.

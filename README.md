@@ -3,7 +3,8 @@
 Lays out a batch of black-and-white scans on a paper roll. It trims their blank margins, turns some
 sideways to save paper, and places them in rows that are easy to cut apart. A drawing that's too wide
 either way becomes overlapping strips with joining marks. It writes the roll as one picture, and
-reports the paper length and where to cut.
+reports the paper length and where to cut. It can also print the cuts and a label for each piece, so
+that the paper can be cut and sorted without the report.
 
 ## Running it
 Scans and output are raw PBM (P4) files. This builds the program, makes two striped scans, and plots
@@ -43,8 +44,8 @@ the crosses of one on the crosses of the other.
 | `--cut-lines` | Prints each cut as a dashed line, 0.2 mm thick. The gap has to be at least 2 dots more than that. |
 | `--band-height LINES` | How many lines are assembled at once. It's 64 by default. Short bands are taken several at a time, to make up half a megabyte, and one of over 32 MB is taken in parts. |
 
-It exits with 2 for a mistake in the command line, and with 1 if a scan is damaged, every drawing is
-blank, or a file can't be read or written.
+It exits with 2 for a mistake in the command line or a key that's wider than the roll, and with 1 if
+a scan is damaged, every drawing is blank, or a file can't be read or written.
 
 ## Speed and memory
 Drawings stay packed and on the disk, and are read a part at a time, on up to 8 cores. `STET_CORES=1`
@@ -59,7 +60,8 @@ about 43 MB of memory, and these times on four cores of a recent EPYC, with the 
 | A file, synced to the disk | 0.75 |
 
 The pipe and the disk set the pace of the last two. bench/make_day.py makes that batch, and
-bench/time_day.py times it.
+bench/time_day.py times it. Labels and cutting lines add up to a tenth to the time when the output is
+discarded, and nothing to the memory.
 
 Blank parts of a turned drawing take no memory, so dense pictures need 10 to 20 MB more. A band takes
 a bit for each of its dots, and up to two where they're turned, so a tall or wide one needs more too.
@@ -76,15 +78,23 @@ They're about steps that finish, so they don't say that a run never fails, panic
   were shared among the cores.
 
 **Layout**
-- The layout is made for the roll, resolution, gap and overlap that were asked for.
+- The layout is made for the roll, resolution, gap, overlap, labels and lines that were asked for.
 - A drawing that fits the roll either way, once it's trimmed, stays in one piece.
 - A drawing's pieces cover all of it, and each has a place on the roll, upright or turned. None is
   scaled or mirrored, and none is handed to packing twice.
 - Neighboring strips overlap by exactly the dots that `--overlap` comes to.
 - A strip's marks are in its own margins, and off its drawing. When two neighbors are laid so that
   the drawing lines up, their marks do too.
-- No two pieces get the same dot of paper, counting their margins.
+- No two pieces get the same dot of paper, counting their margins and the room for their labels.
 - Every cut is on the paper, and none goes through a piece or a joining mark.
+
+**Labels and cutting lines**
+- With `--labels`, every piece has a label that starts with its whole key. All of it is on that piece,
+  above the drawing and any marks, so no cut goes through it. The name after the key is only tested.
+- Pieces of different drawings, or different strips of one, never have the same label.
+- The layout is refused just when a key is wider than the roll.
+- No cutting line has a dot on any piece. The room for a label has only that label's dots, and a
+  strip's margins have only its marks.
 
 **Printing**
 - A turned piece's patches cover it exactly, and land where the layout says. A patch's tiles have
@@ -93,8 +103,8 @@ They're about steps that finish, so they don't say that a run never fails, panic
   the writer to stop after the last. It gives out no band to paint until every patch that reaches it
   is back, and the band then has all of those tiles' dots.
 - A band that has its tiles is painted with exactly the scans' black dots, where the layout says,
-  and the marks. That covers the vector shifts and transposes, and doesn't depend on the band's
-  height. Nothing else gets onto a drawing.
+  and the marks, labels and cutting lines. That covers the vector shifts and transposes, and doesn't
+  depend on the band's height. Nothing else gets onto a drawing.
 
 These three stop at src/assembly.stet, which sets up the schedule and has the loop that each core
 runs. It's only tested that a core hands back what it made of each job, and that the writer writes
@@ -119,10 +129,13 @@ scan's size or time has changed when it's read again.
   version that copies a dot at a time, and test/large.py checks every dot of 300 MB of scans.
 - Reading headers, turning lengths into dots, the size of a mark, and the report's text. So it's
   tested that the report gives the cuts that the proofs are about.
+- The letters' shapes, the sizes of squares, lines and dashes, how a key is worded, and how a name is
+  shortened. Generated rolls are cut up to check the label on each sheet, and are compared with lines
+  that are ruled from the report's text. The lines leave the layout and the report the same.
 - Neighboring pieces are a whole gap apart, with the cut down its middle.
 - The report never goes into the roll's file or pipe.
 - No core waits forever, and the bands and tiles in hand stay within their budgets.
-- Up to 12 pieces get the shortest possible layout in rows, which is compared with a full search for
-  up to 6. Larger batches get a good layout, but not always the shortest.
+- Up to 12 pieces get the shortest possible layout in rows, counting their labels, which is compared
+  with a full search for up to 6. Larger batches get a good layout, but not always the shortest.
 - After a failure, a kill or a power cut, the output file is the old one or the whole new one.
   A run that's asked to stop leaves nothing else behind.
