@@ -1,9 +1,9 @@
 # Notes
 
 ## Open questions
-- **Should a drawing be split the other way if only that way's keys fit the roll?** It isn't. The
-  direction is chosen by paper alone, and the run is refused if a key such as `1:10/10` is then too
-  wide, even where `1:9/9` would have fitted. It takes a roll of only 2 or 3 cm.
+- **Is this how a label should give its copy?** The ticket for `--copies` doesn't mention labels, but
+  rule 9 says that no two are alike. So with more than one copy the key has the copy's number, as in
+  `7-2` or `7-2:1/3`. A longer key can widen a narrow piece, or be refused on a roll of 2 or 3 cm.
 
 ## Rules that always hold
 1. No black dot is lost. Trimming takes only white, and a drawing's strips cover all of it.
@@ -19,6 +19,10 @@
 10. No label or cutting line puts a dot on a drawing, a joining mark or another label.
 11. All of these hold with `--labels`, `--cut-lines` or both, and a day's batch takes about the same
     time and memory with them.
+12. Every drawing that isn't blank is on the roll exactly as many times as `--copies` says, and each
+    copy has all of its dots. The rules above hold for any number of copies.
+13. With one copy, which is the default, neither the roll nor the report shows any sign of copies.
+14. Three copies of a day's batch take about the same memory as one, and no longer than three runs.
 
 ## Other rules
 - One resolution holds for the whole batch, and there's no default, since a wrong guess wastes paper.
@@ -32,12 +36,13 @@
   on. Any other data after a picture, apart from white space, is refused.
 - A scan has to be an ordinary file, and from 1 to 2,147,483,647 dots each way, as in Netpbm.
 - One bad scan stops the whole batch, before anything is written.
-- A blank drawing is named in the report and takes no paper.
+- A blank drawing is named once in the report, however many copies there are, and takes no paper.
 - A length has at most four decimal places, and is rounded down to whole dots.
 - A turn is always a quarter turn clockwise. A whole drawing is left upright if its row has room.
 - The paper starts and ends with half a gap. There's no margin at the roll's sides.
 - A drawing is split in the direction whose strips take less paper, counting a row for each strip.
-  On a tie it's the one with fewer strips, and then upright.
+  On a tie it's the one with fewer strips, and then upright. Paper alone decides, even if a key is
+  then refused where the other direction's would have fitted.
 - Strips are numbered from left to right as they're printed. All but the last are as wide as the
   roll. Each is printed even if it has no ink, and the last may be placed before the others.
 - A joining mark is a cross of 5 mm, or the overlap's width if that's less, and at least 3 dots. Marks
@@ -50,10 +55,21 @@
 - A run that's asked to stop removes its unfinished roll. `kill -9` or a power cut can leave that
   beside the output as a hidden file, which the next save of that output removes.
 
+### Copies
+- `--copies` is a whole number from 1 to 99. Anything else is refused with 2, before anything is
+  written.
+- All the copies are laid out together, and each counts as a piece for the shortest layout. A whole
+  drawing's copies needn't be turned the same way. A split drawing's all have the same strips.
+- With more than one, the report gives the copy after the name and before any strip, as in
+  `site.pbm, copy 1 of 3, strip 2 of 4, upright`.
+- A whole drawing's copies are numbered in the order that the report lists them. So are each strip's.
+
 ### Labels
 - A label is one line above its piece, from the piece's left edge, however the drawing is turned.
 - Its text is a key, a space and the report's name for the drawing. The key counts pictures from 1 in
   the order given, blank ones too, and a strip adds its place, as in `7:2/3`.
+- With more than one copy, the report's copy number follows the picture's, as in `7-2` or `7-2:1/3`.
+  With ten or more it always has two digits, as in `7-02`, so that every copy takes the same room.
 - Letters are 5 by 7 squares, with one square between them. A square is 0.5 mm, rounded down to whole
   dots and at least 1.
 - Each character that isn't printable ASCII becomes one `?`. An accent that's stored apart from its
