@@ -17,7 +17,8 @@ type Stance = flat | tall
 // Items that fit side by side, when each stands as tall as the length allows.
 type Shelf { length: Size, items: List<Item> }
 
-// Returns the pieces of each row. Every piece has to fit the roll as it's given.
+// Returns the pieces of each row. Every piece has to fit the roll as it's given, and its copies
+// have to differ only in their numbers, which count from 1.
 pub fn pack(batch: [Piece], paper: Roll) -> List<List<Piece>> {
   // Every piece is printed exactly once.
   claim has_same_pieces(result, batch)
@@ -38,8 +39,22 @@ pub fn pack(batch: [Piece], paper: Roll) -> List<List<Piece>> {
   items = batch.map(piece => Item(piece, paper))
   tries = Stance.all.map(stance => regroup(first_fit(items, stance, paper), paper))
   shelves = tries.min_by(attempt => paper_used(attempt, paper)) else panic("there are two tries")
-  rows = shelves.map(shelf => shelf.pieces(paper))
+  rows = with_copies_in_order(shelves.map(shelf => shelf.pieces(paper)))
   if not has_same_pieces(rows, batch) { panic("packing lost, repeated or changed a piece") }
+  rows
+}
+
+// A piece's copies trade numbers, so that they count up along each row and down the roll.
+fn with_copies_in_order(take rows: List<List<Piece>>) -> List<List<Piece>> {
+  var counts = Map<(Int, Int), Int>()
+  for edit row in rows {
+    for edit piece in row {
+      edit count = counts.get_or_insert(piece.original(), 0)
+      count += 1
+      piece.nth_copy.number = count
+    }
+  }
+
   rows
 }
 
@@ -75,7 +90,7 @@ fn in_standard_form(batch: [Piece]) -> List<Piece> {
 
   batch
     .map(piece => Piece { ..piece, is_turned: piece.is_turned and piece.strip is not none })
-    .sorted_by(piece => (piece.drawing, piece.strip?.number else 0))
+    .sorted_by(piece => (piece.original(), piece.nth_copy.number))
 }
 
 fn Item.new(piece: Piece, paper: Roll) -> Item {

@@ -4,18 +4,21 @@ import ./layout { Layout }
 
 const paper = Roll { width: 100, dpi: 254, gap: 4, overlap: 10 }
 
-fn batch_of(sizes: [(Side, Side)], roll: Roll = paper) -> List<Piece> {
+fn batch_of(sizes: [(Side, Side)], roll: Roll = paper, count: pieces.Copies = 1) -> List<Piece> {
   var batch = List<Piece>()
   for index, (width, height) in sizes {
-    batch.append(pieces.from_drawing(index, Area { left: 0, top: 0, width, height }, roll))
+    area = Area { left: 0, top: 0, width, height }
+    for number in 1..=count {
+      batch.append(pieces.from_drawing(index, area, roll, pieces.NthCopy { number, count }))
+    }
   }
 
   batch
 }
 
 // Shows each row's drawings by number, with a t after one that's turned.
-fn packed(sizes: [(Side, Side)]) -> Text {
-  pack(batch_of(sizes), paper)
+fn packed(sizes: [(Side, Side)], copies: pieces.Copies = 1) -> Text {
+  pack(batch_of(sizes, paper, copies), paper)
     .map(
       row => row.map(piece => "{piece.drawing}{if piece.is_turned { "t" } else { "" }}").join(" ")
     )
@@ -41,6 +44,17 @@ test "neighbors need a gap between them, but not at the roll's edges" {
 
 test "a drawing can go beside the last strip of another" {
   expect packed([(130, 120), (50, 130)]) == "0 | 0 1"
+}
+
+test "copies stand side by side, and needn't be turned the same way" {
+  expect packed([(48, 200)], 3) == "0 0 | 0"
+  expect packed([(30, 70)], 4) == "0 0 0 | 0t"
+}
+
+test "the check notices a copy that takes another's number" {
+  [a, b] = batch_of([(10, 20)], paper, 2) else panic("there are two copies")
+  expect has_same_pieces([[b], [a]], [a, b])
+  expect not has_same_pieces([[a], [a]], [a, b])
 }
 
 test "the check notices a piece that's lost, repeated or changed" {
@@ -70,6 +84,21 @@ test "any batch fits the roll, with every piece once and a gap between neighbors
     for i in 1..row.placements.size {
       expect row.placements[i].left == row.placements[i - 1].right() + paper.gap
     }
+  }
+}
+
+type FewCopies = Int where 1 <= it <= 4
+type FewSizes = List<(Extent, Extent)> where it.size <= 8
+
+test "each piece's copies are numbered in the order of the rows" (
+  sizes: FewSizes,
+  copies: FewCopies,
+) {
+  batch = batch_of(sizes.map(((width, height)) => (Side(width), Side(height))), paper, copies)
+  placed = pack(batch, paper).flatten()
+  for piece in batch {
+    alike = placed.filter(it => it.drawing == piece.drawing and it.area == piece.area)
+    expect alike.map(it => Int(it.nth_copy.number)) == List.filled_by(copies, i => i + 1)
   }
 }
 
@@ -104,6 +133,14 @@ test "no layout in rows is shorter than a small batch's" (count: SmallBatch, see
   var rng = random.new(seed)
   sizes = List.filled_by(count, _ => (Side(1 + rng.below(110)), Side(1 + rng.below(110))))
   batch = batch_of(sizes)
+  expect Layout(pack(batch, paper), paper).length() == least_paper(batch, [])
+}
+
+test "nor is one shorter for a small batch's copies" (seed: u32) {
+  (count, copies) = each((1, 5), (1, 6), (2, 3), (3, 2))
+  var rng = random.new(seed)
+  sizes = List.filled_by(count, _ => (Side(1 + rng.below(100)), Side(1 + rng.below(110))))
+  batch = batch_of(sizes, paper, copies)
   expect Layout(pack(batch, paper), paper).length() == least_paper(batch, [])
 }
 

@@ -5,6 +5,11 @@ import ./roll { Roll }
 // Strips are numbered from 1, from left to right as they come off the roll.
 pub data Strip { number: Side, count: Side, mark_margin: Dots }
 
+pub type Copies = Int where 1 <= it <= 99, "has to be from 1 to 99"
+
+// Which of its drawing's copies a piece is part of.
+pub data NthCopy { number: Copies = 1, count: Copies = 1 }
+
 pub data Piece {
   // The drawing's position in the batch, and the part of its scan that this piece shows.
   drawing: Size,
@@ -12,6 +17,7 @@ pub data Piece {
   // Whether it's printed a quarter turn clockwise.
   is_turned: Bool,
   strip: Strip? = none,
+  nth_copy: NthCopy = NthCopy {},
   // The room for its label, which is the same however it's turned.
   label_length: Dots = 0,
   key_width: Size = 0,
@@ -34,6 +40,9 @@ pub fn Piece.mark_margin(self) -> Dots { @strip?.mark_margin else 0 }
 
 // The piece's size along the roll, with its label and its joining marks.
 pub fn Piece.length(self) -> Size { @label_length + @drawing_length() + 2 * @mark_margin() }
+
+// What all copies of a piece have in common: their drawing, and their strip's number or else 0.
+pub fn Piece.original(self) -> (Int, Int) { (@drawing, @strip?.number else 0) }
 
 // The start of its label, which tells it from every other piece, such as "7" or "7:2/3".
 pub fn Piece.key(self) -> Text {
@@ -65,13 +74,19 @@ pub spec fn Piece.stands_for(self, piece: Piece) -> Bool {
   @drawing == piece.drawing
     and @area == piece.area
     and @strip == piece.strip
+    and @nth_copy == piece.nth_copy
     and @label_length == piece.label_length
     and @key_width == piece.key_width
     and (@strip is none or @is_turned == piece.is_turned)
 }
 
-// A piece is wider than the roll only if its key is.
-pub fn from_drawing(drawing: Size, area: Area, paper: Roll) -> List<Piece> {
+// Returns the pieces of one copy. A piece is wider than the roll only if its key is.
+pub fn from_drawing(
+  drawing: Size,
+  area: Area,
+  paper: Roll,
+  nth_copy: NthCopy = NthCopy {},
+) -> List<Piece> {
   // A drawing is split only when neither orientation fits the roll.
   claim if area.width <= paper.width or area.height <= paper.width {
     result.size == 1 and result[0].area == area and result[0].strip is none
@@ -87,11 +102,12 @@ pub fn from_drawing(drawing: Size, area: Area, paper: Roll) -> List<Piece> {
   claim covers(result, area)
   claim every piece in result {
     piece.drawing == drawing
+      and piece.nth_copy == nth_copy
       and is_inside(piece.area, area)
       and piece.drawing_width() <= paper.width
   }
 
-  upright = Piece { drawing, area, is_turned: false }.with_label_room(paper)
+  upright = Piece { drawing, area, is_turned: false, nth_copy }.with_label_room(paper)
   turned = Piece { ..upright, is_turned: true }
   if upright.drawing_width() <= paper.width { return [upright] }
   if turned.drawing_width() <= paper.width { return [turned] }
@@ -170,6 +186,7 @@ fn split(whole: Piece, paper: Roll) -> List<Piece> {
 
   claim every piece in result {
     piece.drawing == whole.drawing
+      and piece.nth_copy == whole.nth_copy
       and is_inside(piece.area, whole.area)
       and piece.drawing_width() <= paper.width
   }
