@@ -27,3 +27,19 @@ test "a strip's key has its place" {
   expect strips.map(strip => text(strip, "site.pbm", paper))
     == ["7:1/3 site.pbm", "7:2/3 site.pbm", "7:3/3"]
 }
+
+fn copy_label(side: Side, number: pieces.Copies, count: pieces.Copies) -> Text {
+  area = Area { left: 0, top: 0, width: side, height: side }
+  text(pieces.from_drawing(6, area, paper, pieces.NthCopy { number, count })[0], "a.pbm", paper)
+}
+
+test copy_label {
+  400, 1, 1   => "7 a.pbm"
+  400, 1, 2   => "7-1 a.pbm"
+  400, 9, 9   => "7-9 a.pbm"
+  400, 9, 10  => "7-09 a.pbm"
+  400, 10, 10 => "7-10 a.pbm"
+  800, 2, 3   => "7-2:1/3 a.pbm"
+  // The copy is part of the key, so it's never dropped.
+  1, 99, 99   => "7-99"
+}

@@ -163,6 +163,14 @@ test "a drawing that's narrower than its key both ways still lies flat" {
   expect not pack(batch_of([(20, 3)], labeled), labeled)[0][0].is_turned
 }
 
+test "copies can trade numbers, however many digits those have" {
+  labeled = Roll { ..paper, width: 250, has_labels: true }
+  copies = each(2, 9, 10, 99)
+  placed = pack(batch_of([(3, 20), (150, 140)], labeled, copies), labeled).flatten()
+  expect Set.of(placed.map(piece => piece.key())).size == 2 * copies
+  expect placed.all(piece => piece.key_width == labeled.text_width(piece.key().size))
+}
+
 test "twelve pieces fill three rows exactly, where a first fit needs four" {
   widths = [40, 40, 40, 16, 16, 16, 16, 16, 16, 16, 16, 16]
   batch = batch_of(widths.map(width => (Side(width), Side(200))))

@@ -44,10 +44,18 @@ pub fn Piece.length(self) -> Size { @label_length + @drawing_length() + 2 * @mar
 // What all copies of a piece have in common: their drawing, and their strip's number or else 0.
 pub fn Piece.original(self) -> (Int, Int) { (@drawing, @strip?.number else 0) }
 
-// The start of its label, which tells it from every other piece, such as "7" or "7:2/3".
+// The start of its label, which tells it from every other piece, such as "7" or "7:2/3". For the
+// first of several copies, those are "7-1" and "7-1:2/3".
 pub fn Piece.key(self) -> Text {
-  strip = @strip else return "{@drawing + 1}"
-  "{@drawing + 1}:{strip.number}/{strip.count}"
+  whole = "{@drawing + 1}{@nth_copy.suffix()}"
+  strip = @strip else return whole
+  "{whole}:{strip.number}/{strip.count}"
+}
+
+// It's equally long for every copy, since they trade numbers after they've been given their room.
+fn NthCopy.suffix(self) -> Text {
+  if @count == 1 { return "" }
+  if @number < 10 <= @count { "-0{@number}" } else { "-{@number}" }
 }
 
 fn Piece.with_label_room(self, paper: Roll) -> Piece {
