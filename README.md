@@ -40,7 +40,8 @@ the crosses of one on the crosses of the other.
 | `-o`, `--out FILE` | Where to write the roll. With `-` it goes to standard output, and the report to standard error. Without this option, only the report is made. |
 | `--gap LENGTH` | The space between drawings, with the cut down its middle. It's 5 mm by default. |
 | `--overlap LENGTH` | How far strips overlap, from 3 dots to half of the roll. It's 10 mm by default. |
-| `--labels` | Prints a line above each piece, and gives it in the report. `7:2/3 site.pbm` is strip 2 of 3 of the seventh picture, counting blank ones. A name that's too wide loses its start. The key before it is never shortened, so it has to fit the roll. |
+| `--copies N` | Prints each drawing N times, from 1 to 99, with all the copies laid out together. With more than one, the report says which copy each piece is, as in `site.pbm, copy 1 of 3, strip 2 of 4, upright`. |
+| `--labels` | Prints a line above each piece, and gives it in the report. `7:2/3 site.pbm` is strip 2 of 3 of the seventh picture, counting blank ones. With several copies, the first copy's is `7-1:2/3 site.pbm`, or `7-01:2/3 site.pbm` with ten or more. A name that's too wide loses its start. The key before it is never shortened, so it has to fit the roll. |
 | `--cut-lines` | Prints each cut as a dashed line, 0.2 mm thick. The gap has to be at least 2 dots more than that. |
 | `--band-height LINES` | How many lines are assembled at once. It's 64 by default. Short bands are taken several at a time, to make up half a megabyte, and one of over 32 MB is taken in parts. |
 

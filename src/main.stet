@@ -9,7 +9,7 @@ import ./bands
 import ./layout { Layout }
 import ./output
 import ./packing
-import ./pieces
+import ./pieces { Copies, NthCopy }
 import ./redirection { Stream }
 import ./report
 import ./roll { Roll }
@@ -27,6 +27,7 @@ data Options {
   out: cli.FileOrDash?,  // where to write the roll, as PBM
   gap: Length = Length { amount: 5, unit: :millimeters },  // the space left for each cut
   overlap: Length = Length { amount: 10, unit: :millimeters },  // how far strips overlap
+  copies: Copies = 1,  // how many times each drawing is printed
   labels: Bool,  // print each piece's number and name above it
   cut_lines: Bool,  // print each cut as a dashed line
   band_height: bands.BandHeight = 64,  // how many lines are assembled at once
@@ -39,6 +40,7 @@ Options is cli.Cli {
   roll_width as "--roll LENGTH",
   out as "-o --out FILE",
   band_height as "--band-height LINES",
+  copies as "--copies N",
   gap as "--gap LENGTH",
   overlap as "--overlap LENGTH"
 }
@@ -72,11 +74,12 @@ fn run(options: Options) {
     every scan in options.scans { Stream.leads_to(:output, scan.path()) returned false }
   }
 
-  // The layout is made for the paper that was asked for.
-  claim before arrange(_, paper) {
+  // The layout is made for the paper and the copies that were asked for.
+  claim before arrange(_, paper, copies) {
     paper.is_as_asked(options.roll_width, options.dpi, options.gap, options.overlap)
       and paper.has_labels == options.labels
       and paper.has_cut_lines == options.cut_lines
+      and copies == options.copies
   }
 
   // No file is left out of the batch, and no picture that was found in one.
@@ -116,7 +119,7 @@ fn run(options: Options) {
 
   cores.at_most(max_cores)
   drawings = scans.trim_all(options.scans.flat_map(file => scans.find(file.path(), file.text())))
-  plan = arrange(drawings, paper)
+  plan = arrange(drawings, paper, options.copies)
   if plan.rows.is_empty() { fail Failure.all_blank }
 
   if options.out is some(out) { write_roll(out.path(), plan, drawings, options.band_height) }
@@ -140,24 +143,31 @@ fn choose_report_stream(out: cli.FileOrDash?) -> Stream {
   :error
 }
 
-fn arrange(drawings: [scans.Drawing], paper: Roll) -> Layout {
+fn arrange(drawings: [scans.Drawing], paper: Roll, count: Copies) -> Layout {
   claim if succeeds { result.paper == paper }
 
   // It's refused just when a key is wider than the roll.
   claim fails == any index, drawing in drawings {
-    drawing.inked_area is some(area)
-      and any piece in pieces.from_drawing(index, area, paper) { piece.key_width > paper.width }
+    drawing.inked_area is some(area) and any number in 1..=count {
+      any piece in pieces.from_drawing(index, area, paper, NthCopy { number, count }) {
+        piece.key_width > paper.width
+      }
+    }
   }
 
   // No piece is handed to packing twice.
   claim before packing.pack(batch, _) { are_distinct(batch) }
 
-  // Every dot that's left after trimming is in some piece of its drawing on the roll.
+  // Every dot that's left after trimming is in some piece of each copy of its drawing on the roll.
   claim every index, drawing in drawings {
-    every x: Int, y: Int {
+    every number in 1..=count, x: Int, y: Int {
       if succeeds and drawing.inked_area is some(area) and area.has(x, y) {
         any row in result.rows {
-          any it in row.placements { it.piece.drawing == index and it.piece.area.has(x, y) }
+          any it in row.placements {
+            it.piece.drawing == index
+              and it.piece.nth_copy.number == number
+              and it.piece.area.has(x, y)
+          }
         }
       }
     }
@@ -166,7 +176,11 @@ fn arrange(drawings: [scans.Drawing], paper: Roll) -> Layout {
   // The pieces are the ones that were made for this paper, so strips keep their overlaps.
   claim every index, drawing in drawings {
     if succeeds and drawing.inked_area is some(area) {
-      every piece in pieces.from_drawing(index, area, paper) { is_placed(piece, result) }
+      every number in 1..=count {
+        every piece in pieces.from_drawing(index, area, paper, NthCopy { number, count }) {
+          is_placed(piece, result)
+        }
+      }
     }
   }
 
@@ -177,7 +191,7 @@ fn arrange(drawings: [scans.Drawing], paper: Roll) -> Layout {
     }
   }
 
-  batch = make_pieces(drawings, paper)
+  batch = make_pieces(drawings, paper, count)
   if batch.first_where(piece => piece.key_width > paper.width) is some(piece) {
     fail Failure.wide_key(piece.key())
   }
@@ -190,7 +204,7 @@ fn arrange(drawings: [scans.Drawing], paper: Roll) -> Layout {
   plan
 }
 
-fn make_pieces(drawings: [scans.Drawing], paper: Roll) -> List<pieces.Piece> {
+fn make_pieces(drawings: [scans.Drawing], paper: Roll, count: Copies) -> List<pieces.Piece> {
   claim are_distinct(result)
   claim every piece in result {
     is_fair_part(piece, drawings, paper)
@@ -200,35 +214,46 @@ fn make_pieces(drawings: [scans.Drawing], paper: Roll) -> List<pieces.Piece> {
 
   claim every index, drawing in drawings {
     if drawing.inked_area is some(area) {
-      every piece in pieces.from_drawing(index, area, paper) { result.has(piece) }
+      every number in 1..=count {
+        every piece in pieces.from_drawing(index, area, paper, NthCopy { number, count }) {
+          result.has(piece)
+        }
+      }
     }
   }
 
   claim every piece in result {
     drawings.get(piece.drawing)?.inked_area is some(area)
-      and pieces.from_drawing(piece.drawing, area, paper).has(piece)
+      and piece.nth_copy.number <= piece.nth_copy.count == count
+      and pieces.from_drawing(piece.drawing, area, paper, piece.nth_copy).has(piece)
   }
 
   claim every index, drawing in drawings {
-    every x: Int, y: Int {
+    every number in 1..=count, x: Int, y: Int {
       if drawing.inked_area is some(area) and area.has(x, y) {
-        any piece in result { piece.drawing == index and piece.area.has(x, y) }
+        any piece in result {
+          piece.drawing == index and piece.nth_copy.number == number and piece.area.has(x, y)
+        }
       }
     }
   }
 
   var batch = List<pieces.Piece>()
   for index, drawing in drawings {
-    if drawing.inked_area is some(area) { batch.append(pieces.from_drawing(index, area, paper)) }
+    area = drawing.inked_area else continue
+    for number in 1..=count {
+      batch.append(pieces.from_drawing(index, area, paper, NthCopy { number, count }))
+    }
   }
 
   batch
 }
 
-// Each is of another drawing, or is another strip of it.
+// Each is of another drawing or another copy, or is another strip of it.
 spec fn are_distinct(batch: [pieces.Piece]) -> Bool {
   every j in 0..batch.size, i in 0..j {
     batch[i].drawing != batch[j].drawing
+      or batch[i].nth_copy.number != batch[j].nth_copy.number
       or (batch[i].strip is some(a) and batch[j].strip is some(b) and a.number != b.number)
   }
 }

@@ -31,9 +31,11 @@ pub fn safe_name(drawing: Drawing) -> Text { printf.replace_control_chars(drawin
 fn place_text(placement: Placement, drawing: Drawing) -> Text {
   piece = placement.piece
   area = piece.area
+  nth = piece.nth_copy
+  which = if nth.count > 1 { ", copy {nth.number} of {nth.count}" } else { "" }
   part = if piece.strip is some(strip) { ", strip {strip.number} of {strip.count}" } else { "" }
   turn = if piece.is_turned { "turned clockwise" } else { "upright" }
-  "  {safe_name(drawing)}{part}, {turn}\n"
+  "  {safe_name(drawing)}{which}{part}, {turn}\n"
     + "    {area.width} x {area.height} dots from {area.left}, {area.top} in the scan"
     + " to {placement.left}, {placement.drawing_top()} on the roll\n"
 }
