@@ -7,6 +7,7 @@ import ./pictures { Picture }
 // A piece of paper that's been cut out, and what the report says is on it.
 pub data Sheet {
   name: Text,
+  copy_number: Int?,
   strip_number: Int?,
   is_turned: Bool,
   label: Text?,
@@ -19,6 +20,9 @@ pub data Sheet {
 fn numbers(line: Str) -> List<Int> {
   line.replace(",", " ").words().filter_map(word => word.to_int())
 }
+
+// Reads the 2 of "a.pbm, strip 2 of 4, upright", if the word is "strip".
+fn number_after(word: Str, line: Str) -> Int? { numbers(try line.cut_text(", {word} ").1).first() }
 
 // Reads the 8 of "0.8 mm (8 dots)".
 fn dots_in(line: Str) -> Int { numbers(line.cut('(').1 else panic("no dots in {line}"))[0] }
@@ -57,7 +61,8 @@ pub fn cut_up(roll: Picture, report: Str) -> List<Sheet> {
       is_turned = lines[0].ends_with("turned clockwise")
       sheets.push(Sheet {
         name: lines[0].trim().cut(',').0,
-        strip_number: numbers(lines[0]).first(),
+        copy_number: number_after("copy", lines[0]),
+        strip_number: number_after("strip", lines[0]),
         is_turned,
         label: lines.get(2)?.strip_prefix("label: ").map(label => "{label}"),
         left: x - left,

@@ -188,8 +188,8 @@ fn plain_label(key: Str, name: Str, width: Int, square: Int) -> Text {
   "{key}"
 }
 
-// Checks the labels of one drawing's sheets, and cuts them off.
-fn without_labels(sheets: [cutting.Sheet], number: Int, paper: Paper) -> List<cutting.Sheet> {
+// Checks the labels of one copy's sheets, whose keys start with `number`, and cuts them off.
+fn without_labels(sheets: [cutting.Sheet], number: Str, paper: Paper) -> List<cutting.Sheet> {
   square = max(paper.dpi * 5 / 254, 1)
   sheets.map(sheet => {
     place = sheet.strip_number.map(strip => ":{strip}/{sheets.size}") else ""
@@ -198,8 +198,16 @@ fn without_labels(sheets: [cutting.Sheet], number: Int, paper: Paper) -> List<cu
   })
 }
 
-fn check_batch(sketches: [Sketch], paper: Paper, band: Extent, has_labels: Bool = false) {
-  command = set_up(sketches, paper) + if has_labels { " --labels" } else { "" }
+fn check_batch(
+  sketches: [Sketch],
+  paper: Paper,
+  band: Extent,
+  has_labels: Bool = false,
+  copies: Int = 1,
+) {
+  var command = set_up(sketches, paper)
+  if has_labels { command.add(" --labels") }
+  if copies > 1 { command.add(" --copies {copies}") }
   outcome = run_command("{command} -o roll.pbm --band-height {band}")
   expect outcome.exit_code == 0
   file = read_file_bytes("roll.pbm") else panic("there's no output")
@@ -211,12 +219,29 @@ fn check_batch(sketches: [Sketch], paper: Paper, band: Extent, has_labels: Bool 
   // A cross is 5 mm, or the overlap if that's less, and at least 3 dots.
   mark_size = (paper.dpi * 50 / 254).clamp(3, paper.overlap)
   sheets = cutting.cut_up(cutting.read_roll(file), outcome.stdout)
+  expect Set.of(sheets.filter_map(sheet => sheet.label)).size
+    == if has_labels { sheets.size } else { 0 }
+
+  // Each piece is listed once for each copy, in the order of their numbers.
+  copy_numbers = List<Int?>.filled_by(copies, i => if copies > 1 { i + 1 } else { none })
+  for sheet in sheets {
+    alike = sheets.filter(it => it.name == sheet.name and it.strip_number == sheet.strip_number)
+    expect alike.map(it => it.copy_number) == copy_numbers
+  }
+
   for i, sketch in sketches {
     drawing = sketch.scan().trimmed()
-    var its_sheets = sheets.filter(sheet => sheet.name == "{i}.pbm")
-    if has_labels { its_sheets = without_labels(its_sheets, i + 1, paper) }
-    expect (its_sheets.size > 1) == (drawing.width > paper.width and drawing.height > paper.width)
-    expect cutting.reassemble(its_sheets, mark_size) == drawing
+    for number in copy_numbers {
+      var its_sheets =
+        sheets.filter(sheet => sheet.name == "{i}.pbm" and sheet.copy_number == number)
+      suffix = number.map(it => "-{it.zero_pad("{copies}".size)}") else ""
+      if has_labels {
+        its_sheets = without_labels(its_sheets, "{i + 1}{suffix}", paper)
+      }
+
+      expect (its_sheets.size > 1) == (drawing.width > paper.width and drawing.height > paper.width)
+      expect cutting.reassemble(its_sheets, mark_size) == drawing
+    }
   }
 }
 
@@ -715,5 +740,58 @@ test "a key that's only too wide with its copy's number is refused" with scenari
     refused = plot("--labels --copies 2 dot.pbm -o roll.pbm")
     expect refused.exit_code == 2 and refused.stderr.contains("key, 1-1, is wider")
     expect read_file_bytes("roll.pbm") is none
+  })
+}
+
+type FewCopies = Int where 2 <= it <= 3
+type FewSketches = List<Sketch> where 1 <= it.size <= 3
+
+test "cutting up the roll gives back every copy of every drawing, for any band height" (
+  sketches: FewSketches,
+  paper: Paper,
+  band: Extent,
+  copies: FewCopies,
+) with scenarios {
+  with_tool(() => check_batch(sketches, paper, band, false, copies))
+}
+
+// The roll has room for a key such as 3-2:2/2.
+test "each copy's sheets have labels of their own" (
+  sketches: FewSketches,
+  paper: Paper,
+  band: Extent,
+  copies: FewCopies,
+) with scenarios {
+  wide = Paper { ..paper, width: max(paper.width, 41) }
+  with_tool(() => check_batch(sketches, wide, band, true, copies))
+}
+
+test "so do eleven copies of whole and split drawings, with cutting lines clear of them"
+    with scenarios {
+  sketches = [(50, 48), (30, 9), (1, 1)].map(((width, height)) => Sketch {
+    left: 3,
+    top: 2,
+    width,
+    height,
+    seed: 7,
+  })
+
+  paper = Paper { width: 47, dpi: 10, gap: 3, overlap: 6 }
+  with_tool(() => {
+    check_batch(sketches, paper, 7, true, 11)
+    check_cut_lines("{set_up(sketches, paper)} --labels --copies 11", paper.dpi)
+  })
+}
+
+test "copies make the roll that repeating each name does" (
+  sketches: FewSketches,
+  paper: Paper,
+  copies: FewCopies,
+) with scenarios {
+  with_tool(() => {
+    expect run_command("{set_up(sketches, paper)} --copies {copies} -o roll.pbm").exit_code == 0
+    repeated = sketches.flat_map(sketch => List.filled(copies, sketch))
+    expect run_command("{set_up(repeated, paper)} -o other.pbm").exit_code == 0
+    expect read_file_bytes("roll.pbm") == read_file_bytes("other.pbm")
   })
 }
