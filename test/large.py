@@ -1,8 +1,10 @@
 #!/usr/bin/env python3
 """Plots about 300 MB of scans with the built program, $PROGRAM, and checks every dot of the roll
 against the scans and the report. The turned drawings are too large for one slab. It does so
-again with labels and cutting lines."""
+again with labels and cutting lines, and checks that three copies make the roll that giving each
+name three times does."""
 import filecmp
+import hashlib
 import os
 import random
 import re
@@ -183,8 +185,29 @@ def check_roll(*options):
     assert roll.black_count() == black_count + 4 * cross
 
 
+def check_copies(copies):
+    def digest(*arguments):
+        command = [os.environ["PROGRAM"], "--roll", f"{ROLL_WIDTH}dots", "--dpi", "600", "-o", "-"]
+        with open("report.txt", "wb") as report:
+            with subprocess.Popen([*command, *arguments], stdout=subprocess.PIPE, stderr=report) as run:
+                roll = hashlib.file_digest(run.stdout, "sha256").digest()
+        assert run.returncode == 0
+        return roll
+
+    repeated = digest(*(name for name in DRAWINGS for _ in range(copies)))
+    assert digest("--copies", str(copies), *DRAWINGS) == repeated
+    with open("report.txt") as report:
+        listed = re.findall(rf"  (\S+), copy (\d+) of {copies},", report.read())
+    assert sorted((name, int(number)) for name, number in listed) == sorted(
+        (name, number + 1)
+        for name, (_, _, piece_count) in DRAWINGS.items()
+        for number in list(range(copies)) * piece_count
+    )
+
+
 for name, (width, height, _) in DRAWINGS.items():
     write_scan(name, width, height)
 
 check_roll()
 check_roll("--labels", "--cut-lines")
+check_copies(3)
