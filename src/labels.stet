@@ -26,8 +26,11 @@ pub spec fn is_label_for(label: Str, piece: Piece, paper: Roll) -> Bool {
     and (label.size == key.size or label.get(key.size) == ' ')
 }
 
-// Pieces with the same label are the same drawing, and the same strip of it.
+// Pieces with the same label are the same copy of the same drawing, and the same strip of it.
 pub proof fn no_two_are_alike(label: Str, a: Piece, b: Piece, paper: Roll) {
   require is_label_for(label, a, paper), is_label_for(label, b, paper)
   claim a.drawing == b.drawing and a.strip?.number == b.strip?.number
+  claim if a.nth_copy.number <= a.nth_copy.count and b.nth_copy.number <= b.nth_copy.count {
+    a.nth_copy.number == b.nth_copy.number
+  }
 }

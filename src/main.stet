@@ -6,6 +6,7 @@ import sockets
 import system
 import ./assembly
 import ./bands
+import ./geometry { Area }
 import ./layout { Layout }
 import ./output
 import ./packing
@@ -191,6 +192,13 @@ fn arrange(drawings: [scans.Drawing], paper: Roll, count: Copies) -> Layout {
     }
   }
 
+  // There's no copy beyond those that were asked for, and each knows how many those are.
+  claim if succeeds {
+    every row in result.rows {
+      every it in row.placements { it.piece.nth_copy.number <= it.piece.nth_copy.count == count }
+    }
+  }
+
   batch = make_pieces(drawings, paper, count)
   if batch.first_where(piece => piece.key_width > paper.width) is some(piece) {
     fail Failure.wide_key(piece.key())
@@ -240,10 +248,32 @@ fn make_pieces(drawings: [scans.Drawing], paper: Roll, count: Copies) -> List<pi
 
   var batch = List<pieces.Piece>()
   for index, drawing in drawings {
-    area = drawing.inked_area else continue
-    for number in 1..=count {
-      batch.append(pieces.from_drawing(index, area, paper, NthCopy { number, count }))
+    if drawing.inked_area is some(area) { batch.append(make_copies(index, area, paper, count)) }
+  }
+
+  batch
+}
+
+// Each copy's strips come together and in order, which packing keeps to where it can.
+fn make_copies(drawing: Size, area: Area, paper: Roll, count: Copies) -> List<pieces.Piece> {
+  claim are_distinct(result)
+  claim every piece in result {
+    piece.drawing == drawing
+      and piece.nth_copy.number <= piece.nth_copy.count == count
+      and pieces.from_drawing(drawing, area, paper, piece.nth_copy).has(piece)
+  }
+
+  claim every number in 1..=count {
+    every piece in pieces.from_drawing(drawing, area, paper, NthCopy { number, count }) {
+      result.has(piece)
     }
+  }
+
+  var batch = List<pieces.Piece>()
+  for made in 0..count {
+    invariant are_distinct(batch) and every piece in batch { piece.nth_copy.number <= made }
+
+    batch.append(pieces.from_drawing(drawing, area, paper, NthCopy { number: made + 1, count }))
   }
 
   batch
