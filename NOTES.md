@@ -3,7 +3,10 @@
 ## Open questions
 - **Is this how a label should give its copy?** The ticket for `--copies` doesn't mention labels, but
   rule 9 says that no two are alike. So with more than one copy the key has the copy's number, as in
-  `7-2` or `7-2:1/3`. A longer key can widen a narrow piece, or be refused on a roll of 2 or 3 cm.
+  `7-2` or `7-2:1/3`. A longer key can widen a narrow piece, or be refused on a roll of a few cm.
+- **Should N copies never take more paper than N runs?** They can, once there are over 12 pieces,
+  since they're laid out just as if each name were typed N times. Three copies of the day's batch
+  take a little less. Small random batches took 3% less on average, but a quarter took up to 11% more.
 
 ## Rules that always hold
 1. No black dot is lost. Trimming takes only white, and a drawing's strips cover all of it.

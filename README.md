@@ -62,7 +62,8 @@ about 43 MB of memory, and these times on four cores of a recent EPYC, with the 
 
 The pipe and the disk set the pace of the last two. bench/make_day.py makes that batch, and
 bench/time_day.py times it. Labels and cutting lines add up to a tenth to the time when the output is
-discarded, and nothing to the memory.
+discarded, and nothing to the memory. Three copies take the same memory as one, and a little less
+time than three runs, since the scans are trimmed only once. With 99 it's about 70 MB.
 
 Blank parts of a turned drawing take no memory, so dense pictures need 10 to 20 MB more. A band takes
 a bit for each of its dots, and up to two where they're turned, so a tall or wide one needs more too.
@@ -79,10 +80,12 @@ They're about steps that finish, so they don't say that a run never fails, panic
   were shared among the cores.
 
 **Layout**
-- The layout is made for the roll, resolution, gap, overlap, labels and lines that were asked for.
+- The layout is made for the roll, resolution, gap, overlap, copies, labels and lines that were asked
+  for.
 - A drawing that fits the roll either way, once it's trimmed, stays in one piece.
-- A drawing's pieces cover all of it, and each has a place on the roll, upright or turned. None is
-  scaled or mirrored, and none is handed to packing twice.
+- A drawing that isn't blank has every copy from 1 to N, and none with another number.
+- Each copy's pieces cover all of its drawing, and each has a place on the roll, upright or turned.
+  None is scaled or mirrored, and none is handed to packing twice.
 - Neighboring strips overlap by exactly the dots that `--overlap` comes to.
 - A strip's marks are in its own margins, and off its drawing. When two neighbors are laid so that
   the drawing lines up, their marks do too.
@@ -92,7 +95,7 @@ They're about steps that finish, so they don't say that a run never fails, panic
 **Labels and cutting lines**
 - With `--labels`, every piece has a label that starts with its whole key. All of it is on that piece,
   above the drawing and any marks, so no cut goes through it. The name after the key is only tested.
-- Pieces of different drawings, or different strips of one, never have the same label.
+- Pieces of different drawings, or different copies or strips of one, never have the same label.
 - The layout is refused just when a key is wider than the roll.
 - No cutting line has a dot on any piece. The room for a label has only that label's dots, and a
   strip's margins have only its marks.
@@ -118,9 +121,10 @@ the header and each band that it's given.
   scan. Finding where it leads is only tested.
 
 ## What's checked on every run
-Before anything is written, it checks that packing has kept each piece exactly once, and that no row
-is wider than the roll. The proofs of the layout rest on these two checks. A run also fails if a
-scan's size or time has changed when it's read again.
+Before anything is written, it checks that packing has kept each piece of each copy exactly once, and
+that no row is wider than the roll. The proofs of the layout rest on these two checks, and it's the
+first that keeps a drawing from being printed more than N times. A run also fails if a scan's size or
+time has changed when it's read again.
 
 ## What's only tested
 - The whole run, from the command line to the saved roll: that no dot is lost, and that the output
@@ -133,10 +137,13 @@ scan's size or time has changed when it's read again.
 - The letters' shapes, the sizes of squares, lines and dashes, how a key is worded, and how a name is
   shortened. Generated rolls are cut up to check the label on each sheet, and are compared with lines
   that are ruled from the report's text. The lines leave the layout and the report the same.
+- Copies are numbered in the report's order, and without labels they make the same roll as giving each
+  name N times. Generated rolls are cut up to get every copy back. A single copy isn't called one.
 - Neighboring pieces are a whole gap apart, with the cut down its middle.
 - The report never goes into the roll's file or pipe.
 - No core waits forever, and the bands and tiles in hand stay within their budgets.
-- Up to 12 pieces get the shortest possible layout in rows, counting their labels, which is compared
-  with a full search for up to 6. Larger batches get a good layout, but not always the shortest.
+- Up to 12 pieces get the shortest possible layout in rows, counting their labels and each copy,
+  which is compared with a full search for up to 6. Larger batches get a good layout, but not always
+  the shortest, so N copies can take more paper than N runs would.
 - After a failure, a kill or a power cut, the output file is the old one or the whole new one.
   A run that's asked to stop leaves nothing else behind.
