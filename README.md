@@ -70,14 +70,15 @@ a bit for each of its dots, and up to two where they're turned, so a tall or wid
 With the tallest, the day's batch takes about 90 MB.
 
 ## What's proved
-The proofs follow the dots from the scans' files to the bands of the roll. They take each picture's
-size and place in its file from its header, and suppose that the file doesn't change during the run.
-They're about steps that finish, so they don't say that a run never fails, panics or hangs.
+A *piece* is one copy of a whole drawing or of a strip, with the room for its label and its marks.
+
+The proofs cover trimming, the layout and the painting of each band. They don't cover finding the
+pictures in a file, passing work among the cores, saving the roll or writing the report. They suppose
+that no scan changes during the run, and they don't say that a run never fails, panics or hangs.
 
 **Trimming**
 - Every file on the command line is searched for pictures, and each that's found is trimmed.
-- What's left of a scan is the smallest rectangle that has all of its black dots, however its lines
-  were shared among the cores.
+- What's left of a scan is the smallest rectangle that has all of its black dots.
 
 **Layout**
 - The layout is made for the roll, resolution, gap, overlap, copies, labels and lines that were asked
@@ -85,46 +86,42 @@ They're about steps that finish, so they don't say that a run never fails, panic
 - A drawing that fits the roll either way, once it's trimmed, stays in one piece.
 - A drawing that isn't blank has every copy from 1 to N, and none with another number.
 - Each copy's pieces cover all of its drawing, and each has a place on the roll, upright or turned.
-  None is scaled or mirrored, and none is handed to packing twice.
+  None is scaled or mirrored.
 - Neighboring strips overlap by exactly the dots that `--overlap` comes to.
 - A strip's marks are in its own margins, and off its drawing. When two neighbors are laid so that
   the drawing lines up, their marks do too.
-- No two pieces get the same dot of paper, counting their margins and the room for their labels.
-- Every cut is on the paper, and none goes through a piece or a joining mark.
+- No two pieces get the same dot of paper.
+- Every cut is on the paper, and none goes through a piece.
 
 **Labels and cutting lines**
 - With `--labels`, every piece has a label that starts with its whole key. All of it is on that piece,
-  above the drawing and any marks, so no cut goes through it. The name after the key is only tested.
-- Pieces of different drawings, or different copies or strips of one, never have the same label.
-- The layout is refused just when a key is wider than the roll.
+  above the drawing and any marks, so no cut goes through it.
+- Different drawings, and different copies or strips of one, never have the same text as their label.
+- If a key is wider than the roll, the batch is refused. No label is refused for any other reason.
 - No cutting line has a dot on any piece. The room for a label has only that label's dots, and a
   strip's margins have only its marks.
 
 **Printing**
-- A turned piece's patches cover it exactly, and land where the layout says. A patch's tiles have
-  all of its black dots and no others, though blank squares are dropped.
-- The schedule gives out the bands once each and in order, both to paint and to write, and only tells
-  the writer to stop after the last. It gives out no band to paint until every patch that reaches it
-  is back, and the band then has all of those tiles' dots.
-- A band that has its tiles is painted with exactly the scans' black dots, where the layout says,
-  and the marks, labels and cutting lines. That covers the vector shifts and transposes, and doesn't
-  depend on the band's height. Nothing else gets onto a drawing.
-
-These three stop at src/assembly.stet, which sets up the schedule and has the loop that each core
-runs. It's only tested that a core hands back what it made of each job, and that the writer writes
-the header and each band that it's given.
+- A band is painted with exactly the scans' black dots, where the layout says, and the marks, labels
+  and cutting lines. Nothing else gets onto a drawing. That holds for any band height, and covers the
+  vector shifts and transposes.
+- Turning a drawing keeps every black dot and adds none. No band is handed out for painting until the
+  turned parts that it needs are ready.
+- The bands are handed out once each and in order, first to be painted and then to be written.
 
 **Files**
-- The roll is the only file that's written, and only after each scan has been found to be another
-  file.
+- The roll is only saved where `--out` says, and only after that has been found not to be a scan. No
+  other part of the program opens a file for writing.
 - Neither the roll nor the report goes to standard output until that, too, has been found not to be a
   scan. Finding where it leads is only tested.
 
+Standard error has no such check. If it's redirected to a scan, any error message is written into that
+scan, and with `--out -` so is the report.
+
 ## What's checked on every run
-Before anything is written, it checks that packing has kept each piece of each copy exactly once, and
-that no row is wider than the roll. The proofs of the layout rest on these two checks, and it's the
-first that keeps a drawing from being printed more than N times. A run also fails if a scan's size or
-time has changed when it's read again.
+Before anything is written, the program checks that the rows have each piece exactly once, so that no
+drawing is printed more than N times, and that no row is wider than the roll. The proofs of the layout
+rest on these two checks. A run also fails if a scan's size or time has changed when it's read again.
 
 ## What's only tested
 - The whole run, from the command line to the saved roll: that no dot is lost, and that the output
@@ -132,8 +129,10 @@ time has changed when it's read again.
   rolls as their reports say, joins the strips by their marks, and compares the result with the
   scans. Another does that with the 118-dot crosses of 600 dpi. Others compare rolls with a plain
   version that copies a dot at a time, and test/large.py checks every dot of 300 MB of scans.
-- Reading headers, turning lengths into dots, the size of a mark, and the report's text. So it's
-  tested that the report gives the cuts that the proofs are about.
+- Each core hands back the work that it did, and the header and every painted band reach the output.
+- Finding every picture in a file and reading its header, turning lengths into dots, and the size of
+  a mark.
+- The report's text, including that it gives the cuts that the proofs are about.
 - The letters' shapes, the sizes of squares, lines and dashes, how a key is worded, and how a name is
   shortened. Generated rolls are cut up to check the label on each sheet, and are compared with lines
   that are ruled from the report's text. The lines leave the layout and the report the same.
