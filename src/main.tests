@@ -126,6 +126,38 @@ test "the output can't replace a scan" with scenarios {
   })
 }
 
+test "a scan that's taken for the output's name is refused, and kept" with scenarios {
+  with_tool(() => {
+    write_file("plan.pbm", "P4 8 2\n>>")
+    write_file("wall.pbm", "P4 8 1\n8")
+    paper = "--roll 14dots --dpi 25 --gap 2dots --overlap 3dots"
+    refused = run_command("{paper} -o plan.pbm wall.pbm")
+    expect refused.exit_code == 2 and refused.stdout == "" and refused.stderr.contains("plan.pbm")
+    expect refused.stderr.contains("remove it or choose another name")
+    expect read_file_bytes("plan.pbm") == copy "P4 8 2\n>>".bytes
+  })
+}
+
+test "an old roll is replaced, and so is a file that isn't a picture" with scenarios {
+  old_file = each("P4 14 2\nU@U@", "not a picture\n")
+  with_tool(() => {
+    write_file("roll.pbm", old_file)
+    write_file("wall.pbm", "P4 8 1\n8")
+    paper = "--roll 14dots --dpi 25 --gap 2dots --overlap 3dots"
+    expect run_command("{paper} -o roll.pbm wall.pbm").stdout == """
+      Roll width: 14.2 mm (14 dots) at 25 dpi
+      Paper length: 3.0 mm (3 dots)
+
+      Row 1: cut across the roll at 3.0 mm (3 dots)
+        wall.pbm, upright
+          3 x 1 dots from 2, 0 in the scan to 0, 1 on the roll
+          cut along the row at 4.1 mm (4 dots) from the left
+
+      """
+    expect read_file_bytes("roll.pbm") == concat(["P4\n14 3\n", [0, 0, 0xe0, 0, 0, 0]])
+  })
+}
+
 test "a batch of blank drawings writes nothing" with scenarios {
   with_tool(() => {
     write_file("a.pbm", "P4 1 1 x")
