@@ -158,6 +158,43 @@ test "an old roll is replaced, and so is a file that isn't a picture" with scena
   })
 }
 
+// What may be at --out already. In each, W stands for a width.
+table OldFile   | contents: Str              | is_picture: Bool {
+  plain         | "P4\nW 1\nxxxxxxxxxxxx"    | true
+  commented     | " P4 # 40\r\t0W# 40\n 9 x" | true
+  only_header   | "P4 W 2147483647 "         | true
+  then_others   | "P4 W 1 xP4 40 1 xxxxx"    | true
+  empty         | ""                         | false
+  text          | "about P4 W 1 x"           | false
+  other_format  | "P1 W 1 0"                 | false
+  broken_header | "P4 W x "                  | false
+  half_header   | "P4 W"                     | false
+}
+
+test "the roll replaces any file but a picture of another width" (
+  roll_width: RollWidth,
+  other_width: Extent,
+) with scenarios {
+  with_tool(() => {
+    write_file("a.pbm", "P4 8 1 x")
+    command = "a.pbm --roll {roll_width}dots"
+    saved = plot("{command} -o roll.pbm")
+    for kind in OldFile.all {
+      for width in [roll_width, roll_width - 1, roll_width + 1, other_width] {
+        contents = kind.contents.replace("W", "{width}")
+        write_file("old", contents)
+        outcome = plot("{command} -o old")
+        if kind.is_picture and width != roll_width {
+          expect outcome.exit_code == 2 and outcome.stdout == ""
+          expect read_file_bytes("old") == copy contents.bytes
+        } else {
+          expect outcome == saved and read_file_bytes("old") == read_file_bytes("roll.pbm")
+        }
+      }
+    }
+  })
+}
+
 test "a batch of blank drawings writes nothing" with scenarios {
   with_tool(() => {
     write_file("a.pbm", "P4 1 1 x")
