@@ -26,6 +26,8 @@
     copy has all of its dots. The rules above hold for any number of copies.
 13. With one copy, which is the default, neither the roll nor the report shows any sign of copies.
 14. Three copies of a day's batch take about the same memory as one, and no longer than three runs.
+15. A picture that isn't as wide as the roll is never replaced by it, and a refused `--out` is left
+    byte for byte as it was.
 
 ## Other rules
 - One resolution holds for the whole batch, and there's no default, since a wrong guess wastes paper.
@@ -51,6 +53,8 @@
 - A joining mark is a cross of 5 mm, or the overlap's width if that's less, and at least 3 dots. Marks
   go above and below a strip, never on the drawing.
 - The run is refused if `--out` or standard output is one of the scans.
+- Only the first header of the file at `--out` decides whether it's kept, even if its dots are cut
+  short. It's read as a scan's is, once, before the scans are.
 - The report never goes into the roll's file or pipe. If standard output leads there, by any name, it
   goes to standard error. If that does too, as with `2>&1` or under `nohup`, the run is refused.
 - If a run fails while the roll is going to standard output, a pipe or a descriptor such as

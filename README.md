@@ -48,6 +48,13 @@ the crosses of one on the crosses of the other.
 It exits with 2 for a mistake in the command line or a key that's wider than the roll, and with 1 if
 a scan is damaged, every drawing is blank, or a file can't be read or written.
 
+### Keeping your scans safe
+If you forget the output's name, as in `-o *.pbm`, the first scan is taken for it. So `--out` is
+refused with 2 if it leads to an ordinary file that starts with a raw PBM header, and that picture's
+width isn't the roll's. Remove the file, or choose another name. Any other file is replaced, even
+one that can't be read. **A scan that's exactly as wide as the roll isn't protected,** unless it's in
+the batch, since it can't be told from an old roll.
+
 ## Speed and memory
 Drawings stay packed and on the disk, and are read a part at a time, on up to 8 cores. `STET_CORES=1`
 keeps it to one. A day's batch of 120 line drawings at 600 dpi (3.9 GB, half of it turned) takes

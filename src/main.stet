@@ -6,7 +6,7 @@ import sockets
 import system
 import ./assembly
 import ./bands
-import ./geometry { Area }
+import ./geometry { Area, Side }
 import ./layout { Layout }
 import ./output
 import ./packing
@@ -48,6 +48,7 @@ Options is cli.Cli {
 
 type Failure =
   | output_is_a_scan
+  | output_may_be_a_scan(Text)
   | stdout_is_a_scan
   | report_in_roll
   | wide_key(Text)
@@ -64,6 +65,11 @@ fn run(options: Options) {
     if out is some(path) {
       every scan in options.scans { io.is_same_file(scan.path(), path) returned false }
     }
+  }
+
+  // Nor is it saved over a picture that was found to be of another width.
+  claim before write_roll(out, plan, _, _) {
+    if out is some(path) { is_other_picture(path, plan.paper.width) returned false }
   }
 
   // Nothing goes to standard output until each scan has been found to be another file, either.
@@ -110,6 +116,8 @@ fn run(options: Options) {
     if options.scans.any(scan => io.is_same_file(scan.path(), out)) {
       fail Failure.output_is_a_scan
     }
+
+    if is_other_picture(out, paper.width) { fail Failure.output_may_be_a_scan(out.display()) }
   }
 
   if options.scans.any(scan => Stream.output.leads_to(scan.path())) {
@@ -130,6 +138,13 @@ fn run(options: Options) {
     :output => io.write_stdout(text)
     :error => if Stderr.write(text) is :failed(_) { fail Failure.report_lost }
   }
+}
+
+// A scan can't be told from an old roll for sure, so this goes by the width. A file that can't be
+// read is left for the save to replace, or to fail on.
+fn is_other_picture(out: Path, roll_width: Side) -> Bool {
+  header = scans.first_header(out) catch _ { return false }
+  header is some(it) and it.width != roll_width
 }
 
 // Keeps the report out of the roll. This has to be asked before a save replaces the roll's file.
@@ -320,6 +335,10 @@ fn main() -> u8 {
     return match e {
       roll.Problem(problem) => report_mistake(problem.message)
       Failure(:output_is_a_scan) => report_mistake("--out is one of the scans")
+      Failure(:output_may_be_a_scan(path)) => {
+        name = system.unquoted_line(path)
+        report_mistake("{name} is a picture of another width, so remove it or choose another name")
+      }
       Failure(:stdout_is_a_scan) => report_mistake("standard output is one of the scans")
       Failure(:report_in_roll) => report_mistake("the report has nowhere to go but into the roll")
       Failure(:wide_key(key)) =>

@@ -1,4 +1,5 @@
 // These tests run the real main on a simulated machine.
+import file_details
 import server/scenarios {
   CommandResult, check_all_or_nothing, read_file_bytes, run_command, write_file,
 }
@@ -192,6 +193,16 @@ test "the roll replaces any file but a picture of another width" (
         }
       }
     }
+  })
+}
+
+test "a picture that can't be read is replaced" with scenarios {
+  with_tool(() => {
+    write_file("a.pbm", "P4 8 1 x")
+    write_file("roll.pbm", "P4 8 1 y")
+    scenarios.main_host().run_function(() => file_details.chmod("roll.pbm", 0o200))
+    expect plot("a.pbm -o roll.pbm").exit_code == 0
+    expect saved_roll().width == 40
   })
 }
 

@@ -97,8 +97,25 @@ pub fn find(path: Path, file_name: Str) -> List<Scan> {
   })
 }
 
-// Returns the next picture's header and the offset of its dots, or none after the last picture.
+// Returns the header that the file starts with, if it's an ordinary file and has one. Nothing else
+// is opened, since that could disturb a pipe or a device.
+pub fn first_header(path: Path) -> pbm.Header? {
+  if io.stat(path)?.kind != :file { return none }
+  (header, _) = try (read_header_at(io.open(path), 0) catch pbm.Problem(_) { return none })
+  header
+}
+
+// Like `read_header_at`, but the file has to start with a picture, and to have all of its dots.
 fn find_picture(file: io.File, at: Size) -> (pbm.Header, Size)? {
+  found = read_header_at(file, at)
+  if found is none and at == 0 { fail pbm.Problem.not_pbm }
+  (header, raster_at) = try found
+  if header.raster_size() > file.size() - raster_at { fail pbm.Problem.cut_short }
+  (header, raster_at)
+}
+
+// Returns the next picture's header and the offset of its dots, or none after the last picture.
+fn read_header_at(file: io.File, at: Size) -> (pbm.Header, Size)? {
   var reader = file.reader(at: at), raster_at = at
   found = pbm.read_header(() => {
     if reader.fill(1) < 1 { return none }
@@ -108,10 +125,7 @@ fn find_picture(file: io.File, at: Size) -> (pbm.Header, Size)? {
     byte
   })
 
-  if found is none and at == 0 { fail pbm.Problem.not_pbm }
-  header = try found
-  if header.raster_size() > file.size() - raster_at { fail pbm.Problem.cut_short }
-  (header, raster_at)
+  (try found, raster_at)
 }
 
 // Trims on all cores, which share even one scan if it's large.

@@ -47,9 +47,24 @@ ln -s a.pbm link.pbm
 expect_exit 2 plot a.pbm --out link.pbm
 expect_text err 'one of the scans'
 
+# A scan that isn't in the batch is kept too, however --out leads to it.
+cp a.pbm b.pbm
+for name in a.pbm link.pbm /dev/fd/3; do
+  expect_exit 2 plot b.pbm --out "$name" 3>> a.pbm
+  expect_text err "$name is a picture of another width"
+  cmp a.pbm b.pbm
+done
+
+# A named pipe isn't read to find out, and gets the whole roll.
+mkfifo plotter.pipe
+cat plotter.pipe > sent.pbm &
+expect_exit 0 plot a.pbm --out plotter.pipe
+wait
+cmp sent.pbm roll.pbm
+
 # A batch can have more files than may be open at once, even in one row.
 for number in $(seq 300); do cp a.pbm "many-$number.pbm"; done
-(ulimit -n 64 && expect_exit 0 plot --roll 3000dots many-*.pbm --out roll.pbm)
+(ulimit -n 64 && expect_exit 0 plot --roll 3000dots many-*.pbm --out wide.pbm)
 expect_text out 'Paper length: 0.4 mm'
 
 # A scan is read more than once, so it can't be a pipe.
