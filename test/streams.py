@@ -6,6 +6,7 @@ import os
 import socket
 import subprocess
 
+PAPER = "--roll 16dots --dpi 254 --gap 2dots --overlap 3dots"
 SCAN = b"P4\n8 2\n\xff\x80"
 ROLL = b"P4\n16 4\n\0\0\xff\0\x80\0\0\0"
 REPORT = b"""Roll width: 1.6 mm (16 dots) at 254 dpi
@@ -25,12 +26,20 @@ def read(path):
         return file.read()
 
 
+def write(path, contents):
+    with open(path, "wb") as file:
+        file.write(contents)
+
+
 def plot(out, stdout, stderr):
-    with open("a.pbm", "wb") as file:
-        file.write(SCAN)
-    options = "--roll 16dots --dpi 254 --gap 2dots --overlap 3dots a.pbm".split()
-    command = [os.environ["PROGRAM"], *options, *(["--out", out] if out else [])]
+    write("a.pbm", SCAN)
+    command = [os.environ["PROGRAM"], *PAPER.split(), "a.pbm", *(["--out", out] if out else [])]
     return subprocess.run(command, stdout=stdout, stderr=stderr, timeout=60)
+
+
+def shell(line):
+    write("a.pbm", SCAN)
+    return subprocess.run(f'"$PROGRAM" {PAPER} {line}', shell=True, capture_output=True, timeout=60)
 
 
 def plot_into(kind, out, is_merged):
@@ -74,6 +83,16 @@ for mode, out in itertools.product(["ab", "r+b"], ["-", None, "roll.pbm"]):
     with open("a.pbm", mode) as scan:
         run = plot(out, scan, subprocess.PIPE)
     check(f"{out} into the scan", (run.returncode, read("a.pbm"), run.stderr), (2, SCAN, IN_SCAN))
+
+# Nor is a message or the help, when the shell sends it there.
+for line, message in [
+    ("a.pbm -o - > roll.pbm 2<> a.pbm", b""),
+    ("a.pbm -o roll.pbm >> a.pbm 2>&1", b""),
+    ("a.pbm --copies 0 2>> a.pbm", b""),
+    ("a.pbm --help >> a.pbm", IN_SCAN),
+]:
+    run = shell(line)
+    check(line, (run.returncode, read("a.pbm"), run.stdout, run.stderr), (2, SCAN, b"", message))
 
 # Anything can be discarded together.
 check("all discarded", plot("-", subprocess.DEVNULL, subprocess.DEVNULL).returncode, 0)
