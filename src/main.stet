@@ -58,6 +58,17 @@ type Failure =
 // The roll is the only file that's ever written.
 claim never uses files except [files.read, output.write]
 
+// The run doesn't begin, and no failure is reported, until standard error has been found not to
+// lead to any scan.
+claim before run(options) {
+  every scan in options.scans { Stream.leads_to(:error, scan.path()) returned false }
+}
+
+claim before io.report(_, _) { run called }
+
+// The command line's reader never prints the help by itself, since it doesn't look where that goes.
+claim before cli.read<Options>(_, _, _, _, prints_help) { not prints_help }
+
 fn run(options: Options) {
   // It's saved where --out says, and only after each scan has been found to be another file.
   claim before output.write(out, _, _, _) { out == options.out?.path() }

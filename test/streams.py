@@ -31,6 +31,10 @@ def write(path, contents):
         file.write(contents)
 
 
+def files():
+    return {name: read(name) for name in os.listdir() if not os.path.islink(name)}
+
+
 def plot(out, stdout, stderr):
     write("a.pbm", SCAN)
     command = [os.environ["PROGRAM"], *PAPER.split(), "a.pbm", *(["--out", out] if out else [])]
@@ -93,6 +97,50 @@ for line, message in [
 ]:
     run = shell(line)
     check(line, (run.returncode, read("a.pbm"), run.stdout, run.stderr), (2, SCAN, b"", message))
+
+# However a run would end, and whatever the scan is called, nothing at all is written if standard
+# error leads to it. Only a message is, if standard output does.
+write("blank.pbm", b"P4 1 1 \0")
+write("short.pbm", b"P4 8 2 x")
+write("other.pbm", SCAN)
+os.link("a.pbm", "hard.pbm")
+os.symlink("a.pbm", "soft.pbm")
+endings = [
+    "", "-o -", "-o new.pbm", "-o roll.pbm", "-o a.pbm", "-o other.pbm", "-o missing/roll.pbm",
+    "-o /dev/stderr", "missing.pbm", "short.pbm", "blank.pbm", "--labels", "--roll 0dots",
+    "--copies 0", "--unknown", "--gap", "''", "--help", "-h", "--help --unknown",
+]
+names = ["a.pbm", "./a.pbm", "hard.pbm", "soft.pbm", os.path.abspath("a.pbm")]
+redirections = ["2>> a.pbm", "2<> a.pbm", ">> a.pbm 2>&1", ">> a.pbm", "1<> a.pbm"]
+before = files()
+for ending, name, redirection in itertools.product(endings, names, redirections):
+    for line in [f"{name} {ending} {redirection}", f"other.pbm {ending} -- {name} {redirection}"]:
+        run = shell(line)
+        check(line, (run.returncode, run.stdout, files()), (2, b"", before))
+        check(line, run.stderr.count(b"\n"), 0 if "2" in redirection else 1)
+
+# An --out that's refused is safe from its own refusal, however it's spelled.
+for out, ending, redirection in itertools.product(
+    ["-o a.pbm", "-oa.pbm", "--out a.pbm", "--out=a.pbm", "-o /dev/stderr"],
+    ["", "--copies 0", "--roll 0dots", "--help"],
+    redirections[:3],
+):
+    line = f"other.pbm {out} {ending} {redirection}"
+    run = shell(line)
+    check(line, (run.returncode, run.stdout, files()), (2, b"", before))
+
+# A scan in the batch needn't be a PBM file. On a mistaken command line, only those count.
+for contents, is_pbm in [(b"P4 8 9 x", True), (b"P1 1 1 1", True), (b"notes\n", False)]:
+    for ending, code in [("2>>", 2), ("--copies 0 2>>", 2), ("--help >>", 2 if is_pbm else 0)]:
+        write("word", contents)
+        run = shell(f"word {ending} word")
+        is_kept = is_pbm or ending == "2>>"
+        check(f"{ending} {contents}", (run.returncode, read("word") == contents), (code, is_kept))
+
+# While the streams lead elsewhere, a named scan doesn't hold back the help or a message.
+run = shell("a.pbm /dev/stdout /dev/stderr /proc/1/mem --help")
+check("the help", (run.returncode, run.stdout[:6], run.stderr), (0, b"usage:", b""))
+check("a mistake", b"--copies" in shell("a.pbm --copies 0 >> a.pbm").stderr, True)
 
 # Anything can be discarded together.
 check("all discarded", plot("-", subprocess.DEVNULL, subprocess.DEVNULL).returncode, 0)
