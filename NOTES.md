@@ -28,6 +28,7 @@
 14. Three copies of a day's batch take about the same memory as one, and no longer than three runs.
 15. A picture that isn't as wide as the roll is never replaced by it, and a refused `--out` is left
     byte for byte as it was.
+16. No report, message or help is ever written into a scan that I named.
 
 ## Other rules
 - One resolution holds for the whole batch, and there's no default, since a wrong guess wastes paper.
@@ -52,7 +53,10 @@
   roll. Each is printed even if it has no ink, and the last may be placed before the others.
 - A joining mark is a cross of 5 mm, or the overlap's width if that's less, and at least 3 dots. Marks
   go above and below a strip, never on the drawing.
-- The run is refused if `--out` or standard output is one of the scans.
+- The run is refused if `--out` is one of the scans.
+- For the help and every refusal with 2, a word names a PBM file if that starts with a raw header or
+  with `P1`, or can't be read. A name that's joined to `-o` or `--out=` counts as a word.
+- A mistaken command line gets its own message even if standard output leads to a scan.
 - Only the first header of the file at `--out` decides whether it's kept, even if its dots are cut
   short. It's read as a scan's is, once, before the scans are.
 - The report never goes into the roll's file or pipe. If standard output leads there, by any name, it

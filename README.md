@@ -55,6 +55,11 @@ width isn't the roll's. Remove the file, or choose another name. Any other file 
 one that can't be read. **A scan that's exactly as wide as the roll isn't protected,** unless it's in
 the batch, since it can't be told from an old roll.
 
+If standard error leads to a scan's file, by any name, the run exits with 2 and writes nothing
+anywhere. If only standard output does, it's refused with a message, and so is `--help`. With `--help`
+or a mistaken command line, any word that names a PBM file counts as a scan. A redirection with a
+single `>` empties the file before the program starts, so nothing can protect a scan from that.
+
 ## Speed and memory
 Drawings stay packed and on the disk, and are read a part at a time, on up to 8 cores. `STET_CORES=1`
 keeps it to one. A day's batch of 120 line drawings at 600 dpi (3.9 GB, half of it turned) takes
@@ -121,9 +126,6 @@ that no scan changes during the run, and they don't say that a run never fails, 
   other part of the program opens a file for writing.
 - Neither the roll nor the report goes to standard output until that, too, has been found not to be a
   scan. Finding where it leads is only tested.
-
-Standard error has no such check. If it's redirected to a scan, any error message is written into that
-scan, and with `--out -` so is the report.
 
 ## What's checked on every run
 Before anything is written, the program checks that the rows have each piece exactly once, so that no

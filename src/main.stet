@@ -20,6 +20,11 @@ import ./units { Dpi, Length }
 // More would only wait for the output, and each takes memory and open files.
 const max_cores = 8
 
+// The exit code for a mistake in the command line, as `cli.report` returns it.
+const refused: u8 = 2
+
+const stdout_in_scan: LogLine = "standard output is one of the scans"
+
 // Turns and places one-bit drawings across a paper roll.
 data Options {
   scans: Scans,  // raw PBM (P4) files
@@ -66,8 +71,18 @@ claim before run(options) {
 
 claim before io.report(_, _) { run called }
 
-// The command line's reader never prints the help by itself, since it doesn't look where that goes.
+// No mistake or help is printed until its stream has been found not to lead to a PBM file that's
+// named. So the command line's reader, which doesn't look, mustn't print the help by itself.
+claim before cli.report(e) {
+  leads_to_named_pbm(:error) returned false
+    and (e.reason is not :help or leads_to_named_pbm(:output) returned false)
+}
+
 claim before cli.read<Options>(_, _, _, _, prints_help) { not prints_help }
+
+// Nothing else prints.
+claim never uses Console except [run, cli.read, cli.report]
+claim never uses Log except [run, cli.report, io.report]
 
 fn run(options: Options) {
   // It's saved where --out says, and only after each scan has been found to be another file.
@@ -338,10 +353,29 @@ fn write_roll(out: Path?, plan: Layout, drawings: [scans.Drawing], band_height: 
 
 fn report_failure(message: Str) -> u8 { io.report(1, "rollplot: {system.unquoted_line(message)}") }
 
-fn report_mistake(message: LogLine) -> u8 { cli.report(cli.invalid("rollplot", message)) }
+fn report_mistake(message: LogLine) -> u8 { report_usage(cli.invalid("rollplot", message)) }
+
+// Prints a mistake or the help. Here the command line can't be trusted to say which words are
+// scans, so any PBM file that it names counts, which also covers an --out that's refused.
+fn report_usage(e: cli.Error) -> u8 {
+  if leads_to_named_pbm(:error) { return refused }
+  if e.reason is :help and leads_to_named_pbm(:output) {
+    return cli.report(cli.invalid("rollplot", stdout_in_scan))
+  }
+
+  cli.report(e)
+}
+
+fn leads_to_named_pbm(stream: Stream) -> Bool {
+  words = Env.args()
+  outs = words.filter_map(word => word.after_prefix("--out=") else word.after_prefix("-o"))
+  (words + outs).any(name => stream.leads_to("{name}") and scans.may_be_pbm("{name}"))
+}
 
 fn main() -> u8 {
-  options = cli.read<Options>("rollplot") catch e { return cli.report(e) }
+  options = cli.read<Options>("rollplot", prints_help: false) catch e { return report_usage(e) }
+  if options.scans.any(scan => Stream.error.leads_to(scan.path())) { return refused }
+
   run(options) catch e {
     return match e {
       roll.Problem(problem) => report_mistake(problem.message)
@@ -350,7 +384,7 @@ fn main() -> u8 {
         name = system.unquoted_line(path)
         report_mistake("{name} is a picture of another width, so remove it or choose another name")
       }
-      Failure(:stdout_is_a_scan) => report_mistake("standard output is one of the scans")
+      Failure(:stdout_is_a_scan) => report_mistake(stdout_in_scan)
       Failure(:report_in_roll) => report_mistake("the report has nowhere to go but into the roll")
       Failure(:wide_key(key)) =>
         report_mistake("a label's key, {system.unquoted_line(key)}, is wider than --roll")

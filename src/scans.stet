@@ -105,6 +105,16 @@ pub fn first_header(path: Path) -> pbm.Header? {
   header
 }
 
+// Whether it's a raw or plain PBM file, or can't be read to find out.
+pub fn may_be_pbm(path: Path) -> Bool {
+  {
+    first_header(path) is not none
+      or (io.stat(path)?.kind == :file and io.open(path).read_exact(0, 2) == copy "P1".bytes)
+  } catch _ {
+    true
+  }
+}
+
 // Like `read_header_at`, but the file has to start with a picture, and to have all of its dots.
 fn find_picture(file: io.File, at: Size) -> (pbm.Header, Size)? {
   found = read_header_at(file, at)
