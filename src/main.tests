@@ -875,3 +875,72 @@ test "copies make the roll that repeating each name does" (
     expect read_file_bytes("roll.pbm") == read_file_bytes("other.pbm")
   })
 }
+
+test "one copy's rows are repeated where that takes less paper" with scenarios {
+  with_tool(() => {
+    write_file("wall.pbm", stripes(12, 6))
+    write_file("plan.pbm", stripes(12, 10))
+    paper = "--roll 19dots --dpi 25 --gap 2dots --overlap 3dots"
+    expect run_command("{paper} --copies 7 wall.pbm plan.pbm").stdout == """
+      Roll width: 19.3 mm (19 dots) at 25 dpi
+      Paper length: 92.5 mm (91 dots)
+
+      Row 1: cut across the roll at 13.2 mm (13 dots)
+        plan.pbm, copy 1 of 7, upright
+          11 x 10 dots from 1, 0 in the scan to 0, 1 on the roll
+          cut along the row at 12.2 mm (12 dots) from the left
+          cut off its end at 12.2 mm (12 dots) from the start of the row
+        wall.pbm, copy 1 of 7, turned clockwise
+          11 x 6 dots from 1, 0 in the scan to 13, 1 on the roll
+
+      Row 2: cut across the roll at 26.4 mm (26 dots)
+        plan.pbm, copy 2 of 7, upright
+          11 x 10 dots from 1, 0 in the scan to 0, 14 on the roll
+          cut along the row at 12.2 mm (12 dots) from the left
+          cut off its end at 12.2 mm (12 dots) from the start of the row
+        wall.pbm, copy 2 of 7, turned clockwise
+          11 x 6 dots from 1, 0 in the scan to 13, 14 on the roll
+
+      Row 3: cut across the roll at 39.6 mm (39 dots)
+        plan.pbm, copy 3 of 7, upright
+          11 x 10 dots from 1, 0 in the scan to 0, 27 on the roll
+          cut along the row at 12.2 mm (12 dots) from the left
+          cut off its end at 12.2 mm (12 dots) from the start of the row
+        wall.pbm, copy 3 of 7, turned clockwise
+          11 x 6 dots from 1, 0 in the scan to 13, 27 on the roll
+
+      Row 4: cut across the roll at 52.8 mm (52 dots)
+        plan.pbm, copy 4 of 7, upright
+          11 x 10 dots from 1, 0 in the scan to 0, 40 on the roll
+          cut along the row at 12.2 mm (12 dots) from the left
+          cut off its end at 12.2 mm (12 dots) from the start of the row
+        wall.pbm, copy 4 of 7, turned clockwise
+          11 x 6 dots from 1, 0 in the scan to 13, 40 on the roll
+
+      Row 5: cut across the roll at 66.0 mm (65 dots)
+        plan.pbm, copy 5 of 7, upright
+          11 x 10 dots from 1, 0 in the scan to 0, 53 on the roll
+          cut along the row at 12.2 mm (12 dots) from the left
+          cut off its end at 12.2 mm (12 dots) from the start of the row
+        wall.pbm, copy 5 of 7, turned clockwise
+          11 x 6 dots from 1, 0 in the scan to 13, 53 on the roll
+
+      Row 6: cut across the roll at 79.2 mm (78 dots)
+        plan.pbm, copy 6 of 7, upright
+          11 x 10 dots from 1, 0 in the scan to 0, 66 on the roll
+          cut along the row at 12.2 mm (12 dots) from the left
+          cut off its end at 12.2 mm (12 dots) from the start of the row
+        wall.pbm, copy 6 of 7, turned clockwise
+          11 x 6 dots from 1, 0 in the scan to 13, 66 on the roll
+
+      Row 7: cut across the roll at 92.5 mm (91 dots)
+        plan.pbm, copy 7 of 7, upright
+          11 x 10 dots from 1, 0 in the scan to 0, 79 on the roll
+          cut along the row at 12.2 mm (12 dots) from the left
+          cut off its end at 12.2 mm (12 dots) from the start of the row
+        wall.pbm, copy 7 of 7, turned clockwise
+          11 x 6 dots from 1, 0 in the scan to 13, 79 on the roll
+
+      """
+  })
+}

@@ -185,3 +185,18 @@ test "a large batch takes at most a tenth more paper than its pieces and their g
   length = Layout(pack(batch_of(sizes), paper), paper).length()
   expect length * (paper.width + paper.gap) * 100 <= area * 110
 }
+
+fn length_of(sizes: [(Side, Side)], roll: Roll, copies: pieces.Copies) -> Int {
+  Layout(pack(batch_of(sizes, roll, copies), roll), roll, sizes.map(_ => "a.pbm")).length()
+}
+
+// At 100 dpi.
+const a2: (Side, Side) = (1653, 2338)
+const a3: (Side, Side) = (1169, 1653)
+const a4: (Side, Side) = (826, 1169)
+const roll_841mm = Roll { width: 3311, dpi: 100, gap: 19, overlap: 39 }
+
+test "three copies of an A2, two A3s and two A4s take no more than three runs" {
+  expect length_of([a2, a3, a3, a4, a4], roll_841mm, 1) == 3344
+  expect length_of([a2, a3, a3, a4, a4], roll_841mm, 3) == 10_032
+}
