@@ -200,3 +200,17 @@ test "three copies of an A2, two A3s and two A4s take no more than three runs" {
   expect length_of([a2, a3, a3, a4, a4], roll_841mm, 1) == 3344
   expect length_of([a2, a3, a3, a4, a4], roll_841mm, 3) == 10_032
 }
+
+// With labels, the keys are from 5 to 53 dots wide, so they widen some pieces and not others.
+// The counts come from fixed seeds, since generated ones lean toward batches that are too small.
+test "copies never take more paper than separate runs, unless their keys widen a piece" {
+  has_labels = each(false, true)
+  var rng = random.new(each(0..60))
+  (count, copies) = (2 + rng.below(13), pieces.Copies(2 + rng.below(11)))
+  roll = Roll { ..paper, dpi: 50, gap: rng.below(6), has_labels }
+  sizes = List.filled_by(count, _ => (Side(15 + rng.below(90)), Side(15 + rng.below(100))))
+  key_widths = Map.of(batch_of(sizes, roll, copies), piece => (piece.original(), piece.key_width))
+  printed = pack(batch_of(sizes, roll), roll).flatten()
+  is_widened = printed.any(piece => key_widths[piece.original()] > piece.width())
+  expect is_widened or length_of(sizes, roll, copies) <= copies * length_of(sizes, roll, 1)
+}
