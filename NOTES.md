@@ -4,9 +4,6 @@
 - **Is this how a label should give its copy?** The ticket for `--copies` doesn't mention labels, but
   rule 9 says that no two are alike. So with more than one copy the key has the copy's number, as in
   `7-2` or `7-2:1/3`. A longer key can widen a narrow piece, or be refused on a roll of a few cm.
-- **Should N copies never take more paper than N runs?** They can, once there are over 12 pieces,
-  since they're laid out just as if each name were typed N times. Three copies of the day's batch
-  take a little less. Small random batches took 3% less on average, but a quarter took up to 11% more.
 
 ## Rules that always hold
 1. No black dot is lost. Trimming takes only white, and a drawing's strips cover all of it.
@@ -29,6 +26,7 @@
 15. A picture that isn't as wide as the roll is never replaced by it, and a refused `--out` is left
     byte for byte as it was.
 16. No report, message or help is ever written into a scan that I named.
+17. N copies never take more than N times the paper of one, unless their longer keys widen a piece.
 
 ## Other rules
 - One resolution holds for the whole batch, and there's no default, since a wrong guess wastes paper.
@@ -71,6 +69,8 @@
   written.
 - All the copies are laid out together, and each counts as a piece for the shortest layout. A whole
   drawing's copies needn't be turned the same way. A split drawing's all have the same strips.
+- One copy's rows are printed N times over instead if that's shorter, and not on a tie. That includes
+  when longer keys widen a piece, so long as every row still fits the roll.
 - With more than one, the report gives the copy after the name and before any strip, as in
   `site.pbm, copy 1 of 3, strip 2 of 4, upright`.
 - A whole drawing's copies are numbered in the order that the report lists them. So are each strip's.

@@ -40,7 +40,7 @@ the crosses of one on the crosses of the other.
 | `-o`, `--out FILE` | Where to write the roll. With `-` it goes to standard output, and the report to standard error. Without this option, only the report is made. |
 | `--gap LENGTH` | The space between drawings, with the cut down its middle. It's 5 mm by default. |
 | `--overlap LENGTH` | How far strips overlap, from 3 dots to half of the roll. It's 10 mm by default. |
-| `--copies N` | Prints each drawing N times, from 1 to 99, with all the copies laid out together. With more than one, the report says which copy each piece is, as in `site.pbm, copy 1 of 3, strip 2 of 4, upright`. |
+| `--copies N` | Prints each drawing N times, from 1 to 99. The copies are laid out together, or as one copy's rows N times over if that's shorter. With more than one, the report says which copy each piece is, as in `site.pbm, copy 1 of 3, strip 2 of 4, upright`. |
 | `--labels` | Prints a line above each piece, and gives it in the report. `7:2/3 site.pbm` is strip 2 of 3 of the seventh picture, counting blank ones. With several copies, the first copy's is `7-1:2/3 site.pbm`, or `7-01:2/3 site.pbm` with ten or more. A name that's too wide loses its start. The key before it is never shortened, so it has to fit the roll. |
 | `--cut-lines` | Prints each cut as a dashed line, 0.2 mm thick. The gap has to be at least 2 dots more than that. |
 | `--band-height LINES` | How many lines are assembled at once. It's 64 by default. Short bands are taken several at a time, to make up half a megabyte, and one of over 32 MB is taken in parts. |
@@ -145,13 +145,15 @@ rest on these two checks. A run also fails if a scan's size or time has changed 
 - The letters' shapes, the sizes of squares, lines and dashes, how a key is worded, and how a name is
   shortened. Generated rolls are cut up to check the label on each sheet, and are compared with lines
   that are ruled from the report's text. The lines leave the layout and the report the same.
-- Copies are numbered in the report's order, and without labels they make the same roll as giving each
-  name N times. Generated rolls are cut up to get every copy back. A single copy isn't called one.
+- Copies are numbered in the report's order. Generated rolls are cut up to get every copy back. A
+  single copy isn't called one.
+- N copies never take more paper than N runs, unless their labels' longer keys widen a piece. Without
+  labels, they make the same roll as giving each name N times, or a shorter one.
 - Neighboring pieces are a whole gap apart, with the cut down its middle.
 - The report never goes into the roll's file or pipe.
 - No core waits forever, and the bands and tiles in hand stay within their budgets.
 - Up to 12 pieces get the shortest possible layout in rows, counting their labels and each copy,
   which is compared with a full search for up to 6. Larger batches get a good layout, but not always
-  the shortest, so N copies can take more paper than N runs would.
+  the shortest.
 - After a failure, a kill or a power cut, the output file is the old one or the whole new one.
   A run that's asked to stop leaves nothing else behind.

@@ -2,8 +2,8 @@
 //
 // A quick first fit makes the rows. Then neighboring rows are taken a few at a time, and replaced
 // by the best possible rows for their pieces. So a small batch gets the shortest layout that there
-// is.
-import ./pieces { Piece }
+// is. Copies are packed in that way too, unless one copy's rows, over and over, take less paper.
+import ./pieces { Copies, NthCopy, Piece }
 import ./roll { Roll }
 
 // How many pieces are regrouped at once. Each one more triples the work.
@@ -36,12 +36,55 @@ pub fn pack(batch: [Piece], paper: Roll) -> List<List<Piece>> {
     }
   }
 
+  rows = with_copies_in_order(choose_rows(batch, paper))
+  if not has_same_pieces(rows, batch) { panic("packing lost, repeated or changed a piece") }
+  rows
+}
+
+// On a tie, the copies stay packed together.
+fn choose_rows(batch: [Piece], paper: Roll) -> List<List<Piece>> {
+  together = pack_together(batch, paper)
+  count = batch.first()?.nth_copy.count else return together
+  if count == 1 { return together }
+
+  other = repeat_one_copy(batch, count, paper) else return together
+  if length_of_rows(other, paper) < length_of_rows(together, paper) { other } else { together }
+}
+
+// Treats each copy like any other piece.
+fn pack_together(batch: [Piece], paper: Roll) -> List<List<Piece>> {
   items = batch.map(piece => Item(piece, paper))
   tries = Stance.all.map(stance => regroup(first_fit(items, stance, paper), paper))
   shelves = tries.min_by(attempt => paper_used(attempt, paper)) else panic("there are two tries")
-  rows = with_copies_in_order(shelves.map(shelf => shelf.pieces(paper)))
-  if not has_same_pieces(rows, batch) { panic("packing lost, repeated or changed a piece") }
+  shelves.map(shelf => shelf.pieces(paper))
+}
+
+// Returns the rows that a run with one copy has, once for each copy. They're packed with that run's
+// shorter keys, so this returns none if the longer ones make a row too wide.
+fn repeat_one_copy(batch: [Piece], count: Copies, paper: Roll) -> List<List<Piece>>? {
+  firsts = batch.filter(piece => piece.nth_copy.number == 1)
+  one_copy = pack_together(firsts.map(piece => piece.as_copy(NthCopy {}, paper)), paper)
+  var rows = List<List<Piece>>()
+  for number in 1..=count {
+    for single in one_copy {
+      row = single.map(piece => piece.as_copy(NthCopy { number, count }, paper))
+      if room_left(row, paper) < 0 { return none }
+      rows.push(row)
+    }
+  }
+
   rows
+}
+
+// A shelf's length won't do for this, since its row can get shorter as drawings are left upright.
+fn length_of_rows(rows: [List<Piece>], paper: Roll) -> Int {
+  rows.sum(
+    row => (row.map(piece => piece.length()).max() else panic("no row is empty")) + paper.gap
+  )
+}
+
+fn room_left(row: [Piece], paper: Roll) -> Int {
+  paper.width + paper.gap - row.sum(piece => piece.width() + paper.gap)
 }
 
 // A piece's copies trade numbers, so that they count up along each row and down the roll.
@@ -240,7 +283,7 @@ fn paper_used(shelves: [Shelf], paper: Roll) -> Int {
 // A drawing is left upright wherever the row has room for that.
 fn Shelf.pieces(self, paper: Roll) -> List<Piece> {
   var row = @items.map(item => item.within(@length))
-  var room = paper.width + paper.gap - row.sum(piece => piece.width() + paper.gap)
+  var room = room_left(row, paper)
   for edit piece in row {
     upright = Piece { ..piece, is_turned: false }
     extra_width = upright.width() - piece.width()

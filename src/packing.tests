@@ -214,3 +214,23 @@ test "copies never take more paper than separate runs, unless their keys widen a
   is_widened = printed.any(piece => key_widths[piece.original()] > piece.width())
   expect is_widened or length_of(sizes, roll, copies) <= copies * length_of(sizes, roll, 1)
 }
+
+test "copies stay packed together unless that's longer" {
+  has_labels = each(false, true)
+  var rng = random.new(each(0..60))
+  (count, copies) = (1 + rng.below(8), pieces.Copies(1 + rng.below(30)))
+  roll = Roll { ..paper, dpi: 50, gap: rng.below(6), has_labels }
+  sizes = List.filled_by(count, _ => (Side(1 + rng.below(104)), Side(1 + rng.below(115))))
+  batch = batch_of(sizes, roll, copies)
+  together = with_copies_in_order(pack_together(batch, roll))
+  expect pack(batch, roll) == together
+    or length_of(sizes, roll, copies) < Layout(together, roll, sizes.map(_ => "a.pbm")).length()
+}
+
+// A key is 5 dots wide for one copy, and 17 for several.
+test "one copy's rows aren't repeated if the longer keys make one too wide" {
+  labeled = Roll { ..paper, dpi: 50, has_labels: true }
+  expect repeat_one_copy(batch_of([(79, 200), (5, 200)], labeled, 2), 2, labeled)?.size == 2
+  expect repeat_one_copy(batch_of([(80, 200), (5, 200)], labeled, 2), 2, labeled) is none
+  expect pack(batch_of([(80, 200), (5, 200)], labeled, 2), labeled).size == 3
+}

@@ -58,6 +58,11 @@ fn NthCopy.suffix(self) -> Text {
   if @number < 10 <= @count { "-0{@number}" } else { "-{@number}" }
 }
 
+// The same piece of another copy, with the room for that copy's key.
+pub fn Piece.as_copy(self, nth_copy: NthCopy, paper: Roll) -> Piece {
+  Piece { ..self, nth_copy }.with_label_room(paper)
+}
+
 fn Piece.with_label_room(self, paper: Roll) -> Piece {
   claim result.has_room_for_label(paper)
   claim result == Piece { ..self, label_length: result.label_length, key_width: result.key_width }
