@@ -945,3 +945,118 @@ test "one copy's rows are repeated where that takes less paper" with scenarios {
       """
   })
 }
+
+test "copies of one sheet get the shortest rows, with the longer ones first" with scenarios {
+  with_tool(() => {
+    write_file("plan.pbm", "P4 8 7\n>>>>>>>")
+    paper = "--roll 26dots --dpi 25 --gap 2dots --overlap 3dots"
+    expect run_command("{paper} --copies 13 plan.pbm").stdout == """
+      Roll width: 26.4 mm (26 dots) at 25 dpi
+      Paper length: 30.5 mm (30 dots)
+
+      Row 1: cut across the roll at 9.1 mm (9 dots)
+        plan.pbm, copy 1 of 13, upright
+          5 x 7 dots from 2, 0 in the scan to 0, 1 on the roll
+          cut along the row at 6.1 mm (6 dots) from the left
+        plan.pbm, copy 2 of 13, upright
+          5 x 7 dots from 2, 0 in the scan to 7, 1 on the roll
+          cut along the row at 13.2 mm (13 dots) from the left
+        plan.pbm, copy 3 of 13, upright
+          5 x 7 dots from 2, 0 in the scan to 14, 1 on the roll
+          cut along the row at 20.3 mm (20 dots) from the left
+        plan.pbm, copy 4 of 13, upright
+          5 x 7 dots from 2, 0 in the scan to 21, 1 on the roll
+
+      Row 2: cut across the roll at 16.3 mm (16 dots)
+        plan.pbm, copy 5 of 13, turned clockwise
+          5 x 7 dots from 2, 0 in the scan to 0, 10 on the roll
+          cut along the row at 8.1 mm (8 dots) from the left
+        plan.pbm, copy 6 of 13, turned clockwise
+          5 x 7 dots from 2, 0 in the scan to 9, 10 on the roll
+          cut along the row at 17.3 mm (17 dots) from the left
+        plan.pbm, copy 7 of 13, turned clockwise
+          5 x 7 dots from 2, 0 in the scan to 18, 10 on the roll
+
+      Row 3: cut across the roll at 23.4 mm (23 dots)
+        plan.pbm, copy 8 of 13, turned clockwise
+          5 x 7 dots from 2, 0 in the scan to 0, 17 on the roll
+          cut along the row at 8.1 mm (8 dots) from the left
+        plan.pbm, copy 9 of 13, turned clockwise
+          5 x 7 dots from 2, 0 in the scan to 9, 17 on the roll
+          cut along the row at 17.3 mm (17 dots) from the left
+        plan.pbm, copy 10 of 13, turned clockwise
+          5 x 7 dots from 2, 0 in the scan to 18, 17 on the roll
+
+      Row 4: cut across the roll at 30.5 mm (30 dots)
+        plan.pbm, copy 11 of 13, turned clockwise
+          5 x 7 dots from 2, 0 in the scan to 0, 24 on the roll
+          cut along the row at 8.1 mm (8 dots) from the left
+        plan.pbm, copy 12 of 13, turned clockwise
+          5 x 7 dots from 2, 0 in the scan to 9, 24 on the roll
+          cut along the row at 17.3 mm (17 dots) from the left
+        plan.pbm, copy 13 of 13, turned clockwise
+          5 x 7 dots from 2, 0 in the scan to 18, 24 on the roll
+
+      """
+  })
+}
+
+test "so do copies of one sheet beside a blank one" with scenarios {
+  with_tool(() => {
+    write_file("cover.pbm", concat(["P4 8 1\n", [0]]))
+    write_file("plan.pbm", "P4 8 7\n>>>>>>>")
+    paper = "--roll 19dots --dpi 25 --gap 2dots --overlap 3dots"
+    expect run_command("{paper} --copies 13 cover.pbm plan.pbm").stdout == """
+      Roll width: 19.3 mm (19 dots) at 25 dpi
+      Paper length: 41.7 mm (41 dots)
+      Blank, and left out: cover.pbm
+
+      Row 1: cut across the roll at 9.1 mm (9 dots)
+        plan.pbm, copy 1 of 13, upright
+          5 x 7 dots from 2, 0 in the scan to 0, 1 on the roll
+          cut along the row at 6.1 mm (6 dots) from the left
+        plan.pbm, copy 2 of 13, upright
+          5 x 7 dots from 2, 0 in the scan to 7, 1 on the roll
+          cut along the row at 13.2 mm (13 dots) from the left
+        plan.pbm, copy 3 of 13, upright
+          5 x 7 dots from 2, 0 in the scan to 14, 1 on the roll
+
+      Row 2: cut across the roll at 18.3 mm (18 dots)
+        plan.pbm, copy 4 of 13, upright
+          5 x 7 dots from 2, 0 in the scan to 0, 10 on the roll
+          cut along the row at 6.1 mm (6 dots) from the left
+        plan.pbm, copy 5 of 13, upright
+          5 x 7 dots from 2, 0 in the scan to 7, 10 on the roll
+          cut along the row at 13.2 mm (13 dots) from the left
+        plan.pbm, copy 6 of 13, upright
+          5 x 7 dots from 2, 0 in the scan to 14, 10 on the roll
+
+      Row 3: cut across the roll at 27.4 mm (27 dots)
+        plan.pbm, copy 7 of 13, upright
+          5 x 7 dots from 2, 0 in the scan to 0, 19 on the roll
+          cut along the row at 6.1 mm (6 dots) from the left
+        plan.pbm, copy 8 of 13, upright
+          5 x 7 dots from 2, 0 in the scan to 7, 19 on the roll
+          cut along the row at 13.2 mm (13 dots) from the left
+        plan.pbm, copy 9 of 13, upright
+          5 x 7 dots from 2, 0 in the scan to 14, 19 on the roll
+
+      Row 4: cut across the roll at 34.5 mm (34 dots)
+        plan.pbm, copy 10 of 13, turned clockwise
+          5 x 7 dots from 2, 0 in the scan to 0, 28 on the roll
+          cut along the row at 8.1 mm (8 dots) from the left
+        plan.pbm, copy 11 of 13, turned clockwise
+          5 x 7 dots from 2, 0 in the scan to 9, 28 on the roll
+          cut along the row at 17.3 mm (17 dots) from the left
+
+      Row 5: cut across the roll at 41.7 mm (41 dots)
+        plan.pbm, copy 12 of 13, turned clockwise
+          5 x 7 dots from 2, 0 in the scan to 0, 35 on the roll
+          cut along the row at 8.1 mm (8 dots) from the left
+        plan.pbm, copy 13 of 13, turned clockwise
+          5 x 7 dots from 2, 0 in the scan to 9, 35 on the roll
+          cut along the row at 17.3 mm (17 dots) from the left
+
+      """
+  })
+}

@@ -234,3 +234,11 @@ test "one copy's rows aren't repeated if the longer keys make one too wide" {
   expect repeat_one_copy(batch_of([(80, 200), (5, 200)], labeled, 2), 2, labeled) is none
   expect pack(batch_of([(80, 200), (5, 200)], labeled, 2), labeled).size == 3
 }
+
+test "13 copies of an A4 take a row of four upright and three rows of three turned" {
+  roll_914mm = Roll { ..roll_841mm, width: 3598 }
+  rows = pack(batch_of([a4], roll_914mm, 13), roll_914mm)
+  expect Layout(rows, roll_914mm).length() == 3723
+  expect rows.map(row => (row.size, row.count(piece => piece.is_turned)))
+    == [(4, 0), (3, 3), (3, 3), (3, 3)]
+}
