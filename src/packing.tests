@@ -242,3 +242,39 @@ test "13 copies of an A4 take a row of four upright and three rows of three turn
   expect rows.map(row => (row.size, row.count(piece => piece.is_turned)))
     == [(4, 0), (3, 3), (3, 3), (3, 3)]
 }
+
+// For each number of copies, tries every size of last row, with every number of its copies turned.
+fn least_paper_for_copies(sheet: Piece, copies: Int, roll: Roll) -> Int {
+  (across, along) = (sheet.area.width, sheet.area.height)
+  (upright_width, turned_width) = (max(across, sheet.key_width), max(along, sheet.key_width))
+  var least = List.filled(copies + 1, Int.max_value())
+  least[0] = 0
+  for done in 1..=copies {
+    for size in 1..=done {
+      for turned in 0..=size {
+        width = (size - turned) * upright_width + turned * turned_width + (size - 1) * roll.gap
+        if width > roll.width { continue }
+        length = max(if turned < size { along } else { 0 }, if turned > 0 { across } else { 0 })
+        least[done] = min(least[done], least[done - size] + sheet.label_length + length + roll.gap)
+      }
+    }
+  }
+
+  least[copies]
+}
+
+test "no layout in rows is shorter for any number of copies of one sheet" {
+  (copies, has_labels) = (pieces.Copies(each(1..100)), each(false, true))
+  var rng = random.new(2 * copies + Int(has_labels))
+  roll = Roll { ..paper, dpi: 50, gap: rng.below(6), has_labels }
+  for longest in [20, 50, 130] {
+    sizes = [(Side(1 + rng.below(longest)), Side(1 + rng.below(min(longest, roll.width))))]
+    batch = batch_of(sizes, roll, copies)
+    expect length_of(sizes, roll, copies) == least_paper_for_copies(batch[0], copies, roll)
+
+    rows = pack(batch, roll)
+    if rows != with_copies_in_order(pack_together(batch, roll)) {
+      expect rows.map(row => row.map(piece => piece.length()).max() else 0).reversed().is_sorted()
+    }
+  }
+}
