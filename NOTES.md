@@ -27,6 +27,7 @@
     byte for byte as it was.
 16. No report, message or help is ever written into a scan that I named.
 17. N copies never take more than N times the paper of one, unless their longer keys widen a piece.
+18. Any number of copies of one whole drawing get the shortest layout in rows.
 
 ## Other rules
 - One resolution holds for the whole batch, and there's no default, since a wrong guess wastes paper.
@@ -71,6 +72,9 @@
   drawing's copies needn't be turned the same way. A split drawing's all have the same strips.
 - One copy's rows are printed N times over instead if that's shorter, and not on a tie. That includes
   when longer keys widen a piece, so long as every row still fits the roll.
+- Where the shortest layout of a single sheet's copies beats laying them out together, its longer rows
+  come first, and only the last row has room to spare for a copy. Of two such layouts that are as
+  short, it's the one with fewer rows.
 - With more than one, the report gives the copy after the name and before any strip, as in
   `site.pbm, copy 1 of 3, strip 2 of 4, upright`.
 - A whole drawing's copies are numbered in the order that the report lists them. So are each strip's.

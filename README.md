@@ -153,7 +153,7 @@ rest on these two checks. A run also fails if a scan's size or time has changed 
 - The report never goes into the roll's file or pipe.
 - No core waits forever, and the bands and tiles in hand stay within their budgets.
 - Up to 12 pieces get the shortest possible layout in rows, counting their labels and each copy,
-  which is compared with a full search for up to 6. Larger batches get a good layout, but not always
-  the shortest.
+  which is compared with a full search for up to 6. So do up to 99 copies, if just one drawing isn't
+  blank and it isn't split. Other batches get a good layout, but not always the shortest.
 - After a failure, a kill or a power cut, the output file is the old one or the whole new one.
   A run that's asked to stop leaves nothing else behind.

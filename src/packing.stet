@@ -2,7 +2,8 @@
 //
 // A quick first fit makes the rows. Then neighboring rows are taken a few at a time, and replaced
 // by the best possible rows for their pieces. So a small batch gets the shortest layout that there
-// is. Copies are packed in that way too, unless one copy's rows, over and over, take less paper.
+// is. Copies are packed in that way too, unless it takes less paper to repeat one copy's rows, or
+// to work out the best rows for a single sheet.
 import ./pieces { Copies, NthCopy, Piece }
 import ./roll { Roll }
 
@@ -47,7 +48,13 @@ fn choose_rows(batch: [Piece], paper: Roll) -> List<List<Piece>> {
   count = batch.first()?.nth_copy.count else return together
   if count == 1 { return together }
 
-  other = repeat_one_copy(batch, count, paper) else return together
+  is_one_sheet = batch.size == count
+  other = if is_one_sheet {
+    pack_one_sheet(batch, paper)
+  } else {
+    repeat_one_copy(batch, count, paper) else return together
+  }
+
   if length_of_rows(other, paper) < length_of_rows(together, paper) { other } else { together }
 }
 
@@ -57,6 +64,32 @@ fn pack_together(batch: [Piece], paper: Roll) -> List<List<Piece>> {
   tries = Stance.all.map(stance => regroup(first_fit(items, stance, paper), paper))
   shelves = tries.min_by(attempt => paper_used(attempt, paper)) else panic("there are two tries")
   shelves.map(shelf => shelf.pieces(paper))
+}
+
+// Returns the shortest rows for the copies of one whole drawing. A row is as long as one side of it
+// or the other, and may as well be full, so all that there is to choose is how many rows are long.
+// Those come first. Of two ways that take the same paper, the one with fewer rows is better.
+fn pack_one_sheet(batch: [Piece], paper: Roll) -> List<List<Piece>> {
+  items = batch.map(piece => Item(piece, paper))
+  (tall, flat) = (items[0].tall, items[0].flat)
+  per_long_row = most_in_a_row(tall, paper)
+  tries = List.filled_by(items.size.ceil_div(per_long_row) + 1, long_rows => {
+    tall_count = min(long_rows * per_long_row, items.size)
+    fill_shelves(items[..tall_count], tall, paper) + fill_shelves(items[tall_count..], flat, paper)
+  })
+
+  shelves = tries.min_by(attempt => (paper_used(attempt, paper), attempt.size))
+    else panic("there's a try with no long rows")
+  shelves.map(shelf => shelf.pieces(paper))
+}
+
+// Fills one row after another with items that each take the same room as `piece`.
+fn fill_shelves(items: [Item], piece: Piece, paper: Roll) -> List<Shelf> {
+  items.chunks(most_in_a_row(piece, paper)).map(row => Shelf { length: piece.length(), items: row })
+}
+
+fn most_in_a_row(piece: Piece, paper: Roll) -> Int {
+  (paper.width + paper.gap) / (piece.width() + paper.gap)
 }
 
 // Returns the rows that a run with one copy has, once for each copy. They're packed with that run's
