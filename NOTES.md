@@ -28,6 +28,8 @@
 16. No report, message or help is ever written into a scan that I named.
 17. N copies never take more than N times the paper of one, unless their longer keys widen a piece.
 18. Any number of copies of one whole drawing get the shortest layout in rows.
+19. The next good save removes a killed run's unfinished roll, however the runs overlapped, and never
+    a live run's or a file of mine.
 
 ## Other rules
 - One resolution holds for the whole batch, and there's no default, since a wrong guess wastes paper.
@@ -63,7 +65,11 @@
 - If a run fails while the roll is going to standard output, a pipe or a descriptor such as
   /dev/fd/3, part of it may have been sent. Only the exit code shows that.
 - A run that's asked to stop removes its unfinished roll. `kill -9` or a power cut can leave that
-  beside the output as a hidden file, which the next save of that output removes.
+  beside the output as a hidden file, which the next good save of a file in that folder removes as it
+  ends. It stays if the folder can't be listed, the disk has no locks or the removal fails, and the
+  run still succeeds.
+- A leftover is a file that no live run holds, and whose name is of the kind that Stet gives its
+  temporary files, such as `.roll.pbm.30c3a74648835271-2.saving~`.
 
 ### Copies
 - `--copies` is a whole number from 1 to 99. Anything else is refused with 2, before anything is

@@ -156,4 +156,5 @@ rest on these two checks. A run also fails if a scan's size or time has changed 
   which is compared with a full search for up to 6. So do up to 99 copies, if just one drawing isn't
   blank and it isn't split. Other batches get a good layout, but not always the shortest.
 - After a failure, a kill or a power cut, the output file is the old one or the whole new one.
-  A run that's asked to stop leaves nothing else behind.
+  A run that's asked to stop leaves nothing else behind. A killed run's unfinished roll is removed by
+  the next good save, which leaves live runs' alone.

@@ -2,6 +2,7 @@ stet 55 sha384:26ddffcae810c9e652173bd82c143449b901fbec22662ef3d37be99e9c436ea6b
 
 // All that this program may access. If its code needs more, stet check says what to add.
 limits src/main.stet
-  // `args` has only the scans of a command line that's accepted, and any word may have to be checked.
-  may read anything
-  may edit $--out
+  // Any word of a mistaken command line may have to be looked up, which `args` doesn't allow. And
+  // killed runs' leftovers are removed from the output's folder, which a limit has no way to name.
+  may edit anything
+  only src/output may use files except files.read

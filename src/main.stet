@@ -60,7 +60,7 @@ type Failure =
   | all_blank
   | report_lost
 
-// The roll is the only file that's ever written.
+// Only the saving of the roll changes any file.
 claim never uses files except [files.read, output.write]
 
 // The run doesn't begin, and no failure is reported, until standard error has been found not to

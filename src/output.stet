@@ -1,4 +1,6 @@
 // Sends the roll to its file or stream. It's `io.save_or_print`, made quicker for a large file.
+import file_changes
+import file_details
 import io
 import queue
 import system { FileId, OpenFile, Overwrite }
@@ -12,6 +14,17 @@ pub fn write<E>(
   sync_interval: Size,
   fill: fn(fn([u8]) fails io.Error) fails E | io.Error,
 ) {
+  // No file is changed but the output, apart from removing leftovers.
+  claim before io.save_or_print(saved, _) { saved == out }
+  claim never uses files except [
+    files.read,
+    io.save_or_print,
+    file_changes.remove_temps,
+    fill,
+    fill_draft,
+    Disk.draft,
+  ]
+
   // allow(bypassed-provider): The spy only has to see the draft being made.
   with Draft = NotedDraft {}, Disk = DraftSpy {} {
     io.save_or_print(out, add => {
@@ -21,7 +34,18 @@ pub fn write<E>(
         fill(add)
       }
     })
+
+    if out is some(path) and Draft.file() is not none {
+      // The roll is saved, so a leftover that can't be removed is no reason to fail.
+      remove_leftovers(path) catch _ {}
+    }
   }
+}
+
+// A save only removes a killed run's draft if that has the name it wants for its own, and runs that
+// overlap take different names. Drafts are beside the file itself, and not beside a link to it.
+fn remove_leftovers(saved: Path) {
+  _ = file_changes.remove_temps(file_details.resolve_link(saved).parent() else ".")
 }
 
 // Keeps the disk busy from the start, so that the save's own sync has little left to do. It writes

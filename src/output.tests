@@ -34,6 +34,21 @@ test "if an early sync fails, the old file stays" {
   expect Fs.files.keys() == ["roll.pbm"] and io.read_text("roll.pbm") == "old"
 }
 
+const leftover = ".roll.pbm.30c3a74648835271-2.saving~"
+
+test "a killed run's draft is removed, whichever way the roll is written" {
+  Fs.files[leftover] = []
+  write_roll(each(10, roll.size))
+  expect Fs.files.keys() == ["roll.pbm"]
+}
+
+test "a leftover that can't be removed doesn't fail the save" {
+  Fs.files[leftover] = []
+  if each(false, true) { Fs.denied = [leftover] } else { Fs.list.answer_next(:failed(:denied)) }
+  write_roll(10)
+  expect io.read_text("roll.pbm") == roll and Fs.files.has(leftover)
+}
+
 test "whatever fails, even the power, the file is the old one or the whole new one" {
   io.save("roll.pbm", "old")
   var is_saved = false

@@ -86,6 +86,14 @@ second.kill()
 first.finish()
 check_left(folder)
 
+# A live run is left alone, without a word, if it's saving another output in that folder.
+folder = new_folder()
+other = Save(folder, f"{folder}/other.pbm")
+save_quickly(f"{folder}/roll.pbm")
+other.finish()
+os.remove(f"{folder}/other.pbm")
+check_left(folder)
+
 # The unfinished roll is beside the file itself, however that's named.
 folder = new_folder()
 os.symlink(f"{folder}/roll.pbm", "link")
