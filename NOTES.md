@@ -1,9 +1,9 @@
 # Notes
 
 ## Open questions
-- **Is this how a label should give its copy?** The ticket for `--copies` doesn't mention labels, but
-  rule 9 says that no two are alike. So with more than one copy the key has the copy's number, as in
-  `7-2` or `7-2:1/3`. A longer key can widen a narrow piece, or be refused on a roll of a few cm.
+- **Does "a refused `--out`" in rule 15 mean only a picture?** It's taken to. With
+  `-o notes.txt >> notes.txt 2>&1` the report has nowhere to go, and that message is added to
+  notes.txt, since under `nohup` it's the only word of what went wrong. A PBM file gets no message.
 
 ## Rules that always hold
 1. No black dot is lost. Trimming takes only white, and a drawing's strips cover all of it.

@@ -48,6 +48,10 @@ the crosses of one on the crosses of the other.
 It exits with 2 for a mistake in the command line or a key that's wider than the roll, and with 1 if
 a scan is damaged, every drawing is blank, or a file can't be read or written.
 
+A header ends after one byte of white space, as the format says. So if it ends in CR LF, the LF is
+taken for the first eight dots. Such a scan is nearly always refused, but if its last byte looks like
+white space, it's plotted shifted by a byte, with exit 0.
+
 ### Keeping your scans safe
 If you forget the output's name, as in `-o *.pbm`, the first scan is taken for it. So `--out` is
 refused with 2 if it leads to an ordinary file that starts with a raw PBM header, and that picture's
@@ -122,10 +126,15 @@ that no scan changes during the run, and they don't say that a run never fails, 
 - The bands are handed out once each and in order, first to be painted and then to be written.
 
 **Files**
-- The roll is only saved where `--out` says, and only after that has been found not to be a scan. No
-  other part of the program opens a file for writing.
+- The roll is only saved where `--out` says, and only after that has been checked against the scans
+  and for a picture of another width. Only the code that saves the roll can change or remove a file.
 - Neither the roll nor the report goes to standard output until that, too, has been found not to be a
-  scan. Finding where it leads is only tested.
+  scan. The run doesn't begin, or report a failure, until the same has been found of standard error.
+- No mistake or help is printed until its stream has been checked against the PBM files that the
+  command line names.
+
+Those say that each check is made first, and obeyed. That the checks give the right answers is only
+tested: where a stream leads, which words name PBM files, and how wide the picture at `--out` is.
 
 ## What's checked on every run
 Before anything is written, the program checks that the rows have each piece exactly once, so that no
@@ -157,4 +166,4 @@ rest on these two checks. A run also fails if a scan's size or time has changed 
   blank and it isn't split. Other batches get a good layout, but not always the shortest.
 - After a failure, a kill or a power cut, the output file is the old one or the whole new one.
   A run that's asked to stop leaves nothing else behind. A killed run's unfinished roll is removed by
-  the next good save, which leaves live runs' alone.
+  the next good save, which leaves live runs' rolls and your own files alone.
