@@ -1,35 +1,27 @@
 # Notes
 
-## Open questions
-- **Does "a refused `--out`" in rule 15 mean only a picture?** It's taken to. With
-  `-o notes.txt >> notes.txt 2>&1` the report has nowhere to go, and that message is added to
-  notes.txt, since under `nohup` it's the only word of what went wrong. A PBM file gets no message.
-
 ## Rules that always hold
-1. No black dot is lost. Trimming takes only white, and a drawing's strips cover all of it.
+1. No black dot is lost. Every drawing that isn't blank is on the roll exactly as many times as
+   `--copies` says, trimming takes only white, and each copy's strips cover all of it.
 2. My drawing is never scaled or mirrored. It's printed dot for dot, upright or turned a quarter turn.
 3. My drawing is split only when it fits the roll neither way.
-4. Separate drawings never overlap, and nothing runs off the roll.
+4. Separate drawings never overlap, and nothing runs off the roll. No label or cutting line puts a dot
+   on a drawing, a joining mark or another label.
 5. Every cut in the report is on the paper, and none goes through a drawing or a joining mark.
 6. The output is identical for any band height.
-7. A run that fails never damages my scans, or leaves half an output file.
-8. Neighboring strips overlap by as much as I asked, and my drawing lines up when their marks do.
-9. Once the paper is cut as the report says, every piece carries its own label, whole, and no two
-   labels are alike.
-10. No label or cutting line puts a dot on a drawing, a joining mark or another label.
-11. All of these hold with `--labels`, `--cut-lines` or both, and a day's batch takes about the same
-    time and memory with them.
-12. Every drawing that isn't blank is on the roll exactly as many times as `--copies` says, and each
-    copy has all of its dots. The rules above hold for any number of copies.
-13. With one copy, which is the default, neither the roll nor the report shows any sign of copies.
-14. Three copies of a day's batch take about the same memory as one, and no longer than three runs.
-15. A picture that isn't as wide as the roll is never replaced by it, and a refused `--out` is left
-    byte for byte as it was.
-16. No report, message or help is ever written into a scan that I named.
-17. N copies never take more than N times the paper of one, unless their longer keys widen a piece.
-18. Any number of copies of one whole drawing get the shortest layout in rows.
-19. The next good save removes a killed run's unfinished roll, however the runs overlapped, and never
-    a live run's or a file of mine.
+7. My scans are safe. A run that fails never damages one, and no report, message or help is ever
+   written into one that I named. A picture that isn't as wide as the roll is never replaced by it,
+   and a picture that's refused as `--out` is left byte for byte as it was.
+8. A run that fails never leaves half an output file. The next good save removes a killed run's
+   unfinished roll, however the runs overlapped, and never a live run's or a file of mine.
+9. Neighboring strips overlap by as much as I asked, and my drawing lines up when their marks do.
+10. With `--labels`, once the paper is cut as the report says, every piece carries its own label,
+    whole, and no two labels are alike.
+11. N copies never take more than N times the paper of one, unless their longer keys widen a piece.
+    Any number of copies of one whole drawing get the shortest layout in rows.
+12. All of these hold for any mix of `--labels`, `--cut-lines` and `--copies`. A day's batch takes
+    about the same time and memory with labels and lines, and three copies of it take about the same
+    memory as one, and no longer than three runs.
 
 ## Other rules
 - One resolution holds for the whole batch, and there's no default, since a wrong guess wastes paper.
@@ -54,7 +46,8 @@
   roll. Each is printed even if it has no ink, and the last may be placed before the others.
 - A joining mark is a cross of 5 mm, or the overlap's width if that's less, and at least 3 dots. Marks
   go above and below a strip, never on the drawing.
-- The run is refused if `--out` is one of the scans.
+
+### Files and streams
 - For the help and every refusal with 2, a word names a PBM file if that starts with a raw header or
   with `P1`, or can't be read. A name that's joined to `-o` or `--out=` counts as a word.
 - A mistaken command line gets its own message even if standard output leads to a scan.
@@ -62,6 +55,7 @@
   short. It's read as a scan's is, once, before the scans are.
 - The report never goes into the roll's file or pipe. If standard output leads there, by any name, it
   goes to standard error. If that does too, as with `2>&1` or under `nohup`, the run is refused.
+  The refusal is written there, unless that's a PBM file, since it's the only word of what went wrong.
 - If a run fails while the roll is going to standard output, a pipe or a descriptor such as
   /dev/fd/3, part of it may have been sent. Only the exit code shows that.
 - A run that's asked to stop removes its unfinished roll. `kill -9` or a power cut can leave that
@@ -72,25 +66,17 @@
   temporary files, such as `.roll.pbm.30c3a74648835271-2.saving~`.
 
 ### Copies
-- `--copies` is a whole number from 1 to 99. Anything else is refused with 2, before anything is
-  written.
-- All the copies are laid out together, and each counts as a piece for the shortest layout. A whole
-  drawing's copies needn't be turned the same way. A split drawing's all have the same strips.
-- One copy's rows are printed N times over instead if that's shorter, and not on a tie. That includes
-  when longer keys widen a piece, so long as every row still fits the roll.
+- A whole drawing's copies needn't be turned the same way. A split drawing's all have the same strips.
+- On a tie, the copies are laid out together, and one copy's rows aren't repeated. Those can be
+  repeated even if longer keys widen a piece, so long as every row still fits the roll.
 - Where the shortest layout of a single sheet's copies beats laying them out together, its longer rows
   come first, and only the last row has room to spare for a copy. Of two such layouts that are as
   short, it's the one with fewer rows.
-- With more than one, the report gives the copy after the name and before any strip, as in
-  `site.pbm, copy 1 of 3, strip 2 of 4, upright`.
 - A whole drawing's copies are numbered in the order that the report lists them. So are each strip's.
 
 ### Labels
-- A label is one line above its piece, from the piece's left edge, however the drawing is turned.
-- Its text is a key, a space and the report's name for the drawing. The key counts pictures from 1 in
-  the order given, blank ones too, and a strip adds its place, as in `7:2/3`.
-- With more than one copy, the report's copy number follows the picture's, as in `7-2` or `7-2:1/3`.
-  With ten or more it always has two digits, as in `7-02`, so that every copy takes the same room.
+- A label starts at its piece's left edge and reads across the roll, however the drawing is turned.
+- It has the same name for the drawing, and the same number for the copy, as the report.
 - Letters are 5 by 7 squares, with one square between them. A square is 0.5 mm, rounded down to whole
   dots and at least 1.
 - Each character that isn't printable ASCII becomes one `?`. An accent that's stored apart from its
@@ -98,8 +84,9 @@
 - A label adds 9 squares to its piece's length, 7 of text and 2 blank. A strip's marks come after it.
 - A text that's too wide loses as little of the name's start as it must, for `...`. If none of the
   name would be left, the key stands alone.
-- A piece that's narrower than its key is widened on the right. A key that's wider than the roll is
-  refused with 2, before anything is written. A blank drawing has no label, so its key never is.
+- A piece that's narrower than its key is widened on the right.
+- A key that's too wide is refused before anything is written. A blank drawing has no label, so its
+  key never is.
 - A label's room counts for gaps, cuts, turns, the direction of strips and the shortest layout, but
   never causes a split.
 - The report gives each label's text after its piece's place, which is the drawing's own corner.
@@ -107,9 +94,9 @@
 ### Cutting lines
 - Each cut in the report is a dashed line, and no other is. A row's crosses the roll, one along a row
   runs from the row's start to its end, and an end's runs between the cuts or edges beside its piece.
-- A line is 0.2 mm thick and centered on its cut, with an odd dot above it or left of it. What's off
-  the paper is left out.
-- Dashes and spaces are 2 mm, starting with a dash at the left or the top. Both sizes are rounded down
-  to whole dots, and are at least 1.
-- A gap of less than the thickness and 2 dots is refused with 2, even if only the report is made.
+- A line is centered on its cut, with an odd dot above it or left of it. What's off the paper is left
+  out.
+- Dashes and spaces are 2 mm, starting with a dash at the left or the top. Their length and the line's
+  thickness are rounded down to whole dots, and are at least 1.
+- A gap that's too small for the lines is refused with 2, even if only the report is made.
 - The lines change neither the layout nor the report.

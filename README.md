@@ -40,7 +40,7 @@ the crosses of one on the crosses of the other.
 | `-o`, `--out FILE` | Where to write the roll. With `-` it goes to standard output, and the report to standard error. Without this option, only the report is made. |
 | `--gap LENGTH` | The space between drawings, with the cut down its middle. It's 5 mm by default. |
 | `--overlap LENGTH` | How far strips overlap, from 3 dots to half of the roll. It's 10 mm by default. |
-| `--copies N` | Prints each drawing N times, from 1 to 99. The copies are laid out together, or as one copy's rows N times over if that's shorter. With more than one, the report says which copy each piece is, as in `site.pbm, copy 1 of 3, strip 2 of 4, upright`. |
+| `--copies N` | Prints each drawing N times, from 1 to 99. With 1, the default, nothing mentions copies. The copies are laid out together, or as one copy's rows N times over if that's shorter. With more than one, the report says which copy each piece is, as in `site.pbm, copy 1 of 3, strip 2 of 4, upright`. |
 | `--labels` | Prints a line above each piece, and gives it in the report. `7:2/3 site.pbm` is strip 2 of 3 of the seventh picture, counting blank ones. With several copies, the first copy's is `7-1:2/3 site.pbm`, or `7-01:2/3 site.pbm` with ten or more. A name that's too wide loses its start. The key before it is never shortened, so it has to fit the roll. |
 | `--cut-lines` | Prints each cut as a dashed line, 0.2 mm thick. The gap has to be at least 2 dots more than that. |
 | `--band-height LINES` | How many lines are assembled at once. It's 64 by default. Short bands are taken several at a time, to make up half a megabyte, and one of over 32 MB is taken in parts. |
@@ -53,11 +53,12 @@ taken for the first eight dots. Such a scan is nearly always refused, but if its
 white space, it's plotted shifted by a byte, with exit 0.
 
 ### Keeping your scans safe
-If you forget the output's name, as in `-o *.pbm`, the first scan is taken for it. So `--out` is
-refused with 2 if it leads to an ordinary file that starts with a raw PBM header, and that picture's
-width isn't the roll's. Remove the file, or choose another name. Any other file is replaced, even
-one that can't be read. **A scan that's exactly as wide as the roll isn't protected,** unless it's in
-the batch, since it can't be told from an old roll.
+`--out` is refused with 2 if it's one of the scans. If you forget the output's name, as in `-o *.pbm`,
+the first scan is taken for it. So it's also refused if it leads to an ordinary file that starts with
+a raw PBM header, and that picture's width isn't the roll's. Remove the file, or choose another name.
+Any other file is replaced, even one that can't be read.
+**A scan that's exactly as wide as the roll isn't protected,** unless it's in the batch, since it
+can't be told from an old roll.
 
 If standard error leads to a scan's file, by any name, the run exits with 2 and writes nothing
 anywhere. If only standard output does, it's refused with a message, and so is `--help`. With `--help`
