@@ -13,6 +13,15 @@ fn plot(arguments: Str) -> CommandResult {
   run_command("--roll 40dots --dpi 254 --gap 4dots --overlap 5dots {arguments}")
 }
 
+// At this resolution a dot is about a millimeter.
+fn plot_on_roll(width: Str, arguments: Str) -> CommandResult {
+  run_command("--roll {width} --dpi 25 --gap 2dots --overlap 3dots {arguments}")
+}
+
+fn saved_roll() -> Picture {
+  cutting.read_roll(read_file_bytes("roll.pbm") else panic("there's no output"))
+}
+
 fn failure(message: Str) -> CommandResult {
   CommandResult { exit_code: 1, stderr: "rollplot: {message}\n" }
 }
@@ -131,8 +140,7 @@ test "a scan that's taken for the output's name is refused, and kept" with scena
   with_tool(() => {
     write_file("plan.pbm", "P4 8 2\n>>")
     write_file("wall.pbm", "P4 8 1\n8")
-    paper = "--roll 14dots --dpi 25 --gap 2dots --overlap 3dots"
-    refused = run_command("{paper} -o plan.pbm wall.pbm")
+    refused = plot_on_roll("14dots", "-o plan.pbm wall.pbm")
     expect refused.exit_code == 2 and refused.stdout == "" and refused.stderr.contains("plan.pbm")
     expect refused.stderr.contains("remove it or choose another name")
     expect read_file_bytes("plan.pbm") == copy "P4 8 2\n>>".bytes
@@ -144,8 +152,7 @@ test "an old roll is replaced, and so is a file that isn't a picture" with scena
   with_tool(() => {
     write_file("roll.pbm", old_file)
     write_file("wall.pbm", "P4 8 1\n8")
-    paper = "--roll 14dots --dpi 25 --gap 2dots --overlap 3dots"
-    expect run_command("{paper} -o roll.pbm wall.pbm").stdout == """
+    expect plot_on_roll("14dots", "-o roll.pbm wall.pbm").stdout == """
       Roll width: 14.2 mm (14 dots) at 25 dpi
       Paper length: 3.0 mm (3 dots)
 
@@ -281,24 +288,23 @@ fn without_labels(sheets: [cutting.Sheet], number: Str, paper: Paper) -> List<cu
 fn check_batch(
   sketches: [Sketch],
   paper: Paper,
-  band: Extent,
+  band_height: Extent,
   has_labels: Bool = false,
   copies: Int = 1,
 ) {
   var command = set_up(sketches, paper)
   if has_labels { command.add(" --labels") }
   if copies > 1 { command.add(" --copies {copies}") }
-  outcome = run_command("{command} -o roll.pbm --band-height {band}")
+  outcome = run_command("{command} -o roll.pbm --band-height {band_height}")
   expect outcome.exit_code == 0
-  file = read_file_bytes("roll.pbm") else panic("there's no output")
   for other_band in [1, Int.max_value()] {
     expect run_command("{command} -o other.pbm --band-height {other_band}") == outcome
-    expect read_file_bytes("other.pbm") == file
+    expect read_file_bytes("other.pbm") == read_file_bytes("roll.pbm")
   }
 
   // A cross is 5 mm, or the overlap if that's less, and at least 3 dots.
   mark_size = (paper.dpi * 50 / 254).clamp(3, paper.overlap)
-  sheets = cutting.cut_up(cutting.read_roll(file), outcome.stdout)
+  sheets = cutting.cut_up(saved_roll(), outcome.stdout)
   expect Set.of(sheets.filter_map(sheet => sheet.label)).size
     == if has_labels { sheets.size } else { 0 }
 
@@ -328,18 +334,19 @@ fn check_batch(
 test "cutting up the roll as the report says gives back every drawing, for any band height" (
   sketches: Sketches,
   paper: Paper,
-  band: Extent,
+  band_height: Extent,
 ) with scenarios {
-  with_tool(() => check_batch(sketches, paper, band))
+  with_tool(() => check_batch(sketches, paper, band_height))
 }
 
 // The roll has room for a key such as 5:4/4.
 test "each sheet that's cut out has its own label, whole, and gives back its drawing" (
   sketches: Sketches,
   paper: Paper,
-  band: Extent,
+  band_height: Extent,
 ) with scenarios {
-  with_tool(() => check_batch(sketches, Paper { ..paper, width: max(paper.width, 29) }, band, true))
+  wide = Paper { ..paper, width: max(paper.width, 29) }
+  with_tool(() => check_batch(sketches, wide, band_height, has_labels: true))
 }
 
 test "a batch with upright, turned and split drawings, with and without gaps and labels"
@@ -347,9 +354,8 @@ test "a batch with upright, turned and split drawings, with and without gaps and
   sizes = [(75, 46), (46, 75), (60, 9), (9, 60), (5, 5), (1, 1), (31, 32), (13, 17)]
   sketches = sizes.map(((width, height)) => Sketch { left: 3, top: 2, width, height, seed: 7 })
   (gap, has_labels) = (each(0, 3), each(false, true))
-  with_tool(
-    () => check_batch(sketches, Paper { width: 31, dpi: 10, gap, overlap: 6 }, 7, has_labels)
-  )
+  paper = Paper { width: 31, dpi: 10, gap, overlap: 6 }
+  with_tool(() => check_batch(sketches, paper, band_height: 7, has_labels: has_labels))
 }
 
 test "a strip with no ink is printed too, so that its neighbors can be joined" with scenarios {
@@ -359,8 +365,7 @@ test "a strip with no ink is printed too, so that its neighbors can be joined" w
   with_tool(() => {
     write_file("a.pbm", scan.file())
     report = plot("a.pbm -o roll.pbm").stdout
-    file = read_file_bytes("roll.pbm") else panic("there's no output")
-    sheets = cutting.cut_up(cutting.read_roll(file), report)
+    sheets = cutting.cut_up(saved_roll(), report)
     expect sheets.size == 3 and cutting.reassemble(sheets, 5) == scan
   })
 }
@@ -389,8 +394,7 @@ test "strips are joined by their 5 mm crosses at a plotter's resolution" with sc
   with_tool(() => {
     write_file("a.pbm", scan.file())
     outcome = run_command("--roll 20mm --dpi {dpi} a.pbm -o roll.pbm")
-    file = read_file_bytes("roll.pbm") else panic("there's no output")
-    sheets = cutting.cut_up(cutting.read_roll(file), outcome.stdout)
+    sheets = cutting.cut_up(saved_roll(), outcome.stdout)
     expect sheets.size == 3 and sheets[0].is_turned == is_turned
     expect cutting.reassemble(sheets, mark_size) == scan
   })
@@ -436,10 +440,6 @@ test "a roll that's too large for any file is refused" with scenarios {
       == failure("the roll: it's too large")
     expect read_file_bytes("roll.pbm") is none
   })
-}
-
-fn saved_roll() -> Picture {
-  cutting.read_roll(read_file_bytes("roll.pbm") else panic("there's no output"))
 }
 
 test "each cut is a dashed line along just what's cut" with scenarios {
@@ -503,7 +503,7 @@ test "cutting lines add only the report's cuts to the roll, and go over no dot" 
   with_tool(() => check_cut_lines(set_up(sketches, Paper { ..paper, gap }), dpi))
 }
 
-test "nor do cutting lines go over a label" (sketches: Sketches, paper: Paper) with scenarios {
+test "cutting lines go over no label" (sketches: Sketches, paper: Paper) with scenarios {
   batch = Paper { ..paper, width: max(paper.width, 29), gap: max(paper.gap, 3) }
   with_tool(() => check_cut_lines("{set_up(sketches, batch)} --labels", paper.dpi))
 }
@@ -654,8 +654,7 @@ test "a line break in a name is one ? of its label" with scenarios {
 test "copies are laid out together, and numbered as they're listed" with scenarios {
   with_tool(() => {
     write_file("plan.pbm", "P4 8 13\n" + ">".repeat(13))
-    paper = "--roll 12dots --dpi 25 --gap 2dots --overlap 3dots"
-    expect run_command("{paper} --copies 4 plan.pbm").stdout == """
+    expect plot_on_roll("12dots", "--copies 4 plan.pbm").stdout == """
       Roll width: 12.2 mm (12 dots) at 25 dpi
       Paper length: 30.5 mm (30 dots)
 
@@ -680,8 +679,7 @@ test "copies are laid out together, and numbered as they're listed" with scenari
 test "copies are turned to share a row" with scenarios {
   with_tool(() => {
     write_file("plan.pbm", stripes(8, 3))
-    paper = "--roll 13dots --dpi 25 --gap 2dots --overlap 3dots"
-    expect run_command("{paper} --copies 3 plan.pbm").stdout == """
+    expect plot_on_roll("13dots", "--copies 3 plan.pbm").stdout == """
       Roll width: 13.2 mm (13 dots) at 25 dpi
       Paper length: 9.1 mm (9 dots)
 
@@ -703,8 +701,7 @@ test "each strip is printed for every copy, and has its own numbers" with scenar
   with_tool(() => {
     write_file("site.pbm", stripes(24, 21))
     write_file("pile.pbm", "P4 8 40\n" + "@".repeat(40))
-    paper = "--roll 20dots --dpi 25 --gap 2dots --overlap 3dots"
-    expect run_command("{paper} --copies 2 site.pbm pile.pbm").stdout == """
+    expect plot_on_roll("20dots", "--copies 2 site.pbm pile.pbm").stdout == """
       Roll width: 20.3 mm (20 dots) at 25 dpi
       Paper length: 105.7 mm (104 dots)
 
@@ -738,8 +735,7 @@ test "each strip is printed for every copy, and has its own numbers" with scenar
 test "a blank drawing is named once, however many copies there are" with scenarios {
   with_tool(() => {
     write_file("set.pbm", concat(["P4 8 1\n", [0], "P4 8 2\n>>"]))
-    paper = "--roll 14dots --dpi 25 --gap 2dots --overlap 3dots"
-    expect run_command("{paper} --copies 2 set.pbm").stdout == """
+    expect plot_on_roll("14dots", "--copies 2 set.pbm").stdout == """
       Roll width: 14.2 mm (14 dots) at 25 dpi
       Paper length: 4.1 mm (4 dots)
       Blank, and left out: set.pbm
@@ -759,8 +755,7 @@ test "a blank drawing is named once, however many copies there are" with scenari
 test "one copy isn't called a copy" with scenarios {
   with_tool(() => {
     write_file("plan.pbm", "P4 8 2\n>>")
-    paper = "--roll 14dots --dpi 25 --gap 2dots --overlap 3dots"
-    expect run_command("{paper} --copies 1 plan.pbm").stdout == """
+    expect plot_on_roll("14dots", "--copies 1 plan.pbm").stdout == """
       Roll width: 14.2 mm (14 dots) at 25 dpi
       Paper length: 4.1 mm (4 dots)
 
@@ -829,24 +824,24 @@ type FewSketches = List<Sketch> where 1 <= it.size <= 3
 test "cutting up the roll gives back every copy of every drawing, for any band height" (
   sketches: FewSketches,
   paper: Paper,
-  band: Extent,
+  band_height: Extent,
   copies: FewCopies,
 ) with scenarios {
-  with_tool(() => check_batch(sketches, paper, band, false, copies))
+  with_tool(() => check_batch(sketches, paper, band_height, copies: copies))
 }
 
 // The roll has room for a key such as 3-2:2/2.
 test "each copy's sheets have labels of their own" (
   sketches: FewSketches,
   paper: Paper,
-  band: Extent,
+  band_height: Extent,
   copies: FewCopies,
 ) with scenarios {
   wide = Paper { ..paper, width: max(paper.width, 41) }
-  with_tool(() => check_batch(sketches, wide, band, true, copies))
+  with_tool(() => check_batch(sketches, wide, band_height, has_labels: true, copies: copies))
 }
 
-test "so do eleven copies of whole and split drawings, with cutting lines clear of them"
+test "eleven copies of whole and split drawings have their own labels, clear of cutting lines"
     with scenarios {
   sketches = [(50, 48), (30, 9), (1, 1)].map(((width, height)) => Sketch {
     left: 3,
@@ -858,7 +853,7 @@ test "so do eleven copies of whole and split drawings, with cutting lines clear 
 
   paper = Paper { width: 47, dpi: 10, gap: 3, overlap: 6 }
   with_tool(() => {
-    check_batch(sketches, paper, 7, true, 11)
+    check_batch(sketches, paper, band_height: 7, has_labels: true, copies: 11)
     check_cut_lines("{set_up(sketches, paper)} --labels --copies 11", paper.dpi)
   })
 }
@@ -881,8 +876,7 @@ test "one copy's rows are repeated where that takes less paper" with scenarios {
   with_tool(() => {
     write_file("wall.pbm", stripes(12, 6))
     write_file("plan.pbm", stripes(12, 10))
-    paper = "--roll 19dots --dpi 25 --gap 2dots --overlap 3dots"
-    expect run_command("{paper} --copies 7 wall.pbm plan.pbm").stdout == """
+    expect plot_on_roll("19dots", "--copies 7 wall.pbm plan.pbm").stdout == """
       Roll width: 19.3 mm (19 dots) at 25 dpi
       Paper length: 92.5 mm (91 dots)
 
@@ -949,8 +943,7 @@ test "one copy's rows are repeated where that takes less paper" with scenarios {
 test "copies of one sheet get the shortest rows, with the longer ones first" with scenarios {
   with_tool(() => {
     write_file("plan.pbm", "P4 8 7\n>>>>>>>")
-    paper = "--roll 26dots --dpi 25 --gap 2dots --overlap 3dots"
-    expect run_command("{paper} --copies 13 plan.pbm").stdout == """
+    expect plot_on_roll("26dots", "--copies 13 plan.pbm").stdout == """
       Roll width: 26.4 mm (26 dots) at 25 dpi
       Paper length: 30.5 mm (30 dots)
 
@@ -1001,12 +994,12 @@ test "copies of one sheet get the shortest rows, with the longer ones first" wit
   })
 }
 
-test "so do copies of one sheet beside a blank one" with scenarios {
+test "copies of one sheet get the shortest rows even if a blank one is in the batch"
+    with scenarios {
   with_tool(() => {
     write_file("cover.pbm", concat(["P4 8 1\n", [0]]))
     write_file("plan.pbm", "P4 8 7\n>>>>>>>")
-    paper = "--roll 19dots --dpi 25 --gap 2dots --overlap 3dots"
-    expect run_command("{paper} --copies 13 cover.pbm plan.pbm").stdout == """
+    expect plot_on_roll("19dots", "--copies 13 cover.pbm plan.pbm").stdout == """
       Roll width: 19.3 mm (19 dots) at 25 dpi
       Paper length: 41.7 mm (41 dots)
       Blank, and left out: cover.pbm

@@ -16,6 +16,16 @@ fn batch_of(sizes: [(Side, Side)], roll: Roll = paper, count: pieces.Copies = 1)
   batch
 }
 
+// The paper that these rows take once they're laid out, by the layout's own measure.
+fn laid_out_length(rows: [List<Piece>], roll: Roll) -> Int {
+  last_drawing = rows.flatten().map(piece => piece.drawing).max() else 0
+  Layout(rows, roll, List<Text>.filled(last_drawing + 1, "a.pbm")).length()
+}
+
+fn length_of(sizes: [(Side, Side)], roll: Roll = paper, copies: pieces.Copies = 1) -> Int {
+  laid_out_length(pack(batch_of(sizes, roll, copies), roll), roll)
+}
+
 // Shows each row's drawings by number, with a t after one that's turned.
 fn packed(sizes: [(Side, Side)], copies: pieces.Copies = 1) -> Text {
   pack(batch_of(sizes, paper, copies), paper)
@@ -132,20 +142,18 @@ type SmallBatch = Int where 1 <= it <= 6
 test "no layout in rows is shorter than a small batch's" (count: SmallBatch, seed: u32) {
   var rng = random.new(seed)
   sizes = List.filled_by(count, _ => (Side(1 + rng.below(110)), Side(1 + rng.below(110))))
-  batch = batch_of(sizes)
-  expect Layout(pack(batch, paper), paper).length() == least_paper(batch, [])
+  expect length_of(sizes) == least_paper(batch_of(sizes), [])
 }
 
-test "nor is one shorter for a small batch's copies" (seed: u32) {
+test "no layout in rows is shorter for a small batch's copies" (seed: u32) {
   (count, copies) = each((1, 5), (1, 6), (2, 3), (3, 2))
   var rng = random.new(seed)
   sizes = List.filled_by(count, _ => (Side(1 + rng.below(100)), Side(1 + rng.below(110))))
-  batch = batch_of(sizes, paper, copies)
-  expect Layout(pack(batch, paper), paper).length() == least_paper(batch, [])
+  expect length_of(sizes, paper, copies) == least_paper(batch_of(sizes, paper, copies), [])
 }
 
 // The keys are 25 and 55 dots wide, so many of these are narrower than theirs one way or both.
-test "nor is one shorter with the room for labels" (count: SmallBatch, seed: u32) {
+test "no layout in rows is shorter for a small batch with labels" (count: SmallBatch, seed: u32) {
   var rng = random.new(seed)
   labeled = Roll { ..paper, has_labels: true }
   batch = List.filled_by(count, i => {
@@ -153,8 +161,7 @@ test "nor is one shorter with the room for labels" (count: SmallBatch, seed: u32
     pieces.from_drawing(6 + i, area, labeled)[0]
   })
 
-  names = List<Text>.filled(6 + count, "a.pbm")
-  expect Layout(pack(batch, labeled), labeled, names).length() == least_paper(batch, [])
+  expect laid_out_length(pack(batch, labeled), labeled) == least_paper(batch, [])
 }
 
 test "a drawing that's narrower than its key both ways still lies flat" {
@@ -182,12 +189,7 @@ test "a large batch takes at most a tenth more paper than its pieces and their g
   var rng = random.new(1)
   sizes = List.filled_by(150, _ => (Side(10 + rng.below(80)), Side(10 + rng.below(110))))
   area = sizes.sum(((width, height)) => (width + paper.gap) * (height + paper.gap))
-  length = Layout(pack(batch_of(sizes), paper), paper).length()
-  expect length * (paper.width + paper.gap) * 100 <= area * 110
-}
-
-fn length_of(sizes: [(Side, Side)], roll: Roll, copies: pieces.Copies) -> Int {
-  Layout(pack(batch_of(sizes, roll, copies), roll), roll, sizes.map(_ => "a.pbm")).length()
+  expect length_of(sizes) * (paper.width + paper.gap) * 100 <= area * 110
 }
 
 // At 100 dpi.
@@ -224,7 +226,7 @@ test "copies stay packed together unless that's longer" {
   batch = batch_of(sizes, roll, copies)
   together = with_copies_in_order(pack_together(batch, roll))
   expect pack(batch, roll) == together
-    or length_of(sizes, roll, copies) < Layout(together, roll, sizes.map(_ => "a.pbm")).length()
+    or length_of(sizes, roll, copies) < laid_out_length(together, roll)
 }
 
 // A key is 5 dots wide for one copy, and 17 for several.
@@ -238,7 +240,7 @@ test "one copy's rows aren't repeated if the longer keys make one too wide" {
 test "13 copies of an A4 take a row of four upright and three rows of three turned" {
   roll_914mm = Roll { ..roll_841mm, width: 3598 }
   rows = pack(batch_of([a4], roll_914mm, 13), roll_914mm)
-  expect Layout(rows, roll_914mm).length() == 3723
+  expect laid_out_length(rows, roll_914mm) == 3723
   expect rows.map(row => (row.size, row.count(piece => piece.is_turned)))
     == [(4, 0), (3, 3), (3, 3), (3, 3)]
 }
