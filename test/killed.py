@@ -9,6 +9,8 @@ import subprocess
 import tempfile
 import time
 
+from slow_scan import write_slow_scan
+
 PLOT = [os.environ["PROGRAM"], "--roll", "8dots", "--dpi", "10"]
 MY_FILES = {
     "notes.txt", ".roll.pbm", ".roll.pbm.old.saving~", "roll.pbm~", "roll.pbm.tmp", "tmp-2027-1-7-1"
@@ -17,11 +19,7 @@ MY_FILES = {
 with open("dot.pbm", "wb") as scan:
     scan.write(b"P4 1 1 \x80")
 
-# This scan is a sparse file that's slow to plot.
-with open("long.pbm", "wb") as scan:
-    scan.write(b"P4 1 50000001 \x80")
-    scan.seek(49_999_999, os.SEEK_CUR)
-    scan.write(b"\x80")
+write_slow_scan("long.pbm", height=50_000_001)
 
 
 class Save:

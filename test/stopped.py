@@ -7,13 +7,11 @@ import signal
 import subprocess
 import time
 
+from slow_scan import write_slow_scan
+
 SIGNALS = [signal.SIGTERM, signal.SIGINT, signal.SIGHUP, signal.SIGQUIT, signal.SIGXCPU]
 
-# This scan is a sparse file that's slow to plot.
-with open("long.pbm", "wb") as scan:
-    scan.write(b"P4 1 1000000001 \x80")
-    scan.seek(999_999_999, os.SEEK_CUR)
-    scan.write(b"\x80")
+write_slow_scan("long.pbm", height=1_000_000_001)
 
 os.mkdir("stopped")
 resource.setrlimit(resource.RLIMIT_CORE, (0, 0))
