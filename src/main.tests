@@ -1,87 +1,32 @@
-// These tests run the real main on a simulated machine.
-import file_details
-import server/scenarios {
-  CommandResult, check_all_or_nothing, read_file_bytes, run_command, write_file,
-}
+// Runs the real main on a simulated machine. The command line is tested here, and each other topic
+// has a file in end_to_end/, which uses these helpers.
+import server/scenarios { CommandResult, read_file_bytes, run_command, write_file }
 import ./cutting
 import ./pictures { Picture }
 
-fn with_tool(scene: fn()) { scenarios.run(main, autostart: false, scene) }
+pub fn with_tool(scene: fn()) { scenarios.run(main, autostart: false, scene) }
 
 // At this resolution a dot is a tenth of a millimeter.
-fn plot(arguments: Str) -> CommandResult {
+pub fn plot(arguments: Str) -> CommandResult {
   run_command("--roll 40dots --dpi 254 --gap 4dots --overlap 5dots {arguments}")
 }
 
 // At this resolution a dot is about a millimeter.
-fn plot_on_roll(width: Str, arguments: Str) -> CommandResult {
+pub fn plot_on_roll(width: Str, arguments: Str) -> CommandResult {
   run_command("--roll {width} --dpi 25 --gap 2dots --overlap 3dots {arguments}")
 }
 
-fn saved_roll() -> Picture {
+pub fn saved_roll() -> Picture {
   cutting.read_roll(read_file_bytes("roll.pbm") else panic("there's no output"))
 }
 
-fn failure(message: Str) -> CommandResult {
+pub fn failure(message: Str) -> CommandResult {
   CommandResult { exit_code: 1, stderr: "rollplot: {message}\n" }
 }
 
-test "every picture in a file is a drawing, and a blank one is left out" with scenarios {
-  with_tool(() => {
-    write_file("a.pbm", "P4 1 2 xxP4 8 1 x\n")
-    expect plot("a.pbm").stdout == """
-      Roll width: 4.0 mm (40 dots) at 254 dpi
-      Paper length: 0.5 mm (5 dots)
-      Blank, and left out: a.pbm
-
-      Row 1: cut across the roll at 0.5 mm (5 dots)
-        a.pbm#2, upright
-          4 x 1 dots from 1, 0 in the scan to 0, 2 on the roll
-          cut along the row at 0.6 mm (6 dots) from the left
-
-      """
-  })
-}
-
-test "a file's name can't add a line to the report" with scenarios {
-  with_tool(() => {
-    write_file("a\nRow 9", "P4 8 1 x")
-    outcome = plot("'a\nRow 9'")
-    expect outcome.exit_code == 0 and not outcome.stdout.contains("\nRow 9")
-  })
-}
-
-table Damage | contents: Str                | message: Str {
-  empty      | ""                           | "a.pbm isn't a raw PBM (P4) picture"
-  short      | "P4 9 2 xxx"                 | "a.pbm is cut short"
-  huge       | "P4 2147483647 2147483647 x" | "a.pbm is cut short"
-  extra_dots | "P4 8 1 xx"                  | "a.pbm#2 isn't a raw PBM (P4) picture"
-  no_width   | "P4 0 1 "                    | "a.pbm needs a width and a height from 1 to 2147483647"
-}
-
-test "a damaged scan is refused" with scenarios {
-  damage = each(Damage.all)
-  with_tool(() => {
-    write_file("a.pbm", damage.contents)
-    expect plot("a.pbm") == failure(damage.message)
-  })
-}
-
-test "one bad scan stops the batch before anything is written" with scenarios {
-  out = each("roll.pbm", "-")
-  with_tool(() => {
-    write_file("a.pbm", "P4 8 1 x")
-    write_file("b.pbm", "P4 8 2 x")
-    write_file("roll.pbm", "old")
-    expect plot("a.pbm b.pbm -o {out}") == failure("b.pbm is cut short")
-    expect read_file_bytes("roll.pbm") == copy "old".bytes
-  })
-}
-
-test "a missing scan is refused" with scenarios {
-  with_tool(() => {
-    expect plot("a.pbm") == failure("a.pbm: no such file or folder")
-  })
+// Lines of alternating dots, which start with a white one.
+pub fn stripes(width: Size, height: Size) -> Text {
+  "P4 {width} {height}\n" + "U".repeat(width.ceil_div(8) * height)
 }
 
 table Mistake   | arguments: Str            | message: Str {
@@ -113,121 +58,6 @@ test "a drawing is trimmed, turned clockwise and printed" with scenarios {
     expect plot("a.pbm --roll 16dots --out roll.pbm").exit_code == 0
     expect read_file_bytes("roll.pbm")
       == concat(["P4\n16 6\n", [0, 0, 0, 0, 0xe0, 0, 0x80, 0, 0, 0, 0, 0]])
-  })
-}
-
-test "the report goes to standard error when the roll goes to standard output" with scenarios {
-  with_tool(() => {
-    write_file("a.pbm", concat(["P4 8 1 ", [0x80]]))
-    expect plot("a.pbm --roll 10dots --gap 0mm --out -").stderr
-      == plot("a.pbm --roll 10dots --gap 0mm").stdout
-  })
-}
-
-test "the output can't replace a scan" with scenarios {
-  with_tool(() => {
-    write_file("a.pbm", "P4 8 1 x")
-    expect plot("a.pbm --out ./a.pbm").exit_code == 2
-    expect read_file_bytes("a.pbm") == copy "P4 8 1 x".bytes
-
-    write_file("b.pbm", "P4 8 1 y")
-    expect plot("a.pbm b.pbm --out b.pbm").exit_code == 2
-    expect read_file_bytes("b.pbm") == copy "P4 8 1 y".bytes
-  })
-}
-
-test "a scan that's taken for the output's name is refused, and kept" with scenarios {
-  with_tool(() => {
-    write_file("plan.pbm", "P4 8 2\n>>")
-    write_file("wall.pbm", "P4 8 1\n8")
-    refused = plot_on_roll("14dots", "-o plan.pbm wall.pbm")
-    expect refused.exit_code == 2 and refused.stdout == "" and refused.stderr.contains("plan.pbm")
-    expect refused.stderr.contains("remove it or choose another name")
-    expect read_file_bytes("plan.pbm") == copy "P4 8 2\n>>".bytes
-  })
-}
-
-test "an old roll is replaced, and so is a file that isn't a picture" with scenarios {
-  old_file = each("P4 14 2\nU@U@", "not a picture\n")
-  with_tool(() => {
-    write_file("roll.pbm", old_file)
-    write_file("wall.pbm", "P4 8 1\n8")
-    expect plot_on_roll("14dots", "-o roll.pbm wall.pbm").stdout == """
-      Roll width: 14.2 mm (14 dots) at 25 dpi
-      Paper length: 3.0 mm (3 dots)
-
-      Row 1: cut across the roll at 3.0 mm (3 dots)
-        wall.pbm, upright
-          3 x 1 dots from 2, 0 in the scan to 0, 1 on the roll
-          cut along the row at 4.1 mm (4 dots) from the left
-
-      """
-    expect read_file_bytes("roll.pbm") == concat(["P4\n14 3\n", [0, 0, 0xe0, 0, 0, 0]])
-  })
-}
-
-// What may be at --out already. In each, W stands for a width.
-table OldFile   | contents: Str              | is_picture: Bool {
-  plain         | "P4\nW 1\nxxxxxxxxxxxx"    | true
-  commented     | " P4 # 40\r\t0W# 40\n 9 x" | true
-  only_header   | "P4 W 2147483647 "         | true
-  then_others   | "P4 W 1 xP4 40 1 xxxxx"    | true
-  empty         | ""                         | false
-  text          | "about P4 W 1 x"           | false
-  other_format  | "P1 W 1 0"                 | false
-  broken_header | "P4 W x "                  | false
-  half_header   | "P4 W"                     | false
-}
-
-test "the roll replaces any file but a picture of another width" (
-  roll_width: RollWidth,
-  other_width: Extent,
-) with scenarios {
-  with_tool(() => {
-    write_file("a.pbm", "P4 8 1 x")
-    command = "a.pbm --roll {roll_width}dots"
-    saved = plot("{command} -o roll.pbm")
-    for kind in OldFile.all {
-      for width in [roll_width, roll_width - 1, roll_width + 1, other_width] {
-        contents = kind.contents.replace("W", "{width}")
-        write_file("old", contents)
-        outcome = plot("{command} -o old")
-        if kind.is_picture and width != roll_width {
-          expect outcome.exit_code == 2 and outcome.stdout == ""
-          expect read_file_bytes("old") == copy contents.bytes
-        } else {
-          expect outcome == saved and read_file_bytes("old") == read_file_bytes("roll.pbm")
-        }
-      }
-    }
-  })
-}
-
-test "a picture that can't be read is replaced" with scenarios {
-  with_tool(() => {
-    write_file("a.pbm", "P4 8 1 x")
-    write_file("roll.pbm", "P4 8 1 y")
-    scenarios.main_host().run_function(() => file_details.chmod("roll.pbm", 0o200))
-    expect plot("a.pbm -o roll.pbm").exit_code == 0
-    expect saved_roll().width == 40
-  })
-}
-
-test "a batch of blank drawings writes nothing" with scenarios {
-  with_tool(() => {
-    write_file("a.pbm", "P4 1 1 x")
-    expect plot("a.pbm -o roll.pbm")
-      == failure("every drawing is blank, so there's nothing to print")
-    expect read_file_bytes("roll.pbm") is none
-  })
-}
-
-test "whatever fails, the output is the old file or the whole new one" with scenarios {
-  with_tool(() => {
-    write_file("a.pbm", Picture.noise(50, 20, 1).file())
-    write_file("b.pbm", Picture.noise(15, 50, 2).file())
-    write_file("roll.pbm", "yesterday's roll")
-    check_all_or_nothing("--roll 40dots --dpi 10 --overlap 5dots a.pbm b.pbm -o roll.pbm")
   })
 }
 
@@ -432,16 +262,6 @@ test "a roll that's so wide that a band can be one line is the same for any heig
   })
 }
 
-test "a roll that's too large for any file is refused" with scenarios {
-  out = each("roll.pbm", "-")
-  with_tool(() => {
-    write_file("a.pbm", "P4 8 1 x")
-    expect plot("a.pbm --roll 2147483647dots --gap 2147483647dots -o {out}")
-      == failure("the roll: it's too large")
-    expect read_file_bytes("roll.pbm") is none
-  })
-}
-
 test "each cut is a dashed line along just what's cut" with scenarios {
   with_tool(() => {
     write_file("a.pbm", "P4 8 5\n>>>>>")
@@ -515,11 +335,6 @@ test "the part of a cutting line that's off the paper is left out" with scenario
     write_file("b.pbm", Picture.noise(9, 60, 2).file())
     check_cut_lines("--roll 30dots --gap 7dots --overlap 3dots a.pbm b.pbm", 700)
   })
-}
-
-// Lines of alternating dots, which start with a white one.
-fn stripes(width: Size, height: Size) -> Text {
-  "P4 {width} {height}\n" + "U".repeat(width.ceil_div(8) * height)
 }
 
 test "a label has a key and a name, and the place is still the drawing's corner" with scenarios {
