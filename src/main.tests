@@ -2,6 +2,9 @@
 // has a file in end_to_end/, which uses these helpers.
 import server/scenarios { CommandResult, read_file_bytes, run_command, write_file }
 import ./cutting
+import ./end_to_end/batches {
+  Extent, FineResolution, Paper, Sketch, Sketches, check_batch, check_cut_lines, set_up,
+}
 import ./pictures { Picture }
 
 pub fn with_tool(scene: fn()) { scenarios.run(main, autostart: false, scene) }
@@ -51,124 +54,6 @@ test "impossible options are refused" with scenarios {
   })
 }
 
-test "a drawing is trimmed, turned clockwise and printed" with scenarios {
-  with_tool(() => {
-    // An L, three dots high and two wide.
-    write_file("a.pbm", concat(["P4 8 5 ", [0, 0x10, 0x10, 0x18, 0]]))
-    expect plot("a.pbm --roll 16dots --out roll.pbm").exit_code == 0
-    expect read_file_bytes("roll.pbm")
-      == concat(["P4\n16 6\n", [0, 0, 0, 0, 0xe0, 0, 0x80, 0, 0, 0, 0, 0]])
-  })
-}
-
-type Margin = Int where 0 <= it <= 9
-type Extent = Int where 1 <= it <= 75
-type RollWidth = Int where 20 <= it <= 90
-type Overlap = Int where 3 <= it <= 10
-type Resolution = Int where 1 <= it <= 60
-data Sketch { left: Margin, top: Margin, width: Extent, height: Extent, seed: u8 }
-data Paper { width: RollWidth, dpi: Resolution, gap: Margin, overlap: Overlap }
-type Sketches = List<Sketch> where 1 <= it.size <= 5
-
-// Noise, with white margins around it and at least one black dot.
-fn Sketch.scan(self) -> Picture {
-  noise = Picture.noise(@width, @height, @seed)
-  var scan = Picture.blank(@left + @width + @top, @top + @height + @left)
-  for y in 0..@height {
-    for x in 0..@width {
-      if noise.is_black(x, y) or x + y == 0 { scan.blacken(@left + x, @top + y) }
-    }
-  }
-
-  scan
-}
-
-// Writes the scans, and returns the command that plots them.
-fn set_up(sketches: [Sketch], paper: Paper) -> Text {
-  var command = "--roll {paper.width}dots --dpi {paper.dpi}"
-  command.add(" --gap {paper.gap}dots --overlap {paper.overlap}dots")
-  for i, sketch in sketches {
-    write_file("{i}.pbm", sketch.scan().file(padding: true))
-    command.add(" {i}.pbm")
-  }
-
-  command
-}
-
-// Tries the whole name, and then drops its characters one at a time until the text fits.
-fn plain_label(key: Str, name: Str, width: Int, square: Int) -> Text {
-  for dropped in 0..name.size {
-    text = if dropped == 0 { "{key} {name}" } else { "{key} ...{name[dropped..]}" }
-    if (5 * text.size + text.size - 1) * square <= width { return text }
-  }
-
-  "{key}"
-}
-
-// Checks the labels of one copy's sheets, whose keys start with `number`, and cuts them off.
-fn without_labels(sheets: [cutting.Sheet], number: Str, paper: Paper) -> List<cutting.Sheet> {
-  square = max(paper.dpi * 5 / 254, 1)
-  sheets.map(sheet => {
-    place = sheet.strip_number.map(strip => ":{strip}/{sheets.size}") else ""
-    expect sheet.label == plain_label("{number}{place}", sheet.name, sheet.drawing_width, square)
-    cutting.without_label(sheet, paper.gap / 2, square)
-  })
-}
-
-fn check_batch(
-  sketches: [Sketch],
-  paper: Paper,
-  band_height: Extent,
-  has_labels: Bool = false,
-  copies: Int = 1,
-) {
-  var command = set_up(sketches, paper)
-  if has_labels { command.add(" --labels") }
-  if copies > 1 { command.add(" --copies {copies}") }
-  outcome = run_command("{command} -o roll.pbm --band-height {band_height}")
-  expect outcome.exit_code == 0
-  for other_band in [1, Int.max_value()] {
-    expect run_command("{command} -o other.pbm --band-height {other_band}") == outcome
-    expect read_file_bytes("other.pbm") == read_file_bytes("roll.pbm")
-  }
-
-  // A cross is 5 mm, or the overlap if that's less, and at least 3 dots.
-  mark_size = (paper.dpi * 50 / 254).clamp(3, paper.overlap)
-  sheets = cutting.cut_up(saved_roll(), outcome.stdout)
-  expect Set.of(sheets.filter_map(sheet => sheet.label)).size
-    == if has_labels { sheets.size } else { 0 }
-
-  // Each piece is listed once for each copy, in the order of their numbers.
-  copy_numbers = List<Int?>.filled_by(copies, i => if copies > 1 { i + 1 } else { none })
-  for sheet in sheets {
-    alike = sheets.filter(it => it.name == sheet.name and it.strip_number == sheet.strip_number)
-    expect alike.map(it => it.copy_number) == copy_numbers
-  }
-
-  for i, sketch in sketches {
-    drawing = sketch.scan().trimmed()
-    for number in copy_numbers {
-      var its_sheets =
-        sheets.filter(sheet => sheet.name == "{i}.pbm" and sheet.copy_number == number)
-      suffix = number.map(it => "-{it.zero_pad("{copies}".size)}") else ""
-      if has_labels {
-        its_sheets = without_labels(its_sheets, "{i + 1}{suffix}", paper)
-      }
-
-      expect (its_sheets.size > 1) == (drawing.width > paper.width and drawing.height > paper.width)
-      expect cutting.reassemble(its_sheets, mark_size) == drawing
-    }
-  }
-}
-
-test "cutting up the roll as the report says gives back every drawing, for any band height" (
-  sketches: Sketches,
-  paper: Paper,
-  band_height: Extent,
-) with scenarios {
-  with_tool(() => check_batch(sketches, paper, band_height))
-}
-
 // The roll has room for a key such as 5:4/4.
 test "each sheet that's cut out has its own label, whole, and gives back its drawing" (
   sketches: Sketches,
@@ -177,57 +62,6 @@ test "each sheet that's cut out has its own label, whole, and gives back its dra
 ) with scenarios {
   wide = Paper { ..paper, width: max(paper.width, 29) }
   with_tool(() => check_batch(sketches, wide, band_height, has_labels: true))
-}
-
-test "a batch with upright, turned and split drawings, with and without gaps and labels"
-    with scenarios {
-  sizes = [(75, 46), (46, 75), (60, 9), (9, 60), (5, 5), (1, 1), (31, 32), (13, 17)]
-  sketches = sizes.map(((width, height)) => Sketch { left: 3, top: 2, width, height, seed: 7 })
-  (gap, has_labels) = (each(0, 3), each(false, true))
-  paper = Paper { width: 31, dpi: 10, gap, overlap: 6 }
-  with_tool(() => check_batch(sketches, paper, band_height: 7, has_labels: has_labels))
-}
-
-test "a strip with no ink is printed too, so that its neighbors can be joined" with scenarios {
-  var scan = Picture.blank(100, 90)
-  scan.blacken(0, 0)
-  scan.blacken(99, 89)
-  with_tool(() => {
-    write_file("a.pbm", scan.file())
-    report = plot("a.pbm -o roll.pbm").stdout
-    sheets = cutting.cut_up(saved_roll(), report)
-    expect sheets.size == 3 and cutting.reassemble(sheets, 5) == scan
-  })
-}
-
-test "a drawing is split by its trimmed size, and a speck in its margin counts" with scenarios {
-  var scan = Picture.blank(60, 60)
-  scan.blacken(10, 10)
-  scan.blacken(49, 59)
-  with_tool(() => {
-    write_file("a.pbm", scan.file(padding: true))
-    expect plot("a.pbm").stdout.contains("a.pbm, upright\n    40 x 50 dots from 10, 10")
-
-    scan.blacken(50, 30)
-    write_file("a.pbm", scan.file(padding: true))
-    expect plot("a.pbm").stdout.contains("a.pbm, strip 2 of 2")
-  })
-}
-
-// The gap and the overlap are the defaults, and the roll is as narrow as that allows, so a middle
-// strip's two overlaps meet.
-test "strips are joined by their 5 mm crosses at a plotter's resolution" with scenarios {
-  set_time_limit(120s)
-  (dpi, roll_width, mark_size, is_turned) = each((600, 472, 118, false), (300, 236, 59, true))
-  (short, long) = (roll_width * 3 / 2 + 1, roll_width * 3 / 2 + 9)
-  scan = if is_turned { Picture.noise(short, long, 1) } else { Picture.noise(long, short, 1) }
-  with_tool(() => {
-    write_file("a.pbm", scan.file())
-    outcome = run_command("--roll 20mm --dpi {dpi} a.pbm -o roll.pbm")
-    sheets = cutting.cut_up(saved_roll(), outcome.stdout)
-    expect sheets.size == 3 and sheets[0].is_turned == is_turned
-    expect cutting.reassemble(sheets, mark_size) == scan
-  })
 }
 
 test "strips and a speck carry their labels at a plotter's resolution" with scenarios {
@@ -243,22 +77,6 @@ test "strips and a speck carry their labels at a plotter's resolution" with scen
     drawings = sheets.map(sheet => cutting.without_label(sheet, 3, 7))
     expect cutting.reassemble(drawings[..2], 9) == scan and drawings[2].paper.black_count() == 1
     check_cut_lines(command, 400)
-  })
-}
-
-// Short bands are joined, so the rolls above are each a single band.
-test "a roll that's so wide that a band can be one line is the same for any height" with scenarios {
-  with_tool(() => {
-    write_file("a.pbm", Picture.noise(5, 70, 1).file())
-    write_file("b.pbm", Picture.noise(70, 3, 2).file())
-    command = "--roll 4200000dots --dpi 10 --gap 1dots --overlap 3dots a.pbm b.pbm"
-    outcome = run_command("{command} -o roll.pbm --band-height 1")
-    expect outcome.exit_code == 0
-    expect outcome.stdout.contains("turned") and outcome.stdout.contains("upright")
-    for band in [4, 64] {
-      expect run_command("{command} -o other.pbm --band-height {band}") == outcome
-      expect read_file_bytes("other.pbm") == read_file_bytes("roll.pbm")
-    }
   })
 }
 
@@ -301,17 +119,6 @@ test "a cutting line of 4 dots needs a gap of 6" with scenarios {
     expect refused.exit_code == 2 and refused.stdout == "" and refused.stderr.contains("gap")
     expect run_command("--roll 914mm --dpi 600 --gap 6dots --cut-lines dot.pbm").exit_code == 0
   })
-}
-
-type FineResolution = Int where 1 <= it <= 700
-
-fn check_cut_lines(batch: Str, dpi: FineResolution) {
-  command = "{batch} --dpi {dpi}"
-  outcome = run_command("{command} -o roll.pbm")
-  expect outcome.exit_code == 0
-  expected = cutting.with_cut_lines(saved_roll(), outcome.stdout, dpi)
-  expect run_command("{command} -o roll.pbm --cut-lines") == outcome
-  expect saved_roll() == expected
 }
 
 test "cutting lines add only the report's cuts to the roll, and go over no dot" (

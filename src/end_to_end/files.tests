@@ -4,9 +4,7 @@ import file_details
 import server/scenarios { check_all_or_nothing, read_file_bytes, write_file }
 import /src/main { failure, plot, plot_on_roll, saved_roll, with_tool }
 import /src/pictures { Picture }
-
-type RollWidth = Int where 20 <= it <= 90
-type Extent = Int where 1 <= it <= 75
+import ./batches { Extent, RollWidth }
 
 test "the report goes to standard error when the roll goes to standard output" with scenarios {
   with_tool(() => {
