@@ -13,6 +13,8 @@ pub data Sketch { left: Margin, top: Margin, width: Extent, height: Extent, seed
 pub data Paper { width: RollWidth, dpi: Resolution, gap: Margin, overlap: Overlap }
 pub type Sketches = List<Sketch> where 1 <= it.size <= 5
 pub type FineResolution = Int where 1 <= it <= 700
+pub type FewCopies = Int where 2 <= it <= 3
+pub type FewSketches = List<Sketch> where 1 <= it.size <= 3
 
 // Noise, with white margins around it and at least one black dot.
 fn Sketch.scan(self) -> Picture {
