@@ -51,6 +51,14 @@ test "impossible options are refused" with scenarios {
   })
 }
 
+test "an overlap of more than half of an odd width is refused" with scenarios {
+  with_tool(() => {
+    write_file("plan.pbm", "P4 8 2\n>>")
+    refused = run_command("--roll 15dots --dpi 25 --overlap 8dots plan.pbm")
+    expect refused.exit_code == 2 and refused.stdout == "" and refused.stderr.contains("overlap")
+  })
+}
+
 test "only a whole number of copies from 1 to 99 is printed" with scenarios {
   (copies, out) = (each("0", "100", "-1", "2.5", "two", "''"), each("", "-o -", "-o roll.pbm"))
   with_tool(() => {

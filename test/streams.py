@@ -129,6 +129,17 @@ for out, ending, redirection in itertools.product(
     run = shell(line)
     check(line, (run.returncode, run.stdout, files()), (2, b"", before))
 
+# Of several reasons to refuse a run, only the first is given. Each line mends the one before.
+for line, message in [
+    ("--roll 0dots -o a.pbm >> a.pbm", b"--roll has to come to"),
+    ("-o a.pbm >> a.pbm", b"--out is one of the scans"),
+    ("-o other.pbm >> a.pbm", b"other.pbm is a picture of another width"),
+    ("-o - >> a.pbm", b"standard output is one of the scans"),
+    ("-o - >&2", b"the report has nowhere to go"),
+]:
+    run = shell(f"a.pbm missing.pbm {line}")
+    check(line, (run.returncode, message in run.stderr, files()), (2, True, before))
+
 # A scan in the batch needn't be a PBM file. On a mistaken command line, only those count.
 for contents, is_pbm in [(b"P4 8 9 x", True), (b"P1 1 1 1", True), (b"notes\n", False)]:
     for ending, code in [("2>>", 2), ("--copies 0 2>>", 2), ("--help >>", 2 if is_pbm else 0)]:

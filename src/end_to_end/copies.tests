@@ -166,6 +166,63 @@ test "eleven copies of whole and split drawings have their own labels, clear of 
   })
 }
 
+test "with ten copies, each one's number has two digits in its key" with scenarios {
+  with_tool(() => {
+    write_file("dot.pbm", "P4 8 1\n@")
+    outcome = plot_on_roll("48dots", "--labels --copies 10 dot.pbm")
+    expect outcome.exit_code == 0 and outcome.stdout == """
+      Roll width: 48.8 mm (48 dots) at 25 dpi
+      Paper length: 61.0 mm (60 dots)
+
+      Row 1: cut across the roll at 12.2 mm (12 dots)
+        dot.pbm, copy 1 of 10, upright
+          1 x 1 dots from 1, 0 in the scan to 0, 10 on the roll
+          label: 1-01
+          cut along the row at 24.4 mm (24 dots) from the left
+        dot.pbm, copy 2 of 10, upright
+          1 x 1 dots from 1, 0 in the scan to 25, 10 on the roll
+          label: 1-02
+
+      Row 2: cut across the roll at 24.4 mm (24 dots)
+        dot.pbm, copy 3 of 10, upright
+          1 x 1 dots from 1, 0 in the scan to 0, 22 on the roll
+          label: 1-03
+          cut along the row at 24.4 mm (24 dots) from the left
+        dot.pbm, copy 4 of 10, upright
+          1 x 1 dots from 1, 0 in the scan to 25, 22 on the roll
+          label: 1-04
+
+      Row 3: cut across the roll at 36.6 mm (36 dots)
+        dot.pbm, copy 5 of 10, upright
+          1 x 1 dots from 1, 0 in the scan to 0, 34 on the roll
+          label: 1-05
+          cut along the row at 24.4 mm (24 dots) from the left
+        dot.pbm, copy 6 of 10, upright
+          1 x 1 dots from 1, 0 in the scan to 25, 34 on the roll
+          label: 1-06
+
+      Row 4: cut across the roll at 48.8 mm (48 dots)
+        dot.pbm, copy 7 of 10, upright
+          1 x 1 dots from 1, 0 in the scan to 0, 46 on the roll
+          label: 1-07
+          cut along the row at 24.4 mm (24 dots) from the left
+        dot.pbm, copy 8 of 10, upright
+          1 x 1 dots from 1, 0 in the scan to 25, 46 on the roll
+          label: 1-08
+
+      Row 5: cut across the roll at 61.0 mm (60 dots)
+        dot.pbm, copy 9 of 10, upright
+          1 x 1 dots from 1, 0 in the scan to 0, 58 on the roll
+          label: 1-09
+          cut along the row at 24.4 mm (24 dots) from the left
+        dot.pbm, copy 10 of 10, upright
+          1 x 1 dots from 1, 0 in the scan to 25, 58 on the roll
+          label: 1-10
+
+      """
+  })
+}
+
 test "a key that's only too wide with its copy's number is refused" with scenarios {
   with_tool(() => {
     write_file("dot.pbm", "P4 8 1\n@")

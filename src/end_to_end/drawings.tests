@@ -1,7 +1,7 @@
 // Trimming, turning and splitting drawings, and getting them back from the roll.
 import server/scenarios { read_file_bytes, run_command, write_file }
 import /src/cutting
-import /src/main { plot, saved_roll, with_tool }
+import /src/main { plot, plot_on_roll, saved_roll, stripes, with_tool }
 import /src/pictures { Picture }
 import ./batches { Extent, Paper, Sketch, Sketches, check_batch }
 
@@ -12,6 +12,47 @@ test "a drawing is trimmed, turned clockwise and printed" with scenarios {
     expect plot("a.pbm --roll 16dots --out roll.pbm").exit_code == 0
     expect read_file_bytes("roll.pbm")
       == concat(["P4\n16 6\n", [0, 0, 0, 0, 0xe0, 0, 0x80, 0, 0, 0, 0, 0]])
+  })
+}
+
+test "a turned drawing goes to standard output a line at a time" with scenarios {
+  with_tool(() => {
+    dots: List<u8> = [
+      0x60, 0x20, 0, 0x60, 0, 0x60, 0x20, 0x40, 0x60, 0x60, 0x20, 0x20, 0, 0x20, 0x60, 0x40,
+    ]
+    write_file("pile.pbm", concat(["P4 8 16\n", dots]))
+    paper = "--roll 16dots --dpi 25 --gap 0mm --overlap 3dots"
+    outcome = run_command("{paper} --band-height 1 -o - pile.pbm")
+    expect outcome.exit_code == 0 and outcome.stderr.contains("clockwise")
+
+    // The roll's four bytes of dots were chosen to read as text.
+    expect outcome.stdout == "P4\n16 2\néok"
+  })
+}
+
+test "the report gives each strip's part of the scan, and its place below its marks"
+    with scenarios {
+  with_tool(() => {
+    write_file("site.pbm", stripes(22, 21))
+    outcome = plot_on_roll("10dots", "site.pbm")
+    expect outcome.exit_code == 0 and outcome.stdout == """
+      Roll width: 10.2 mm (10 dots) at 25 dpi
+      Paper length: 94.5 mm (93 dots)
+
+      Row 1: cut across the roll at 31.5 mm (31 dots)
+        site.pbm, strip 1 of 3, upright
+          10 x 21 dots from 1, 0 in the scan to 0, 5 on the roll
+
+      Row 2: cut across the roll at 63.0 mm (62 dots)
+        site.pbm, strip 2 of 3, upright
+          10 x 21 dots from 8, 0 in the scan to 0, 36 on the roll
+
+      Row 3: cut across the roll at 94.5 mm (93 dots)
+        site.pbm, strip 3 of 3, upright
+          7 x 21 dots from 15, 0 in the scan to 0, 67 on the roll
+          cut along the row at 8.1 mm (8 dots) from the left
+
+      """
   })
 }
 

@@ -26,6 +26,15 @@ test "the output can't replace a scan" with scenarios {
   })
 }
 
+test "the output can't replace a scan of the batch that's as wide as the roll" with scenarios {
+  with_tool(() => {
+    write_file("plan.pbm", "P4 8 2\n>>")
+    refused = plot_on_roll("8dots", "-o ./plan.pbm plan.pbm")
+    expect refused.exit_code == 2 and refused.stdout == "" and refused.stderr.contains("scans")
+    expect read_file_bytes("plan.pbm") == copy "P4 8 2\n>>".bytes
+  })
+}
+
 test "a scan that's taken for the output's name is refused, and kept" with scenarios {
   with_tool(() => {
     write_file("plan.pbm", "P4 8 2\n>>")

@@ -1,6 +1,6 @@
 // Finding the pictures in the scans' files, and refusing a batch that can't be printed.
-import server/scenarios { read_file_bytes, write_file }
-import /src/main { failure, plot, with_tool }
+import server/scenarios { read_file_bytes, run_command, write_file }
+import /src/main { failure, plot, plot_on_roll, with_tool }
 
 test "every picture in a file is a drawing, and a blank one is left out" with scenarios {
   with_tool(() => {
@@ -14,6 +14,23 @@ test "every picture in a file is a drawing, and a blank one is left out" with sc
         a.pbm#2, upright
           4 x 1 dots from 1, 0 in the scan to 0, 2 on the roll
           cut along the row at 0.6 mm (6 dots) from the left
+
+      """
+  })
+}
+
+test "a header's comment, a line's spare bits and a last line break aren't dots" with scenarios {
+  with_tool(() => {
+    write_file("plan.pbm", concat(["P4 # scanned\n6 4\n", [0x03, 0x33, 0x1b, 0x03], "\n"]))
+    outcome = run_command("--roll 1.25in --dpi 25 plan.pbm")
+    expect outcome.exit_code == 0 and outcome.stdout == """
+      Roll width: 31.5 mm (31 dots) at 25 dpi
+      Paper length: 6.1 mm (6 dots)
+
+      Row 1: cut across the roll at 6.1 mm (6 dots)
+        plan.pbm, upright
+          3 x 2 dots from 2, 1 in the scan to 0, 2 on the roll
+          cut along the row at 5.1 mm (5 dots) from the left
 
       """
   })
@@ -60,11 +77,31 @@ test "one bad scan stops the batch before anything is written" with scenarios {
   })
 }
 
+test "a later picture that's cut short is named, and no roll is made" with scenarios {
+  with_tool(() => {
+    write_file("plan.pbm", "P4 8 2\n>>")
+    write_file("set.pbm", "P4 8 1\n8P4 8 3\n88")
+    expect plot_on_roll("14dots", "-o roll.pbm plan.pbm set.pbm")
+      == failure("set.pbm#2 is cut short")
+    expect read_file_bytes("roll.pbm") is none
+    expect read_file_bytes("plan.pbm") == copy "P4 8 2\n>>".bytes
+  })
+}
+
 test "a batch of blank drawings writes nothing" with scenarios {
   with_tool(() => {
     write_file("a.pbm", "P4 1 1 x")
     expect plot("a.pbm -o roll.pbm")
       == failure("every drawing is blank, so there's nothing to print")
     expect read_file_bytes("roll.pbm") is none
+  })
+}
+
+test "a scan with only its spare bits set is blank, and sends nothing to standard output"
+    with scenarios {
+  with_tool(() => {
+    write_file("cover.pbm", "P4 1 2\nxx")
+    expect plot_on_roll("14dots", "-o - cover.pbm")
+      == failure("every drawing is blank, so there's nothing to print")
   })
 }
