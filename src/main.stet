@@ -1,4 +1,5 @@
-// The command line, the messages and the exit codes.
+// Runs the command from start to end, and turns each way that it can end into a message and an exit
+// code.
 import cli
 import cores
 import io
@@ -7,15 +8,14 @@ import system
 import ./arrangement { arrange }
 import ./assembly
 import ./bands
-import ./geometry { Side }
+import ./command_line { Options }
 import ./layout { Layout }
 import ./output
-import ./pieces { Copies }
 import ./redirection { Stream }
+import ./refusals { Refusal }
 import ./report
 import ./roll { Roll }
 import ./scans
-import ./units { Dpi, Length }
 
 // More would only wait for the output, and each takes memory and open files.
 const max_cores = 8
@@ -23,65 +23,38 @@ const max_cores = 8
 // The exit code for a mistake in the command line, as `cli.report` returns it.
 const refused: u8 = 2
 
-const stdout_in_scan: LogLine = "standard output is one of the scans"
-
-// Turns and places one-bit drawings across a paper roll.
-data Options {
-  scans: Scans,  // raw PBM (P4) files
-  roll_width: Length,  // the roll's printable width, such as 914mm, 36in or 14400dots
-  dpi: Dpi,  // the dots per inch of the scans and the plotter
-  out: cli.FileOrDash?,  // where to write the roll, as PBM
-  gap: Length = Length { amount: 5, unit: :millimeters },  // the space left for each cut
-  overlap: Length = Length { amount: 10, unit: :millimeters },  // how far strips overlap
-  copies: Copies = 1,  // how many times each drawing is printed
-  labels: Bool,  // print each piece's number and name above it
-  cut_lines: Bool,  // print each cut as a dashed line
-  band_height: bands.BandHeight = 64,  // how many lines are assembled at once
-}
-
-type Scans = List<cli.File> where it.size > 0
-
-Options is cli.Cli {
-  scans as "SCAN",
-  roll_width as "--roll LENGTH",
-  out as "-o --out FILE",
-  band_height as "--band-height LINES",
-  copies as "--copies N",
-  gap as "--gap LENGTH",
-  overlap as "--overlap LENGTH"
-}
-
-type Failure =
-  | output_is_a_scan
-  | output_may_be_a_scan(Text)
-  | stdout_is_a_scan
-  | report_in_roll
-  | all_blank
-  | report_lost
+type Failure = all_blank | report_lost
 
 // Only the saving of the roll changes any file.
 claim never uses files except [files.read, output.write]
 
-// The run doesn't begin, and no failure is reported, until standard error has been found not to
-// lead to any scan.
-claim before run(options) {
+// Once the command line has been read, nothing is plotted or printed until standard error has been
+// found not to lead to any scan.
+claim before plot_batch(options, _, _) {
   every scan in options.scans { Stream.leads_to(:error, scan.path()) returned false }
 }
 
-claim before io.report(_, _) { run called }
+claim before io.report(_, _) { run called and is_stderr_checked() }
+claim before cli.report(_) { is_stderr_checked() }
+
+spec fn is_stderr_checked() -> Bool {
+  every cli.read<Options> returned options {
+    every scan in options.scans { Stream.leads_to(:error, scan.path()) returned false }
+  }
+}
 
 // No mistake or help is printed until its stream has been found not to lead to a PBM file that's
 // named. So the command line's reader, which doesn't look, mustn't print the help by itself.
 claim before cli.report(e) {
-  leads_to_named_pbm(:error) returned false
-    and (e.reason is not :help or leads_to_named_pbm(:output) returned false)
+  refusals.leads_to_named_pbm(:error) returned false
+    and (e.reason is not :help or refusals.leads_to_named_pbm(:output) returned false)
 }
 
 claim before cli.read<Options>(_, _, _, _, prints_help) { not prints_help }
 
 // Nothing else prints.
-claim never uses Console except [run, cli.read, cli.report]
-claim never uses Log except [run, cli.report, io.report]
+claim never uses Console except [plot_batch, cli.read, cli.report]
+claim never uses Log except [plot_batch, cli.report, io.report]
 
 fn run(options: Options) {
   // It's saved where --out says, and only after each scan has been found to be another file.
@@ -94,7 +67,9 @@ fn run(options: Options) {
 
   // Nor is it saved over a picture that was found to be of another width.
   claim before write_roll(out, plan, _, _) {
-    if out is some(path) { is_other_picture(path, plan.paper.width) returned false }
+    if out is some(path) {
+      refusals.is_other_picture(path, plan.paper.width) returned false
+    }
   }
 
   // Nothing goes to standard output until each scan has been found to be another file, either.
@@ -133,24 +108,11 @@ fn run(options: Options) {
       and identical(laid_out, plan)
   }
 
-  paper = Roll(
-    options.roll_width, options.dpi, options.gap, options.overlap, options.labels,
-    options.cut_lines,
-  )
-  if options.out?.path() is some(out) {
-    if options.scans.any(scan => io.is_same_file(scan.path(), out)) {
-      fail Failure.output_is_a_scan
-    }
+  (paper, report_stream) = refusals.check_run(options)
+  plot_batch(options, paper, report_stream)
+}
 
-    if is_other_picture(out, paper.width) { fail Failure.output_may_be_a_scan(out.display()) }
-  }
-
-  if options.scans.any(scan => Stream.output.leads_to(scan.path())) {
-    fail Failure.stdout_is_a_scan
-  }
-
-  report_stream = choose_report_stream(options.out)
-
+fn plot_batch(options: Options, paper: Roll, report_stream: Stream) {
   cores.at_most(max_cores)
   drawings = scans.trim_all(options.scans.flat_map(file => scans.find(file.path(), file.text())))
   plan = arrange(drawings, paper, options.copies)
@@ -165,25 +127,6 @@ fn run(options: Options) {
   }
 }
 
-// A scan can't be told from an old roll for sure, so this goes by the width. A file that can't be
-// read is left for the save to replace, or to fail on.
-fn is_other_picture(out: Path, roll_width: Side) -> Bool {
-  header = scans.first_header(out) catch _ { return false }
-  header is some(it) and it.width != roll_width
-}
-
-// Keeps the report out of the roll. This has to be asked before a save replaces the roll's file.
-fn choose_report_stream(out: cli.FileOrDash?) -> Stream {
-  name = out else return :output
-  roll_path = name.path() else Stream.output.path()
-
-  // These names are printed to, even on a system where they lead nowhere.
-  is_printed = name.text() is "-" | "/dev/stdout" | "/dev/fd/1"
-  if not is_printed and not Stream.output.leads_to(roll_path) { return :output }
-  if Stream.error.leads_to(roll_path) { fail Failure.report_in_roll }
-  :error
-}
-
 // Ctrl-C cancels the save, so that its huge temporary file is removed before the program ends.
 fn write_roll(out: Path?, plan: Layout, drawings: [scans.Drawing], band_height: bands.BandHeight) {
   (_, received) = sockets.until_signal([:int, :term, :hup, :quit, :xcpu], 5s, () => {
@@ -193,47 +136,32 @@ fn write_roll(out: Path?, plan: Layout, drawings: [scans.Drawing], band_height: 
   if received is some(signal) { Signals.exit_with_signal(signal) }
 }
 
-fn report_failure(message: Str) -> u8 { io.report(1, "rollplot: {system.unquoted_line(message)}") }
+fn print_failure(message: Str) -> u8 { io.report(1, "rollplot: {system.unquoted_line(message)}") }
 
-fn report_mistake(message: LogLine) -> u8 { report_usage(cli.invalid("rollplot", message)) }
+fn print_mistake(message: LogLine) -> u8 { print_usage(cli.invalid("rollplot", message)) }
 
-// Prints a mistake or the help. Here the command line can't be trusted to say which words are
-// scans, so any PBM file that it names counts, which also covers an --out that's refused.
-fn report_usage(e: cli.Error) -> u8 {
-  if leads_to_named_pbm(:error) { return refused }
-  if e.reason is :help and leads_to_named_pbm(:output) {
-    return cli.report(cli.invalid("rollplot", stdout_in_scan))
+// Prints a mistake or the help, unless that would go into a scan.
+fn print_usage(usage: cli.Error) -> u8 {
+  refusals.check_usage(usage) catch refusal {
+    message = refusal.message() else return refused
+    return cli.report(cli.invalid("rollplot", message))
   }
 
-  cli.report(e)
-}
-
-fn leads_to_named_pbm(stream: Stream) -> Bool {
-  words = Env.args()
-  outs = words.filter_map(word => word.after_prefix("--out=") else word.after_prefix("-o"))
-  (words + outs).any(name => stream.leads_to("{name}") and scans.may_be_pbm("{name}"))
+  cli.report(usage)
 }
 
 fn main() -> u8 {
-  options = cli.read<Options>("rollplot", prints_help: false) catch e { return report_usage(e) }
-  if options.scans.any(scan => Stream.error.leads_to(scan.path())) { return refused }
-
+  options = cli.read<Options>("rollplot", prints_help: false) catch e { return print_usage(e) }
   run(options) catch e {
     return match e {
-      roll.Problem(problem) => report_mistake(problem.message)
-      Failure(:output_is_a_scan) => report_mistake("--out is one of the scans")
-      Failure(:output_may_be_a_scan(path)) => {
-        name = system.unquoted_line(path)
-        report_mistake("{name} is a picture of another width, so remove it or choose another name")
-      }
-      Failure(:stdout_is_a_scan) => report_mistake(stdout_in_scan)
-      Failure(:report_in_roll) => report_mistake("the report has nowhere to go but into the roll")
+      Refusal(refusal) => print_mistake(refusal.message() else return refused)
+      roll.Problem(problem) => print_mistake(problem.message)
       arrangement.WideKey { key } =>
-        report_mistake("a label's key, {system.unquoted_line(key)}, is wider than --roll")
-      Failure(:all_blank) => report_failure("every drawing is blank, so there's nothing to print")
-      Failure(:report_lost) => report_failure("the report couldn't be written")
-      scans.BadScan(scan) => report_failure("{scan.name} {scan.problem.message}")
-      io.Error(reason) => report_failure("{reason.unquoted()}")
+        print_mistake("a label's key, {system.unquoted_line(key)}, is wider than --roll")
+      Failure(:all_blank) => print_failure("every drawing is blank, so there's nothing to print")
+      Failure(:report_lost) => print_failure("the report couldn't be written")
+      scans.BadScan(scan) => print_failure("{scan.name} {scan.problem.message}")
+      io.Error(reason) => print_failure("{reason.unquoted()}")
     }
   }
 
