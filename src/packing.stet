@@ -4,6 +4,8 @@
 // by the best possible rows for their pieces. So a small batch gets the shortest layout that there
 // is. Copies are packed in that way too, unless it takes less paper to repeat one copy's rows, or
 // to work out the best rows for a single sheet.
+//
+// A row is always a list of pieces, from left to right, and is as long as the longest of them.
 import ./pieces { Copies, NthCopy, Piece }
 import ./roll { Roll }
 
@@ -14,9 +16,6 @@ const max_regrouped = 12
 type Item { flat: Piece, tall: Piece }
 
 type Stance = flat | tall
-
-// Items that fit side by side, when each stands as tall as the length allows.
-type Shelf { length: Size, items: List<Item> }
 
 // Returns the pieces of each row. Every piece has to fit the roll as it's given, and its copies
 // have to differ only in their numbers, which count from 1.
@@ -55,15 +54,15 @@ fn choose_rows(batch: [Piece], paper: Roll) -> List<List<Piece>> {
     repeat_one_copy(batch, count, paper) else return together
   }
 
-  if length_of_rows(other, paper) < length_of_rows(together, paper) { other } else { together }
+  if paper_used(other, paper) < paper_used(together, paper) { other } else { together }
 }
 
 // Treats each copy like any other piece.
 fn pack_together(batch: [Piece], paper: Roll) -> List<List<Piece>> {
   items = batch.map(piece => Item(piece, paper))
   tries = Stance.all.map(stance => regroup(first_fit(items, stance, paper), paper))
-  shelves = tries.min_by(attempt => paper_used(attempt, paper)) else panic("there are two tries")
-  shelves.map(shelf => shelf.pieces(paper))
+  rows = tries.min_by(attempt => paper_used(attempt, paper)) else panic("there are two tries")
+  rows.map(row => left_upright(row, paper))
 }
 
 // Returns the shortest rows for the copies of one whole drawing. A row is as long as one side of it
@@ -71,26 +70,23 @@ fn pack_together(batch: [Piece], paper: Roll) -> List<List<Piece>> {
 // Those come first. Of two ways that take the same paper, the one with fewer rows is better.
 fn pack_one_sheet(batch: [Piece], paper: Roll) -> List<List<Piece>> {
   items = batch.map(piece => Item(piece, paper))
-  (tall, flat) = (items[0].tall, items[0].flat)
-  per_long_row = most_in_a_row(tall, paper)
-  tries = List.filled_by(items.size.ceil_div(per_long_row) + 1, long_rows => {
-    tall_count = min(long_rows * per_long_row, items.size)
-    fill_shelves(items[..tall_count], tall, paper) + fill_shelves(items[tall_count..], flat, paper)
+  (tall, flat) = (items.map(item => item.tall), items.map(item => item.flat))
+  (per_long_row, per_short_row) = (most_in_a_row(tall[0], paper), most_in_a_row(flat[0], paper))
+  tries = List.filled_by(batch.size.ceil_div(per_long_row) + 1, long_rows => {
+    tall_count = min(long_rows * per_long_row, batch.size)
+    in_rows_of(per_long_row, tall[..tall_count]) + in_rows_of(per_short_row, flat[tall_count..])
   })
 
-  shelves = tries.min_by(attempt => (paper_used(attempt, paper), attempt.size))
+  rows = tries.min_by(attempt => (paper_used(attempt, paper), attempt.size))
     else panic("there's a try with no long rows")
-  shelves.map(shelf => shelf.pieces(paper))
+  rows.map(row => left_upright(row, paper))
 }
 
-// Fills one row after another with items that each take the same room as `piece`.
-fn fill_shelves(items: [Item], piece: Piece, paper: Roll) -> List<Shelf> {
-  items.chunks(most_in_a_row(piece, paper)).map(row => Shelf { length: piece.length(), items: row })
+fn in_rows_of(size: Int, batch: [Piece]) -> List<List<Piece>> {
+  batch.chunks(size).map(row => copy row)
 }
 
-fn most_in_a_row(piece: Piece, paper: Roll) -> Int {
-  (paper.width + paper.gap) / (piece.width() + paper.gap)
-}
+fn most_in_a_row(piece: Piece, paper: Roll) -> Int { row_room(paper) / room_taken(piece, paper) }
 
 // Returns the rows that a run with one copy has, once for each copy. They're packed with that run's
 // shorter keys, so this returns none if the longer ones make a row too wide.
@@ -107,17 +103,6 @@ fn repeat_one_copy(batch: [Piece], count: Copies, paper: Roll) -> List<List<Piec
   }
 
   rows
-}
-
-// A shelf's length won't do for this, since its row can get shorter as drawings are left upright.
-fn length_of_rows(rows: [List<Piece>], paper: Roll) -> Int {
-  rows.sum(
-    row => (row.map(piece => piece.length()).max() else panic("no row is empty")) + paper.gap
-  )
-}
-
-fn room_left(row: [Piece], paper: Roll) -> Int {
-  paper.width + paper.gap - row.sum(piece => piece.width() + paper.gap)
 }
 
 // A piece's copies trade numbers, so that they count up along each row and down the roll.
@@ -169,6 +154,25 @@ fn in_standard_form(batch: [Piece]) -> List<Piece> {
     .sorted_by(piece => (piece.original(), piece.nth_copy.number))
 }
 
+// Across the roll, each piece takes its own width and the gap after it.
+fn room_taken(piece: Piece, paper: Roll) -> Int { piece.width() + paper.gap }
+
+// The room in an empty row. The last piece needs no gap, so that may be past the roll's edge.
+fn row_room(paper: Roll) -> Int { paper.width + paper.gap }
+
+// It's negative if the row doesn't fit the roll.
+fn room_left(row: [Piece], paper: Roll) -> Int {
+  row_room(paper) - row.sum(piece => room_taken(piece, paper))
+}
+
+fn row_length(row: [Piece]) -> Size {
+  row.max_by(piece => piece.length())?.length() else panic("no row is empty")
+}
+
+fn paper_used(rows: [List<Piece>], paper: Roll) -> Int {
+  rows.sum(row => row_length(row) + paper.gap)
+}
+
 fn Item.new(piece: Piece, paper: Roll) -> Item {
   other = Piece { ..piece, is_turned: not piece.is_turned }
   if piece.strip is not none or other.width() > paper.width {
@@ -196,41 +200,44 @@ fn Item.within(self, length: Size) -> Piece {
 
 // Takes the items from the longest down, and puts each in the first row that has room. One that
 // starts a new row takes the given stance.
-fn first_fit(items: [Item], stance: Stance, paper: Roll) -> List<Shelf> {
-  var shelves = List<Shelf>(), room = List<Int>()
+fn first_fit(items: [Item], stance: Stance, paper: Roll) -> List<List<Piece>> {
+  // Each row's length and the room left in it are kept beside it, since they're asked so often.
+  var rows = List<List<Piece>>(), lengths = List<Size>(), room = List<Int>()
   for item in items.sorted_by(item => -item.length(stance)) {
     // Most rows are too full even for the item's narrow side, so that's tested first.
-    narrowest = item.tall.width()
+    least = room_taken(item.tall, paper)
     var at = 0
     while at < room.size
-        and (room[at] < narrowest or room[at] < item.within(shelves[at].length).width()) {
+        and (room[at] < least or room[at] < room_taken(item.within(lengths[at]), paper)) {
       at += 1
     }
 
-    if at == shelves.size {
-      shelves.push(Shelf { length: item.length(stance), items: [] })
-      room.push(paper.width)
+    if at == rows.size {
+      rows.push([])
+      lengths.push(item.length(stance))
+      room.push(row_room(paper))
     }
 
-    shelves[at].items.push(item)
-    room[at] -= item.within(shelves[at].length).width() + paper.gap
+    piece = item.within(lengths[at])
+    rows[at].push(piece)
+    room[at] -= room_taken(piece, paper)
   }
 
-  shelves
+  rows
 }
 
-fn regroup(shelves: [Shelf], paper: Roll) -> List<Shelf> {
-  var regrouped = List<Shelf>(), start = 0
-  while start < shelves.size {
-    var end = start + 1, count = shelves[start].items.size
-    while end < shelves.size and count + shelves[end].items.size <= max_regrouped {
-      count += shelves[end].items.size
+fn regroup(rows: [List<Piece>], paper: Roll) -> List<List<Piece>> {
+  var regrouped = List<List<Piece>>(), start = 0
+  while start < rows.size {
+    var end = start + 1, count = rows[start].size
+    while end < rows.size and count + rows[end].size <= max_regrouped {
+      count += rows[end].size
       end += 1
     }
 
-    run = shelves[start..end]
+    run = rows[start..end]
     best = if count <= max_regrouped {
-      best_shelves(run.flat_map(shelf => shelf.items), paper)
+      best_rows(run.flatten().map(piece => Item(piece, paper)), paper)
     } else {
       copy run
     }
@@ -244,7 +251,7 @@ fn regroup(shelves: [Shelf], paper: Roll) -> List<Shelf> {
 }
 
 // Tries every way to divide the items among rows. A set of items has a bit for each.
-fn best_shelves(items: [Item], paper: Roll) -> List<Shelf> {
+fn best_rows(items: [Item], paper: Roll) -> List<List<Piece>> {
   require items.size <= max_regrouped
 
   lengths = shortest_rows(items, paper)
@@ -267,19 +274,20 @@ fn best_shelves(items: [Item], paper: Roll) -> List<Shelf> {
     }
   }
 
-  var shelves = List<Shelf>(), left = lengths.size - 1
+  var rows = List<List<Piece>>(), left = lengths.size - 1
   while left != 0 {
-    row = first_row[left]
-    var shelf = Shelf { length: lengths[row] else panic("one item always fits a row"), items: [] }
+    set = first_row[left]
+    length = lengths[set] else panic("one item always fits a row")
+    var row = List<Piece>()
     for i, item in items {
-      if (row >> i) & 1 == 1 { shelf.items.push(item) }
+      if (set >> i) & 1 == 1 { row.push(item.within(length)) }
     }
 
-    shelves.push(shelf)
-    left ^= row
+    rows.push(row)
+    left ^= set
   }
 
-  shelves
+  rows
 }
 
 // Returns, for each set of the items, the length of the shortest row that holds it, if any does.
@@ -287,21 +295,21 @@ fn shortest_rows(items: [Item], paper: Roll) -> List<Size?> {
   require items.size <= max_regrouped
 
   var lengths = List<Size?>.filled(1 << items.size, none)
-  var widths = List.filled(1 << items.size, 0)
+  var room = List.filled(1 << items.size, row_room(paper))
   candidates = items.flat_map(item => Stance.all.map(stance => item.length(stance)))
   for length in candidates.sorted() {
     for i, item in items {
       // An item that's too long for the row counts as too wide for the roll.
-      width = if item.flat.length() <= length {
-        item.within(length).width()
+      taken = if item.flat.length() <= length {
+        room_taken(item.within(length), paper)
       } else {
-        paper.width + 1
+        row_room(paper) + 1
       }
 
       for earlier in 0..1 << i {
         set = (1 << i) + earlier
-        widths[set] = widths[earlier] + width + paper.gap
-        if widths[set] <= paper.width + paper.gap { lengths[set] = lengths[set] else length }
+        room[set] = room[earlier] - taken
+        if room[set] >= 0 { lengths[set] = lengths[set] else length }
       }
     }
   }
@@ -309,18 +317,15 @@ fn shortest_rows(items: [Item], paper: Roll) -> List<Size?> {
   lengths
 }
 
-fn paper_used(shelves: [Shelf], paper: Roll) -> Int {
-  shelves.sum(shelf => shelf.length + paper.gap)
-}
-
-// A drawing is left upright wherever the row has room for that.
-fn Shelf.pieces(self, paper: Roll) -> List<Piece> {
-  var row = @items.map(item => item.within(@length))
+// Leaves each drawing upright if its row has room for that, which can make the row shorter. It's
+// done once the rows have been chosen, so it doesn't sway the choice among one packer's tries.
+fn left_upright(take row: List<Piece>, paper: Roll) -> List<Piece> {
+  length = row_length(row)
   var room = room_left(row, paper)
   for edit piece in row {
     upright = Piece { ..piece, is_turned: false }
     extra_width = upright.width() - piece.width()
-    if piece.strip is none and upright.length() <= @length and extra_width <= room {
+    if piece.strip is none and upright.length() <= length and extra_width <= room {
       piece = upright
       room -= extra_width
     }
