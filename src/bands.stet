@@ -25,7 +25,13 @@ pub spec fn Band.has_its_tiles(self, plan: Layout, drawings: [Drawing], files: F
   }
 }
 
-// Replaces `lines` with the band's.
+// Takes the roll's lines from `start` up to `end`, and returns those that are in the band, counted
+// from its top. If there are none, the first isn't before the end.
+fn Band.clip(self, start: Int, end: Int) -> (Int, Int) {
+  (max(start, @top) - @top, min(end, @bottom) - @top)
+}
+
+// Replaces `lines` with the band's. It hands its helpers `line_size`, the bytes in each line.
 pub fn Band.paint(
   self,
   plan: Layout,
@@ -34,17 +40,19 @@ pub fn Band.paint(
   edit scratch: List<u8>,
 ) {
   require @top <= @bottom
-  spec stride = pbm.line_size(plan.paper.width)
   claim never uses files except [files.read]
-  claim if succeeds { lines.size == (@bottom - @top) * stride }
+  claim if succeeds {
+    lines.size == (@bottom - @top) * pbm.line_size(plan.paper.width)
+  }
 
   // Each dot is as it should be, so a line doesn't depend on the band that it's in.
   claim every files: Files {
+    line_size = pbm.line_size(plan.paper.width)
     if succeeds
         and printed.were_read_from(drawings, files)
         and @has_its_tiles(plan, drawings, files) {
-      every x in 0..8 * stride, y in 0..@bottom - @top {
-        is_black_at(lines, stride, x, y) == printed.is_black(plan, drawings, files, x, @top + y)
+      every x in 0..8 * line_size, y in 0..@bottom - @top {
+        is_black_at(lines, line_size, x, y) == printed.is_black(plan, drawings, files, x, @top + y)
       }
     }
   }
@@ -53,8 +61,8 @@ pub fn Band.paint(
   lines.clear()
   lines.grow_to((@bottom - @top) * line_size, 0)
   for index, tile in @tiles {
-    invariant every x in 0..8 * stride, y in 0..@bottom - @top {
-      is_black_at(lines, stride, x, y) == any i in 0..index { @tiles[i].is_black(x, @top + y) }
+    invariant every x in 0..8 * line_size, y in 0..@bottom - @top {
+      is_black_at(lines, line_size, x, y) == any i in 0..index { @tiles[i].is_black(x, @top + y) }
     }
 
     tile.paint(edit lines, @top, line_size)
@@ -69,8 +77,8 @@ pub fn Band.paint(
   for index in first..end {
     invariant every files: Files {
       if printed.were_read_from(drawings, files) {
-        every x in 0..8 * stride, y in 0..@bottom - @top {
-          is_black_at(lines, stride, x, y)
+        every x in 0..8 * line_size, y in 0..@bottom - @top {
+          is_black_at(lines, line_size, x, y)
             == (tiles.have_dot(@tiles, x, @top + y) or any i in first..index {
               any it in plan.rows[i].placements {
                 is_painted(it, plan.paper, drawings, files, x, @top + y)
@@ -80,7 +88,7 @@ pub fn Band.paint(
       }
     }
 
-    @paint_row(plan.rows[index], plan.paper, drawings, edit lines, edit scratch)
+    @paint_row(plan.rows[index], plan.paper, drawings, edit lines, line_size, edit scratch)
   }
 
   prove every files: Files, x: Int, y: Int {
@@ -92,7 +100,7 @@ pub fn Band.paint(
     }
   }
 
-  if plan.paper.has_cut_lines { @paint_cut_lines(plan, edit lines) }
+  if plan.paper.has_cut_lines { @paint_cut_lines(plan, edit lines, line_size) }
 }
 
 // Whether the piece has a black dot there that doesn't come from a tile.
@@ -114,31 +122,30 @@ fn Band.paint_row(
   paper: Roll,
   drawings: [Drawing],
   edit lines: [u8],
+  line_size: Size,
   edit scratch: List<u8>,
 ) {
-  spec stride = pbm.line_size(paper.width)
-  proved require @top <= @bottom, lines.size == (@bottom - @top) * stride
+  proved require line_size > 0, lines.size == (@bottom - @top) * line_size
   proved require every it in row.placements {
     it.piece.has_room_for_marks(paper) and it.is_labeled_for(paper)
   }
 
   claim every files: Files {
     if succeeds and printed.were_read_from(drawings, files) {
-      every x in 0..8 * stride, y in 0..@bottom - @top {
-        is_black_at(lines, stride, x, y)
-          == (is_black_at(old lines, stride, x, y)
+      every x in 0..8 * line_size, y in 0..@bottom - @top {
+        is_black_at(lines, line_size, x, y)
+          == (is_black_at(old lines, line_size, x, y)
             or any it in row.placements { is_painted(it, paper, drawings, files, x, @top + y) })
       }
     }
   }
 
-  line_size = pbm.line_size(paper.width)
   for index, placement in row.placements {
     invariant every files: Files {
       if printed.were_read_from(drawings, files) {
-        every x in 0..8 * stride, y in 0..@bottom - @top {
-          is_black_at(lines, stride, x, y)
-            == (is_black_at(old lines, stride, x, y) or any i in 0..index {
+        every x in 0..8 * line_size, y in 0..@bottom - @top {
+          is_black_at(lines, line_size, x, y)
+            == (is_black_at(old lines, line_size, x, y) or any i in 0..index {
               is_painted(row.placements[i], paper, drawings, files, x, @top + y)
             })
         }
@@ -164,7 +171,8 @@ fn Band.paint_label(self, placement: Placement, paper: Roll, edit lines: [u8], l
         or (placement.has(x, @top + y) and printed.is_label(placement, paper, x, @top + y)))
   }
 
-  for line in max(placement.top - @top, 0)..min(placement.label_bottom(), @bottom) - @top {
+  (first, end) = @clip(placement.top, placement.label_bottom())
+  for line in first..end {
     invariant every x in 0..8 * line_size, y in 0..@bottom - @top {
       is_black_at(lines, line_size, x, y)
         == (is_black_at(old lines, line_size, x, y)
@@ -182,12 +190,11 @@ fn Band.paint_label(self, placement: Placement, paper: Roll, edit lines: [u8], l
   }
 }
 
-fn Band.paint_cut_lines(self, plan: Layout, edit lines: [u8]) {
-  spec stride = pbm.line_size(plan.paper.width)
-  proved require plan.paper.has_cut_lines, @top <= @bottom, lines.size == (@bottom - @top) * stride
-  claim every x in 0..8 * stride, y in 0..@bottom - @top {
-    is_black_at(lines, stride, x, y)
-      == (is_black_at(old lines, stride, x, y) or printed.is_cut_line(plan, x, @top + y))
+fn Band.paint_cut_lines(self, plan: Layout, edit lines: [u8], line_size: Size) {
+  proved require plan.paper.has_cut_lines, line_size > 0, lines.size == (@bottom - @top) * line_size
+  claim every x in 0..8 * line_size, y in 0..@bottom - @top {
+    is_black_at(lines, line_size, x, y)
+      == (is_black_at(old lines, line_size, x, y) or printed.is_cut_line(plan, x, @top + y))
   }
 
   // A line is on both sides of its cut, so a row that ends just above the band can reach into it.
@@ -195,30 +202,30 @@ fn Band.paint_cut_lines(self, plan: Layout, edit lines: [u8]) {
   first = plan.rows.partition_point(row => row.end + reach <= @top)
   end = plan.rows.partition_point(row => row.start - reach < @bottom)
   for index in first..end {
-    invariant every x in 0..8 * stride, y in 0..@bottom - @top {
-      is_black_at(lines, stride, x, y)
-        == (is_black_at(old lines, stride, x, y)
+    invariant every x in 0..8 * line_size, y in 0..@bottom - @top {
+      is_black_at(lines, line_size, x, y)
+        == (is_black_at(old lines, line_size, x, y)
           or any i in first..index { cut_lines.is_cut_line(plan.rows[i], plan.paper, x, @top + y) })
     }
 
-    @paint_row_cuts(plan.rows[index], plan.paper, edit lines)
+    @paint_row_cuts(plan.rows[index], plan.paper, edit lines, line_size)
   }
 }
 
-fn Band.paint_row_cuts(self, row: Row, paper: Roll, edit lines: [u8]) {
-  spec stride = pbm.line_size(paper.width)
-  proved require @top <= @bottom, lines.size == (@bottom - @top) * stride
+fn Band.paint_row_cuts(self, row: Row, paper: Roll, edit lines: [u8], line_size: Size) {
+  proved require line_size > 0, lines.size == (@bottom - @top) * line_size
   proved require paper.has_cut_lines, every it in row.placements { it.side_cut <= paper.width }
-  claim every x in 0..8 * stride, y in 0..@bottom - @top {
-    is_black_at(lines, stride, x, y)
-      == (is_black_at(old lines, stride, x, y) or cut_lines.is_cut_line(row, paper, x, @top + y))
+  claim every x in 0..8 * line_size, y in 0..@bottom - @top {
+    is_black_at(lines, line_size, x, y)
+      == (is_black_at(old lines, line_size, x, y) or cut_lines.is_cut_line(row, paper, x, @top + y))
   }
 
-  (reach, line_size) = (paper.line_thickness(), pbm.line_size(paper.width))
-  for line in max(row.start - reach - @top, 0)..min(row.end + reach, @bottom) - @top {
-    invariant every x in 0..8 * stride, y in 0..@bottom - @top {
-      is_black_at(lines, stride, x, y)
-        == (is_black_at(old lines, stride, x, y)
+  reach = paper.line_thickness()
+  (first, end) = @clip(row.start - reach, row.end + reach)
+  for line in first..end {
+    invariant every x in 0..8 * line_size, y in 0..@bottom - @top {
+      is_black_at(lines, line_size, x, y)
+        == (is_black_at(old lines, line_size, x, y)
           or (y < line and cut_lines.is_cut_line(row, paper, x, @top + y)))
     }
 
@@ -258,7 +265,8 @@ fn Band.paint_margin(
           and marks.is_mark(placement, paper, x, @top + y)))
   }
 
-  for line in max(start - @top, 0)..min(start + placement.piece.mark_margin(), @bottom) - @top {
+  (first, end) = @clip(start, start + placement.piece.mark_margin())
+  for line in first..end {
     invariant every x in 0..8 * line_size, y in 0..@bottom - @top {
       is_black_at(lines, line_size, x, y)
         == (is_black_at(old lines, line_size, x, y)
@@ -292,12 +300,12 @@ fn Band.paint_upright(
 
   piece = placement.piece
   start = placement.drawing_top()
-  (top, bottom) = (max(start, @top), min(start + piece.drawing_length(), @bottom))
-  if top >= bottom { return }
+  (first, end) = @clip(start, start + piece.drawing_length())
+  if first >= end { return }
 
-  area = Area { ..piece.area, top: piece.area.top + top - start, height: bottom - top }
+  area = Area { ..piece.area, top: piece.area.top + @top + first - start, height: end - first }
   drawings[piece.drawing].scan.with_raster(raster => {
-    copy_area(raster, area, placement.left, top - @top, edit lines, line_size, edit scratch)
+    copy_area(raster, area, placement.left, first, edit lines, line_size, edit scratch)
   })
 }
 
@@ -305,7 +313,7 @@ fn Band.paint_upright(
 spec fn has_area(
   after: [u8],
   before: [u8],
-  stride: Int,
+  line_size: Int,
   left: Int,
   top: Int,
   raster: Raster,
@@ -314,9 +322,9 @@ spec fn has_area(
   count: Int,
 ) -> Bool {
   every x: Int, y: Int {
-    if 0 <= x < 8 * stride {
-      is_black_at(after, stride, x, y)
-        == (is_black_at(before, stride, x, y)
+    if 0 <= x < 8 * line_size {
+      is_black_at(after, line_size, x, y)
+        == (is_black_at(before, line_size, x, y)
           or (0 <= x - left < area.width
             and 0 <= y - top < count
             and raster.is_black(file, area.left + x - left, area.top + y - top)))
@@ -343,6 +351,8 @@ fn copy_area(
 
   skip = area.left % 8
   size = pbm.line_size(skip + area.width)
+
+  // The scan's lines are this far apart in `scratch`, which has nothing to do with the roll's.
   stride = raster.stride(size)
   lines_at_once = scans.chunk_size.ceil_div(stride)
   var done: Size = 0
