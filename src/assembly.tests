@@ -72,7 +72,7 @@ fn plain_roll(plan: Layout, scan: Picture) -> List<u8> {
 // The roll is just wide enough for these rows.
 fn laid_out(rows: [List<Piece>], gap: Size) -> Layout {
   widest = rows.map(row => row.sum(piece => piece.width() + gap) - gap).max() else 0
-  Layout(rows, Roll { width: max(widest, 6), dpi: 10, gap, overlap: 3 })
+  Layout(rows, Roll { width: max(widest, 6), dpi: 10, gap, overlap: 3 }, names: [])
 }
 
 fn check_roll(scan: Picture, plan: Layout, band_height: BandHeight, budget: Size) {
@@ -166,7 +166,8 @@ test "cutting lines that reach into the next row, wherever a band ends" {
     Piece { drawing: 0, area: Area { left: 0, top: 0, width, height }, is_turned }
   })
 
-  check_roll(Picture.noise(60, 60, 9), Layout([copy row, copy row], paper), each(1, 2, 67, 68), 0)
+  plan = Layout([copy row, copy row], paper, names: [])
+  check_roll(Picture.noise(60, 60, 9), plan, each(1, 2, 67, 68), 0)
 }
 
 test "a narrow piece of a scan that's so wide that each line is read by itself" {
@@ -239,6 +240,7 @@ test "the widest roll is assembled a line at a time" {
     is_turned: false,
   }
 
-  plan = Layout([[piece]], Roll { width: 2_147_483_647, dpi: 600, gap: 118, overlap: 236 })
+  paper = Roll { width: 2_147_483_647, dpi: 600, gap: 118, overlap: 236 }
+  plan = Layout([[piece]], paper, names: [])
   expect Sizes(plan, 64) is Sizes { band_height: 1, max_bands: 1, .. }
 }

@@ -327,7 +327,7 @@ spec fn has_area(
         == (is_black_at(before, line_size, x, y)
           or (0 <= x - left < area.width
             and 0 <= y - top < count
-            and raster.is_black(file, area.left + x - left, area.top + y - top)))
+            and raster.is_set(file, area.left + x - left, area.top + y - top)))
     }
   }
 }

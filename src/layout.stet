@@ -73,9 +73,9 @@ pub spec fn Row.keeps_gap(self, paper: Roll) -> Bool {
     }
 }
 
-// Each list of pieces becomes a row, and has to fit the roll with a gap between neighbors. Labels
-// need `names`, which has one for each drawing.
-pub fn Layout.new(groups: [List<Piece>], paper: Roll, names: [Text] = []) -> Layout {
+// Each list of pieces becomes a row, and has to fit the roll with a gap between neighbors. If the
+// paper has labels, `names` needs one for each drawing. Otherwise it isn't read.
+pub fn Layout.new(groups: [List<Piece>], paper: Roll, names: [Text]) -> Layout {
   proved require every group in groups {
     every piece in group {
       piece.has_room_for_marks(paper) and piece.has_room_for_label(paper)

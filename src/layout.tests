@@ -11,7 +11,7 @@ fn places(row: Row) -> List<(Int, Int, Int, Int)> {
 }
 
 test "cuts run down the middle of the gaps" {
-  layout = Layout([[piece(30, 20), piece(64, 50)], [piece(10, 10)]], paper)
+  layout = Layout([[piece(30, 20), piece(64, 50)], [piece(10, 10)]], paper, names: [])
   expect places(layout.rows[0]) == [(0, 2, 33, 25), (35, 2, 100, 55)]
   expect places(layout.rows[1]) == [(0, 57, 13, 70)]
   expect layout.rows[0].end == 55 and layout.length() == 70
@@ -19,7 +19,7 @@ test "cuts run down the middle of the gaps" {
 
 test "a row is long enough for a strip's marks" {
   strip = Piece { ..piece(100, 200), strip: pieces.Strip { number: 1, count: 2, mark_margin: 12 } }
-  expect Layout([[strip]], paper).length() == 229
+  expect Layout([[strip]], paper, names: []).length() == 229
 }
 
-test "no pieces take no paper" { expect Layout([], paper).length() == 0 }
+test "no pieces take no paper" { expect Layout([], paper, names: []).length() == 0 }

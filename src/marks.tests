@@ -7,7 +7,7 @@ const paper = Roll { width: 16, dpi: 26, gap: 0, overlap: 7 }
 // Draws the marks of one of the three strips of a drawing.
 fn drawn(index: Size) -> List<Text> {
   strips = pieces.from_drawing(0, Area { left: 0, top: 0, width: 32, height: 32 }, paper)
-  placement = Layout([[strips[index]]], paper).rows[0].placements[0]
+  placement = Layout([[strips[index]]], paper, names: []).rows[0].placements[0]
   List.filled_by(placement.piece.length(), y => {
     var line = [u8(0); 2]
     paint(placement, paper, y, edit line)

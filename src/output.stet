@@ -1,4 +1,6 @@
-// Sends the roll to its file or stream. It's `io.save_or_print`, made quicker for a large file.
+// Sends the roll to its file or stream, and is the only code that changes files. It does what
+// `io.save_or_print` does, but more quickly for a large file. After saving a file, it also removes
+// the unfinished rolls that killed runs left in that file's folder.
 import file_changes
 import file_details
 import io
@@ -35,7 +37,9 @@ pub fn write<E>(
       }
     })
 
-    if out is some(path) and Draft.file() is not none {
+    // A pipe or a device can have a path too, but only an ordinary file gets a draft.
+    is_ordinary_file = Draft.file() is not none
+    if is_ordinary_file and out is some(path) {
       // The roll is saved, so a leftover that can't be removed is no reason to fail.
       remove_leftovers(path) catch _ {}
     }

@@ -74,7 +74,7 @@ fn in_standard_form(batch: [Piece]) -> List<Piece> {
 
   batch
     .map(piece => Piece { ..piece, is_turned: piece.is_turned and piece.strip is not none })
-    .sorted_by(piece => (piece.original(), piece.nth_copy.number))
+    .sorted_by(piece => (piece.drawing_part(), piece.nth_copy.number))
 }
 
 // Packs any pieces, and treats a copy like any other.
@@ -82,7 +82,7 @@ fn pack_together(batch: [Piece], paper: Roll) -> List<List<Piece>> {
   items = batch.map(piece => Item(piece, paper))
   tries = Stance.all.map(stance => regroup(first_fit(items, stance, paper), paper))
   rows = tries.min_by(attempt => paper_used(attempt, paper)) else panic("there are two tries")
-  rows.map(row => left_upright(row, paper))
+  rows.map(row => upright_where_possible(row, paper))
 }
 
 // Across the roll, each piece takes its own width and the gap after it.
@@ -249,8 +249,8 @@ fn shortest_rows(items: [Item], paper: Roll) -> List<Size?> {
 }
 
 // Leaves each drawing upright if its row has room for that, which can make the row shorter. It's
-// done once the rows have been chosen, so it doesn't sway the choice among one packer's tries.
-fn left_upright(take row: List<Piece>, paper: Roll) -> List<Piece> {
+// done last, so the tries at packing are compared before it, and the ways to pack copies after it.
+fn upright_where_possible(take row: List<Piece>, paper: Roll) -> List<Piece> {
   length = row_length(row)
   var room = room_left(row, paper)
   for edit piece in row {

@@ -82,7 +82,7 @@ test "any batch fits the roll, with every piece once and a gap between neighbors
   sizes: List<(Extent, Extent)>,
 ) {
   batch = batch_of(sizes.map(((width, height)) => (Side(width), Side(height))))
-  plan = Layout(pack(batch, paper), paper)
+  plan = Layout(pack(batch, paper), paper, names: [])
   placed = plan.rows.flat_map(row => row.placements.map(it => it.piece))
   expect placed.size == batch.size
   for piece in batch {
@@ -211,9 +211,10 @@ test "copies never take more paper than separate runs, unless their keys widen a
   (count, copies) = (2 + rng.below(13), pieces.Copies(2 + rng.below(11)))
   roll = Roll { ..paper, dpi: 50, gap: rng.below(6), has_labels }
   sizes = List.filled_by(count, _ => (Side(15 + rng.below(90)), Side(15 + rng.below(100))))
-  key_widths = Map.of(batch_of(sizes, roll, copies), piece => (piece.original(), piece.key_width))
+  key_widths =
+    Map.of(batch_of(sizes, roll, copies), piece => (piece.drawing_part(), piece.key_width))
   printed = pack(batch_of(sizes, roll), roll).flatten()
-  is_widened = printed.any(piece => key_widths[piece.original()] > piece.width())
+  is_widened = printed.any(piece => key_widths[piece.drawing_part()] > piece.width())
   expect is_widened or length_of(sizes, roll, copies) <= copies * length_of(sizes, roll, 1)
 }
 

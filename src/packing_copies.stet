@@ -36,7 +36,7 @@ fn pack_one_sheet(batch: [Piece], paper: Roll) -> List<List<Piece>> {
 
   rows = tries.min_by(attempt => (paper_used(attempt, paper), attempt.size))
     else panic("there's a try with no long rows")
-  rows.map(row => left_upright(row, paper))
+  rows.map(row => upright_where_possible(row, paper))
 }
 
 fn in_rows_of(size: Int, batch: [Piece]) -> List<List<Piece>> {
@@ -64,10 +64,10 @@ fn repeat_one_copy(batch: [Piece], count: Copies, paper: Roll) -> List<List<Piec
 
 // A piece's copies trade numbers, so that they count up along each row and down the roll.
 fn with_copies_in_order(take rows: List<List<Piece>>) -> List<List<Piece>> {
-  var counts = Map<(Int, Int), Int>()
+  var counts = Map<pieces.DrawingPart, Int>()
   for edit row in rows {
     for edit piece in row {
-      edit count = counts.get_or_insert(piece.original(), 0)
+      edit count = counts.get_or_insert(piece.drawing_part(), 0)
       count += 1
       piece.nth_copy.number = count
     }

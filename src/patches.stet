@@ -268,7 +268,7 @@ fn Patch.turn_raster(self, raster: Raster, edit scratch: Scratch) -> List<Frozen
 
 // The same as `is_ink`, for a scan that's open.
 spec fn Patch.is_black(self, raster: Raster, file: [u8], x: Int, y: Int) -> Bool {
-  @has(x, y) and raster.is_black(file, @source(x, y).0, @source(x, y).1)
+  @has(x, y) and raster.is_set(file, @source(x, y).0, @source(x, y).1)
 }
 
 // The bytes that it has in each of the scan's lines.
@@ -283,7 +283,7 @@ fn Patch.read_lines(self, raster: Raster, first: Int, edit lines: [u8], stride: 
       every x in 0..8 * @line_size(), y in 0..squares.side {
         is_black_at(lines, stride, x, y)
           == (@area.top <= first + y < @area.bottom()
-            and raster.is_black(file, @area.left / 8 * 8 + x, first + y))
+            and raster.is_set(file, @area.left / 8 * 8 + x, first + y))
       }
     }
   }

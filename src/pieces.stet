@@ -10,6 +10,12 @@ pub type Copies = Int where 1 <= it <= 99, "has to be from 1 to 99"
 // Which of its drawing's copies a piece is part of.
 pub data NthCopy { number: Copies = 1, count: Copies = 1 }
 
+// Which part of which drawing a piece shows, which is the same for all of its copies. The parts are
+// numbered as strips are, and a drawing that isn't split has just one.
+pub data DrawingPart { drawing: Size, number: Side }
+
+pub DrawingPart is Ordered
+
 pub data Piece {
   // The drawing's position in the batch, and the part of its scan that this piece shows.
   drawing: Size,
@@ -41,8 +47,9 @@ pub fn Piece.mark_margin(self) -> Dots { @strip?.mark_margin else 0 }
 // The piece's size along the roll, with its label and its joining marks.
 pub fn Piece.length(self) -> Size { @label_length + @drawing_length() + 2 * @mark_margin() }
 
-// What all copies of a piece have in common: their drawing, and their strip's number or else 0.
-pub fn Piece.original(self) -> (Int, Int) { (@drawing, @strip?.number else 0) }
+pub fn Piece.drawing_part(self) -> DrawingPart {
+  DrawingPart { drawing: @drawing, number: @strip?.number else 1 }
+}
 
 // The start of its label, which tells it from every other piece, such as "7" or "7:2/3". For the
 // first of several copies, those are "7-1" and "7-1:2/3".

@@ -307,8 +307,8 @@ pub fn Scan.with_raster<T: Owned, E>(self, f: fn(Raster) -> T fails E) -> T {
 
 pub spec fn Raster.is_in(self, file: [u8]) -> Bool { io.holds(@file.name, file) }
 
-// As `Scan.is_set` does, this goes on into a line's spare bits.
-pub spec fn Raster.is_black(self, file: [u8], x: Int, y: Int) -> Bool {
+// The same as `Scan.is_set`, for a scan that's open. So it doesn't stop at the picture's edge.
+pub spec fn Raster.is_set(self, file: [u8], x: Int, y: Int) -> Bool {
   x >= 0 and bits.has_dot(@byte(file, x / 8, y), x % 8)
 }
 
@@ -329,7 +329,7 @@ pub fn Raster.read(self, block: Block, edit into: [u8]) {
     if succeeds and @is_in(file) {
       every x in 0..8 * block.size, y in 0..block.count {
         bits.is_black_at(into, stride, x, y)
-          == @is_black(file, 8 * block.first_byte + x, block.top + y)
+          == @is_set(file, 8 * block.first_byte + x, block.top + y)
       }
     }
   }

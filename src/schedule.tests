@@ -20,7 +20,8 @@ fn turned_pieces(lengths: Lengths) -> Layout {
     Piece { drawing: 0, area: Area { left: 3, top: 0, width, height: 2 }, is_turned: true }
   })
 
-  Layout(batch.chunks(2).map(row => copy row), Roll { width: 9, dpi: 10, gap: 5, overlap: 3 })
+  paper = Roll { width: 9, dpi: 10, gap: 5, overlap: 3 }
+  Layout(batch.chunks(2).map(row => copy row), paper, names: [])
 }
 
 test "in whatever order cores finish, none is stuck, and each band is whole and in its turn" (
