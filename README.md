@@ -1,14 +1,14 @@
 # rollplot
 
-Lays out a batch of black-and-white scans on a paper roll. It trims their blank margins, turns some
-sideways to save paper, and places them in rows that are easy to cut apart. A drawing that's too wide
-either way becomes overlapping strips with joining marks. It writes the roll as one picture, and
-reports the paper length and where to cut. It can also print the cuts and a label for each piece, so
-that the paper can be cut and sorted without the report.
+rollplot lays out a batch of black-and-white scans on a plotter's paper roll, so that printing them
+wastes little paper. It trims their blank margins, turns some sideways, and places them in rows that
+are easy to cut apart. A drawing that's too wide either way becomes overlapping strips with joining
+marks. It writes the roll as one picture, and reports the paper length and where to cut. It can also
+print the cuts and labels on the roll, so that the paper can be cut and sorted without the report.
 
 ## Running it
-Scans and output are raw PBM (P4) files. This builds the program, makes two striped scans, and plots
-them:
+The scans and the roll are raw PBM (P4) files. Run these commands in the project's folder to build the
+program, make two striped scans, and lay them out on a 24-inch roll:
 
     stet build -o tmp/rollplot
     cd tmp
@@ -16,7 +16,7 @@ them:
     { echo P4 2400 1200; yes | head -c 360000; } > detail.pbm
     ./rollplot --roll 24in --dpi 400 --out roll.pbm plan.pbm detail.pbm
 
-It prints:
+The last command saves the roll as roll.pbm, and prints this report:
 
     Roll width: 609.6 mm (9600 dots) at 400 dpi
     Paper length: 157.2 mm (2476 dots)
@@ -33,42 +33,56 @@ It prints:
 Cut the rows off first, then cut along each row, and then cut off the ends. To join two strips, lay
 the crosses of one on the crosses of the other.
 
+### Options
+Only `--roll` and `--dpi` are required. Here and below, a *piece* is what you cut out of the roll: one
+copy of a whole drawing or of a strip, with any label and marks.
+
 | Option | Meaning |
 |-|-|
-| `--roll LENGTH` | The roll's printable width. A length needs a unit, as in `914mm`, `36in` or `14400dots`. |
-| `--dpi N` | The resolution of the scans and the plotter. |
-| `-o`, `--out FILE` | Where to write the roll. With `-` it goes to standard output, and the report to standard error. Without this option, only the report is made. |
-| `--gap LENGTH` | The space between drawings, with the cut down its middle. It's 5 mm by default. |
-| `--overlap LENGTH` | How far strips overlap, from 3 dots to half of the roll. It's 10 mm by default. |
-| `--copies N` | Prints each drawing N times, from 1 to 99. With 1, the default, nothing mentions copies. The copies are laid out together, or as one copy's rows N times over if that's shorter. With more than one, the report says which copy each piece is, as in `site.pbm, copy 1 of 3, strip 2 of 4, upright`. |
-| `--labels` | Prints a line above each piece, and gives it in the report. `7:2/3 site.pbm` is strip 2 of 3 of the seventh picture, counting blank ones. With several copies, the first copy's is `7-1:2/3 site.pbm`, or `7-01:2/3 site.pbm` with ten or more. A name that's too wide loses its start. The key before it is never shortened, so it has to fit the roll. |
-| `--cut-lines` | Prints each cut as a dashed line, 0.2 mm thick. The gap has to be at least 2 dots more than that. |
-| `--band-height LINES` | How many lines are assembled at once. It's 64 by default. Short bands are taken several at a time, to make up half a megabyte, and one of over 32 MB is taken in parts. |
+| `--roll LENGTH` | This is the roll's printable width. A length needs a unit, as in `914mm`, `36in` or `14400dots`. |
+| `--dpi N` | This is the resolution of the scans and the plotter, in dots per inch. |
+| `-o`, `--out FILE` | The roll is written to this file. With `-` it goes to standard output, and the report to standard error. Without this option, only the report is made. |
+| `--gap LENGTH` | Pieces are this far apart, with the cut down the middle. It's 5 mm by default. |
+| `--overlap LENGTH` | Strips overlap by this much, from 3 dots to half of the roll. It's 10 mm by default. |
+| `--copies N` | Each drawing is printed N times, from 1 to 99. The copies are laid out together, or as one copy's rows N times over if that's shorter. The report says which copy each piece is, as in `site.pbm, copy 1 of 3, strip 2 of 4, upright`. With 1, the default, nothing mentions copies. |
+| `--labels` | Each piece gets a line of text above it, which the report gives too. In `7:2/3 site.pbm`, the *key* before the name means strip 2 of 3 of the seventh picture given, counting blank ones. With several copies, the first copy's key is `7-1:2/3`, or `7-01:2/3` with ten or more. A name that's too wide loses its start, but a key is never shortened, so it has to fit the roll. |
+| `--cut-lines` | Each cut is printed as a dashed line, 0.2 mm thick. The gap has to be at least 2 dots more than that. |
+| `--band-height LINES` | The roll is assembled in *bands* of this many lines of dots, which affects only speed and memory. It's 64 by default. Short bands are taken several at a time, to make up half a megabyte, and one of over 32 MB is taken in parts. |
 
-It exits with 2 for a mistake in the command line or a key that's wider than the roll, and with 1 if
-a scan is damaged, every drawing is blank, or a file can't be read or written.
-
-A header ends after one byte of white space, as the format says. So if it ends in CR LF, the LF is
-taken for the first eight dots. Such a scan is nearly always refused, but if its last byte looks like
-white space, it's plotted shifted by a byte, with exit 0.
+The program exits with 2 if it refuses the command line, or a key is wider than the roll. It exits with
+1 if a scan is damaged, every drawing is blank, or a file can't be read or written.
 
 ### Keeping your scans safe
 `--out` is refused with 2 if it's one of the scans. If you forget the output's name, as in `-o *.pbm`,
 the first scan is taken for it. So it's also refused if it leads to an ordinary file that starts with
 a raw PBM header, and that picture's width isn't the roll's. Remove the file, or choose another name.
 Any other file is replaced, even one that can't be read.
-**A scan that's exactly as wide as the roll isn't protected,** unless it's in the batch, since it
-can't be told from an old roll.
 
 If standard error leads to a scan's file, by any name, the run exits with 2 and writes nothing
 anywhere. If only standard output does, it's refused with a message, and so is `--help`. With `--help`
-or a mistaken command line, any word that names a PBM file counts as a scan. A redirection with a
-single `>` empties the file before the program starts, so nothing can protect a scan from that.
+or a mistaken command line, any word that names a PBM file counts as a scan.
+
+The limits in package.stet allow the program to edit any file. It has to look up any word of a mistaken
+command line, and to remove the unfinished rolls that killed runs left in the output's folder, and no
+narrower limit can name those. It changes only the output, its own unfinished roll and those
+leftovers.
+
+### Limits
+- **A scan that's exactly as wide as the roll is replaced if `--out` names it,** unless it's in the
+  batch, since it can't be told from an old roll.
+- **A redirection with a single `>` empties its file** before the program starts, so nothing can
+  protect a scan from that.
+- **A header that ends in CR LF is misread.** The format ends a header after one byte of white space,
+  so the LF is taken for the first eight dots. Such a scan is nearly always refused, but if its last
+  byte looks like white space, it's plotted shifted by a byte, with exit 0.
+- **A batch of over 12 pieces may not get the shortest layout in rows,** though it gets a good one.
+  Each copy counts as a piece. Copies of a single drawing that isn't split always get the shortest.
 
 ## Speed and memory
-Drawings stay packed and on the disk, and are read a part at a time, on up to 8 cores. `STET_CORES=1`
-keeps it to one. A day's batch of 120 line drawings at 600 dpi (3.9 GB, half of it turned) takes
-about 43 MB of memory, and these times on four cores of a recent EPYC, with the scans in the cache:
+Drawings stay on the disk, eight dots to a byte, and are read a part at a time, on up to 8 cores.
+`STET_CORES=1` keeps it to one. A day's batch of 120 line drawings at 600 dpi (3.9 GB, half of it
+turned) takes about 43 MB of memory, and these times on four cores of a recent EPYC, with the scans in
+the cache:
 
 | Output | Seconds |
 |-|-|
@@ -87,84 +101,44 @@ a bit for each of its dots, and up to two where they're turned, so a tall or wid
 With the tallest, the day's batch takes about 90 MB.
 
 ## What's proved
-A *piece* is one copy of a whole drawing or of a strip, with the room for its label and its marks.
+`stet prove` proves these rules for every input. The proofs suppose that no scan changes during the
+run, and they don't say that a run never fails, panics or hangs.
 
-The proofs cover trimming, the layout and the painting of each band. They don't cover finding the
-pictures in a file, passing work among the cores, saving the roll or writing the report. They suppose
-that no scan changes during the run, and they don't say that a run never fails, panics or hangs.
+- **Trimming.** Each picture that's found in the scans is trimmed to the smallest rectangle that has
+  all of its black dots.
+- **Layout.** The layout follows the options. Every copy of every drawing that isn't blank has all of
+  its dots in it, upright or turned, and never scaled or mirrored. A drawing is split only if it fits
+  the roll neither way.
+- **Strips.** Neighboring strips overlap by as much as was asked. Their marks are off the drawing, and
+  line up when it does.
+- **Cuts.** No two pieces share a dot of paper. Every cut is on the paper, and neither a cut nor a
+  cutting line goes through a piece.
+- **Labels.** Each piece's label starts with its whole key, is all on that piece, and differs from
+  those of other drawings, copies and strips. Labels are refused just when a key is wider than the roll.
+- **Painting.** A band of any height gets exactly the scans' black dots, where the layout says, and the
+  marks, labels and cutting lines. Nothing else gets onto a drawing. This supposes that each core hands
+  back the work that it was given.
+- **Files.** Only the code that saves the roll can change a file, and it saves where `--out` says. The
+  roll, the report, the messages and the help each wait for their checks under "Keeping your scans
+  safe". Whether those checks give the right answers is only tested.
 
-**Trimming**
-- Every file on the command line is searched for pictures, and each that's found is trimmed.
-- What's left of a scan is the smallest rectangle that has all of its black dots.
-
-**Layout**
-- The layout is made for the roll, resolution, gap, overlap, copies, labels and lines that were asked
-  for.
-- A drawing that fits the roll either way, once it's trimmed, stays in one piece.
-- A drawing that isn't blank has every copy from 1 to N, and none with another number.
-- Each copy's pieces cover all of its drawing, and each has a place on the roll, upright or turned.
-  None is scaled or mirrored.
-- Neighboring strips overlap by exactly the dots that `--overlap` comes to.
-- A strip's marks are in its own margins, and off its drawing. When two neighbors are laid so that
-  the drawing lines up, their marks do too.
-- No two pieces get the same dot of paper.
-- Every cut is on the paper, and none goes through a piece.
-
-**Labels and cutting lines**
-- With `--labels`, every piece has a label that starts with its whole key. All of it is on that piece,
-  above the drawing and any marks, so no cut goes through it.
-- Different drawings, and different copies or strips of one, never have the same text as their label.
-- If a key is wider than the roll, the batch is refused. No label is refused for any other reason.
-- No cutting line has a dot on any piece. The room for a label has only that label's dots, and a
-  strip's margins have only its marks.
-
-**Printing**
-- A band is painted with exactly the scans' black dots, where the layout says, and the marks, labels
-  and cutting lines. Nothing else gets onto a drawing. That holds for any band height, and covers the
-  vector shifts and transposes.
-- Turning a drawing keeps every black dot and adds none. No band is handed out for painting until the
-  turned parts that it needs are ready.
-- The bands are handed out once each and in order, first to be painted and then to be written.
-
-**Files**
-- The roll is only saved where `--out` says, and only after that has been checked against the scans
-  and for a picture of another width. Only the code that saves the roll can change or remove a file.
-- Neither the roll nor the report goes to standard output until that, too, has been found not to be a
-  scan. The run doesn't begin, or report a failure, until the same has been found of standard error.
-- No mistake or help is printed until its stream has been checked against the PBM files that the
-  command line names.
-
-Those say that each check is made first, and obeyed. That the checks give the right answers is only
-tested: where a stream leads, which words name PBM files, and how wide the picture at `--out` is.
-
-## What's checked on every run
-Before anything is written, the program checks that the rows have each piece exactly once, so that no
-drawing is printed more than N times, and that no row is wider than the roll. The proofs of the layout
-rest on these two checks. A run also fails if a scan's size or time has changed when it's read again.
+Two more rules are checked on every run, before anything is written, and the proofs of the layout rest
+on them: the rows have each piece exactly once, and no row is wider than the roll. A run also fails if
+a scan's size or time has changed when it's read again.
 
 ## What's only tested
-- The whole run, from the command line to the saved roll: that no dot is lost, and that the output
-  is identical for any band height and however the cores take turns. One test cuts up generated
-  rolls as their reports say, joins the strips by their marks, and compares the result with the
-  scans. Another does that with the 118-dot crosses of 600 dpi. Others compare rolls with a plain
-  version that copies a dot at a time, and test/large.py checks every dot of 300 MB of scans.
-- Each core hands back the work that it did, and the header and every painted band reach the output.
-- Finding every picture in a file and reading its header, turning lengths into dots, and the size of
-  a mark.
-- The report's text, including that it gives the cuts that the proofs are about.
-- The letters' shapes, the sizes of squares, lines and dashes, how a key is worded, and how a name is
-  shortened. Generated rolls are cut up to check the label on each sheet, and are compared with lines
-  that are ruled from the report's text. The lines leave the layout and the report the same.
-- Copies are numbered in the report's order. Generated rolls are cut up to get every copy back. A
-  single copy isn't called one.
-- N copies never take more paper than N runs, unless their labels' longer keys widen a piece. Without
-  labels, they make the same roll as giving each name N times, or a shorter one.
-- Neighboring pieces are a whole gap apart, with the cut down its middle.
-- The report never goes into the roll's file or pipe.
-- No core waits forever, and the bands and tiles in hand stay within their budgets.
-- Up to 12 pieces get the shortest possible layout in rows, counting their labels and each copy,
-  which is compared with a full search for up to 6. So do up to 99 copies, if just one drawing isn't
-  blank and it isn't split. Other batches get a good layout, but not always the shortest.
-- After a failure, a kill or a power cut, the output file is the old one or the whole new one.
-  A run that's asked to stop leaves nothing else behind. A killed run's unfinished roll is removed by
-  the next good save, which leaves live runs' rolls and your own files alone.
+`stet test --scripts` runs the tests. The main ones cut up generated rolls as their reports say, join
+the strips by their marks, and compare the result with the scans. These things are tested but not
+proved:
+
+- The parts work together, so that the saved roll loses no dot, and is the same for any band height
+  and however the cores take turns. No core waits forever, and the work in hand keeps to its memory.
+- The pictures in a file are all found, and lengths come to the right number of dots.
+- The report gives the layout's cuts, and numbers the copies in order. It never goes into the roll.
+- Gaps, marks, letters and dashes have the right sizes and shapes, and labels have the right wording.
+- Up to 12 pieces get the shortest layout in rows, though that's only compared with a full search for
+  up to 6. So do the copies of one whole drawing. N copies take no more paper than N runs, unless
+  their longer keys widen a piece.
+- The checks that keep scans safe recognize a scan, by any name, and a picture of another width.
+- After a failure, a kill or a power cut, the output file is the old one or the whole new one. The next
+  good save removes a killed run's unfinished roll, and leaves live runs' rolls and your files alone.
