@@ -106,15 +106,16 @@ run, and they don't say that a run never fails, panics or hangs.
 
 - **Trimming.** Each picture that's found in the scans is trimmed to the smallest rectangle that has
   all of its black dots.
-- **Layout.** The layout follows the options. Every copy of every drawing that isn't blank has all of
-  its dots in it, upright or turned, and never scaled or mirrored. A drawing is split only if it fits
-  the roll neither way.
+- **Layout.** The layout is made with the options that were given. Every copy of every drawing that
+  isn't blank has all of its dots in it, upright or turned, and never scaled or mirrored. A drawing is
+  split only if it fits the roll neither way.
 - **Strips.** Neighboring strips overlap by as much as was asked. Their marks are off the drawing, and
   line up when it does.
 - **Cuts.** No two pieces share a dot of paper. Every cut is on the paper, and neither a cut nor a
   cutting line goes through a piece.
-- **Labels.** Each piece's label starts with its whole key, is all on that piece, and differs from
-  those of other drawings, copies and strips. Labels are refused just when a key is wider than the roll.
+- **Labels.** With `--labels`, each piece's label starts with its whole key, is all on that piece, and
+  differs from those of other drawings, copies and strips. They're refused just when a key is wider
+  than the roll.
 - **Painting.** A band of any height gets exactly the scans' black dots, where the layout says, and the
   marks, labels and cutting lines. Nothing else gets onto a drawing. This supposes that each core hands
   back the work that it was given.
@@ -140,5 +141,6 @@ proved:
   up to 6. So do the copies of one whole drawing. N copies take no more paper than N runs, unless
   their longer keys widen a piece.
 - The checks that keep scans safe recognize a scan, by any name, and a picture of another width.
-- After a failure, a kill or a power cut, the output file is the old one or the whole new one. The next
-  good save removes a killed run's unfinished roll, and leaves live runs' rolls and your files alone.
+- After a failure, a kill or a power cut, the output file is the old one or the whole new one. A run
+  that's asked to stop leaves nothing else behind. The next good save removes a killed run's
+  unfinished roll, and leaves live runs' rolls and your own files alone.
